@@ -1,0 +1,53 @@
+import ./orders { Price }
+
+test "the best price trades first, and then the earliest order" {
+  dear = Order { id: 1, side: :sell, quantity: 10, limit: 10.10 }
+  early = Order { id: 2, side: :sell, quantity: 10, limit: 10.00 }
+  late = Order { id: 3, side: :sell, quantity: 10, limit: 10.00 }
+  var book = Book()
+  for order in [dear, early, late] { expect book.place(order).is_empty() }
+
+  expect book.place(Order { id: 4, side: :buy, quantity: 15, limit: 10.20 }) == [
+    Fill { maker: early, quantity: 10, price: 10.00 },
+    Fill { maker: late, quantity: 5, price: 10.00 },
+  ]
+  expect book.queue(:sell).map(ask => (ask.order, ask.left)) == [(late, 5), (dear, 10)]
+  expect book.queue(:buy).is_empty()
+}
+
+test "the largest quantity and price trade without overflow" {
+  most = Int.max_value()
+  maker = Order { id: 1, side: :buy, quantity: most, limit: Price.units(most) }
+  var book = Book()
+  _ = book.place(maker)
+  expect book.place(Order { id: 2, side: :sell, quantity: most, limit: 0.01 })
+    == [Fill { maker, quantity: most, price: maker.limit }]
+}
+
+type Few = Int where 1 <= it <= 4
+
+// The model keeps one item for each resting share, oldest first, and trades a share at a time.
+test "the book agrees with a list of single shares" (offers: List<(Side, Few, Few)>) {
+  var book = Book(), shares = List<Order>()
+  for id, (side, quantity, cents) in offers {
+    order = Order { id, side, quantity, limit: Price.units(cents) }
+    sign = if side is :buy { 1 } else { -1 }
+    var expected = List<(Order, Price)>()
+    for _ in 0..quantity {
+      willing =
+        shares.filter(share => share.side != side and sign * share.limit.units <= sign * cents)
+      if willing.min_by(share => (sign * share.limit.units, share.id)) is some(best) {
+        expected.push((best, best.limit))
+        shares.remove(shares.find(best) else panic("it came from this list"))
+      } else {
+        shares.push(order)
+      }
+    }
+
+    fills = book.place(order)
+    expect fills.flat_map(fill => List.filled(fill.quantity, (fill.maker, fill.price))) == expected
+  }
+
+  resting = (book.queue(:buy) + book.queue(:sell)).sorted_by(each => each.order.id)
+  expect resting.flat_map(each => List.filled(each.left, each.order)) == shares
+}
