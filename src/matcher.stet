@@ -1,0 +1,41 @@
+// Matches each order once. An order that's sent again takes another slot in the log, and gets the
+// answer that it got the first time.
+import ./book { Book }
+import ./orders { Fill, Order, OrderId }
+
+pub type Matcher {
+  pub readonly book: Book = Book(),
+  pub readonly outcomes: Map<OrderId, List<Fill>> = Map(),
+  pub readonly offered: ProofOnly<List<Order>> = proof_only([]),
+}
+  claim every order in @offered { @outcomes.has(order.id) }
+
+pub fn Matcher.new() -> Matcher { Matcher {} }
+
+pub fn Matcher.offer(edit self, order: Order) -> List<Fill> {
+  claim @offered == old @offered + [order]
+
+  // An order that was offered before leaves the book as it is.
+  claim if (old @offered).has(order) { identical(@book, old @book) }
+
+  // An order's answer never changes.
+  claim @outcomes.get(order.id) == result
+  claim every id, fills in old @outcomes { @outcomes.get(id) == fills }
+
+  @offered = proof_only(@offered + [order])
+  if @outcomes.get(order.id) is some(earlier) { return earlier }
+  fills = @book.place(order)
+  @outcomes[order.id] = fills
+  fills
+}
+
+test "a repeated order gets its first answer, and doesn't trade again" {
+  ask = Order { id: 1, side: :sell, quantity: 10, limit: 5.00 }
+  bid = Order { id: 2, side: :buy, quantity: 4, limit: 5.00 }
+  var matcher = Matcher()
+  for _ in 0..2 {
+    expect matcher.offer(ask).is_empty()
+    expect matcher.offer(bid) == [Fill { maker: ask, quantity: 4, price: 5.00 }]
+    expect matcher.book.queue(:sell).map(resting => resting.left) == [6]
+  }
+}
