@@ -1,0 +1,88 @@
+// One replica's log, which has a slot for each stamp.
+import ./events { Event, Gap, Source }
+import ./group { View }
+import ./orders { Order }
+import ./sequencer { Packet, Stamp }
+
+// Slots are numbered from 0, and run on from one session to the next.
+pub type Slot = Size
+
+pub type Entry = missing | order(Order) | empty
+
+pub type Log {
+  // The view whose leader began this log.
+  pub readonly view: View = View {},
+  // How many slots that leader took over from earlier views.
+  pub readonly inherited: Size = 0,
+  pub readonly entries: List<Entry> = [],
+  // The first slot of each session.
+  starts: List<Slot> = [0],
+}
+  claim @inherited <= @entries.size
+  // A slot that's recorded as empty stays empty.
+  claim every method { keeps_empties((old self).entries, @entries) }
+
+pub spec fn keeps_empties(before: [Entry], after: [Entry]) -> Bool {
+  before.size <= after.size and every slot in 0..before.size {
+    if before[slot] is :empty { after[slot] is :empty }
+  }
+}
+
+pub spec fn only_fills_gaps(before: [Entry], after: [Entry]) -> Bool {
+  before.size <= after.size
+    and every slot in 0..before.size { before[slot] is :missing or after[slot] == before[slot] }
+}
+
+pub fn Log.new() -> Log { Log {} }
+
+pub fn Log.receive(edit self, packet: Packet, edit events: List<Event>) {
+  slot = @slot_of(packet.stamp()) else return
+  match packet {
+    :stamped(_, request) => @fill(slot, request.order, :switch, edit events)
+    :beacon(_) => @extend_to(slot, edit events)
+  }
+}
+
+// Takes note that there are at least `size` slots.
+pub fn Log.extend_to(edit self, size: Size, edit events: List<Event>) {
+  for slot in @entries.size..size { events.push(:missed(@gap_at(slot))) }
+  @entries.grow_to(size, :missing)
+}
+
+pub fn Log.fill(edit self, slot: Slot, order: Order, source: Source, edit events: List<Event>) {
+  claim only_fills_gaps(old @entries, @entries)
+  claim if (old @entries).get(slot) is none | some(:missing) { @entries[slot] == :order(order) }
+
+  @extend_to(slot, edit events)
+  match @entries.get(slot) {
+    none => @entries.push(:order(order))
+    some(:missing) => {
+      @entries[slot] = :order(order)
+      events.push(:recovered(@gap_at(slot), source))
+    }
+    some(:empty) => events.push(:kept_empty(@gap_at(slot), source))
+    some(:order(_)) => {}
+  }
+}
+
+// This overwrites an order, since a follower may hold one that the leader never got.
+pub fn Log.record_empty(edit self, slot: Slot, edit events: List<Event>) {
+  claim @entries.get(slot) == :empty
+
+  @extend_to(slot + 1, edit events)
+  if @entries[slot] is :empty { return }
+  @entries[slot] = :empty
+  events.push(:recorded_empty(@gap_at(slot)))
+}
+
+// Returns none if the stamp's session hasn't begun in this log, or was closed without it.
+pub fn Log.slot_of(self, stamp: Stamp) -> Slot? {
+  slot = (try @starts.get(stamp.session)) + stamp.number
+  if @starts.get(stamp.session + 1) is some(end) and slot >= end { return none }
+  slot
+}
+
+pub fn Log.gap_at(self, slot: Slot) -> Gap {
+  session = @starts.partition_point(start => start <= slot) - 1
+  Gap { stamp: Stamp { session, number: slot - @starts[session] }, slot }
+}
