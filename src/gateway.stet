@@ -1,0 +1,106 @@
+// The traders' side of the protocol, which sends each order until it's confirmed.
+import ./group { GroupSize, Votes }
+import ./messages { Answer, Placement }
+import ./orders { Fill, Order, OrderId }
+import ./sequencer { Request }
+
+// In ticks. It's long enough for a vote or a handover, so that neither causes needless resends.
+const resend_after = 50
+
+// Only this module can make one, and it holds the answers that justify it.
+pub type Confirmation {
+  pub readonly placement: Placement,
+  pub readonly fills: List<Fill>,
+  pub readonly votes: Votes,
+  pub readonly group_size: GroupSize,
+  pub readonly answers: ProofOnly<List<Answer>>,
+}
+  // More than half of the replicas answered with this order, in this slot and view.
+  claim @votes.flags.size == @group_size and @votes.flags.count(flag => flag) > @group_size / 2
+  claim every id, has_voted in @votes.flags {
+    if has_voted { has_answered(@answers, id, @placement) }
+  }
+  // The view's leader is one of them, and the fills are the leader's.
+  claim @votes.flags.get(@placement.view.leader(@group_size)) == true
+  claim any answer in @answers {
+    is_from_leader(answer, @placement, @group_size) and answer.fills == @fills
+  }
+
+spec fn has_answered(answers: [Answer], id: Int, placement: Placement) -> Bool {
+  any answer in answers { answer.from == id and answer.placement == placement }
+}
+
+spec fn is_from_leader(answer: Answer, placement: Placement, group_size: GroupSize) -> Bool {
+  answer.placement == placement and answer.from == placement.view.leader(group_size)
+}
+
+fn confirm(placement: Placement, answers: [Answer], group_size: GroupSize) -> Confirmation? {
+  var votes = Votes(group_size), leader_fills: List<Fill>? = none
+  for answer in answers {
+    invariant votes.flags.size == group_size
+    invariant every id, has_voted in votes.flags {
+      if has_voted { has_answered(answers, id, placement) }
+    }
+
+    invariant if leader_fills is not none {
+      votes.flags[placement.view.leader(group_size)] and any each in answers {
+        is_from_leader(each, placement, group_size) and each.fills == leader_fills
+      }
+    }
+
+    if answer.placement != placement { continue }
+    votes.add(answer.from)
+    if answer.from == placement.view.leader(group_size) { leader_fills = answer.fills }
+  }
+
+  if not votes.is_majority() { return none }
+  Confirmation {
+    placement,
+    fills: try leader_fills,
+    votes,
+    group_size,
+    answers: proof_only(answers),
+  }
+}
+
+type Pending { order: Order, answers: Map<Placement, List<Answer>> = Map() }
+type Deadline { order: OrderId, due: Int }
+
+pub type Gateway {
+  group_size: GroupSize,
+  pending: Map<OrderId, Pending> = Map(),
+  deadlines: Deque<Deadline> = Deque(),
+}
+
+pub fn Gateway.new(group_size: GroupSize) -> Gateway { Gateway { group_size } }
+
+pub fn Gateway.is_idle(self) -> Bool { @pending.is_empty() }
+
+pub fn Gateway.submit(edit self, order: Order, now: Int) -> Request {
+  @pending[order.id] = Pending { order }
+  @deadlines.push_back(Deadline { order: order.id, due: now + resend_after })
+  Request { order }
+}
+
+pub fn Gateway.receive(edit self, answer: Answer) -> Confirmation? {
+  placement = answer.placement
+  edit pending = @pending.get(placement.order) else return none
+  edit answers = pending.answers.get_or_insert(placement, [])
+  answers.push(answer)
+  confirmation = try confirm(placement, answers, @group_size)
+  _ = @pending.swap_remove(placement.order)
+  confirmation
+}
+
+// Returns the order that's longest overdue. One at a time, resends can't flood a stalled group.
+pub fn Gateway.next_resend(edit self, now: Int) -> Request? {
+  while @deadlines.first() is some(deadline) and deadline.due <= now {
+    id = deadline.order
+    @deadlines.pop_front()
+    pending = @pending.get(id) else continue
+    @deadlines.push_back(Deadline { order: id, due: now + resend_after })
+    return Request { order: pending.order, is_resend: true }
+  }
+
+  none
+}
