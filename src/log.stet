@@ -4,6 +4,9 @@ import ./group { View }
 import ./orders { Order }
 import ./sequencer { Packet, Stamp }
 
+// How many slots a replica works on at once, so that a long outage doesn't flood the network.
+const repair_window = 256
+
 // Slots are numbered from 0, and run on from one session to the next.
 pub type Slot = Size
 
@@ -86,3 +89,6 @@ pub fn Log.gap_at(self, slot: Slot) -> Gap {
   session = @starts.partition_point(start => start <= slot) - 1
   Gap { stamp: Stamp { session, number: slot - @starts[session] }, slot }
 }
+
+// Where the repairs stop for now, if the first unresolved slot is `first`.
+pub fn Log.window_end(self, first: Slot) -> Size { min(first + repair_window, @entries.size) }

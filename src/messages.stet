@@ -1,10 +1,27 @@
 // What replicas send to each other and to the gateway. Any of it may be lost, late or repeated.
+import ./events { Event }
 import ./group { ReplicaId, View }
 import ./log { Slot }
-import ./orders { Fill, OrderId }
+import ./orders { Fill, Order, OrderId }
 
 // Where an order was logged. Two answers match if they have the same placement.
 pub data Placement { order: OrderId, view: View, slot: Slot }
 
 // Only the leader matches orders, so only its answer has fills.
 pub data Answer { from: ReplicaId, placement: Placement, fills: List<Fill>? = none }
+
+pub type Body =
+  | seek(Slot)            // Asks for a copy of a missing packet.
+  | found(Slot, Order)    // The copy.
+  | record_empty(Slot)    // The leader has given up on this slot.
+  | recorded_empty(Slot)  // A follower's vote.
+  | alive                 // The leader is there, but has nothing to tell yet.
+
+pub data Message { from: ReplicaId, to: ReplicaId, view: View, body: Body }
+
+// The rules use no network. They put what they send here, for the caller to deliver.
+pub data Outbox {
+  messages: List<Message> = [],
+  answers: List<Answer> = [],
+  events: List<Event> = [],
+}

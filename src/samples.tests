@@ -1,4 +1,7 @@
 // Values that several modules' tests share.
+import ./group { ReplicaId }
+import ./log { Slot }
+import ./messages { Body, Outbox }
 import ./orders { Order, OrderId }
 import ./sequencer { Packet, Request, Stamp }
 
@@ -10,4 +13,12 @@ pub fn order(id: OrderId) -> Order {
 // A packet whose order's id is its number.
 pub fn packet(number: Size, session: Size = 0) -> Packet {
   :stamped(Stamp { session, number }, Request { order: order(number) })
+}
+
+pub fn sent(out: Outbox) -> List<(ReplicaId, Body)> {
+  out.messages.map(message => (message.to, message.body))
+}
+
+pub fn answered_slots(out: Outbox) -> List<Slot> {
+  out.answers.map(answer => answer.placement.slot)
 }

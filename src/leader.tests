@@ -1,0 +1,56 @@
+import ./orders { Fill }
+import ./samples { answered_slots, order, packet, sent }
+
+// The leader of five, which has missed the packet in slot 1.
+fn leader_with_gap(edit out: Outbox) -> Leader {
+  var leader = Leader(Seat { id: 0, group_size: 5 }, Log())
+  for number in [0, 2, 3] { leader.receive_packet(packet(number), edit out) }
+  leader
+}
+
+fn leader_calling_vote(edit out: Outbox) -> Leader {
+  var leader = leader_with_gap(edit out)
+  for _ in 0..max_searches { leader.on_timer(edit out) }
+  out.messages.clear()
+  leader.on_timer(edit out)
+  leader
+}
+
+test "the leader waits at a gap until a copy comes" {
+  var out = Outbox {}, leader = leader_with_gap(edit out)
+  leader.on_timer(edit out)
+  expect sent(out) == [(1, :seek(1)), (2, :seek(1)), (3, :seek(1)), (4, :seek(1))]
+  expect answered_slots(out) == [0]
+
+  leader.receive(3, :found(1, order(1)), edit out)
+  expect answered_slots(out) == [0, 1, 2, 3]
+  expect out.answers[3].fills == [Fill { maker: order(2), quantity: 1, price: 1.00 }]
+}
+
+test "the leader waits for a majority's votes, and ignores the packet once it has called for them" {
+  var out = Outbox {}, leader = leader_calling_vote(edit out)
+  for _ in 0..2 { leader.receive(4, :recorded_empty(1), edit out) }
+  leader.receive_packet(packet(1), edit out)
+  leader.receive(3, :found(1, order(1)), edit out)
+  expect answered_slots(out) == [0]
+
+  leader.receive(2, :recorded_empty(1), edit out)
+  expect answered_slots(out) == [0, 2, 3]
+  expect out.answers[2].fills == [Fill { maker: order(0), quantity: 1, price: 1.00 }]
+  expect out.events.last() == :agreed_empty(leader.log.gap_at(1), [0, 2, 4])
+}
+
+test "only those who haven't voted are asked again" {
+  var out = Outbox {}, leader = leader_calling_vote(edit out)
+  leader.receive(2, :recorded_empty(1), edit out)
+  out.messages.clear()
+  leader.on_timer(edit out)
+  expect sent(out) == [(1, :record_empty(1)), (3, :record_empty(1)), (4, :record_empty(1))]
+}
+
+test "a follower that seeks a slot is told what the leader has there" {
+  var out = Outbox {}, leader = leader_calling_vote(edit out)
+  out.messages.clear()
+  for slot in [0, 1, 4] { leader.receive(2, :seek(slot), edit out) }
+  expect sent(out) == [(2, :found(0, order(0))), (2, :record_empty(1)), (2, :alive)]
+}
