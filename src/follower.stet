@@ -1,0 +1,69 @@
+// A follower logs each packet and answers the gateway. It asks the leader about its gaps.
+import ./group { Seat }
+import ./log { Log, Slot, keeps_empties }
+import ./messages { Answer, Body, Message, Outbox, Placement }
+import ./sequencer { Packet }
+
+pub type Follower {
+  seat: Seat,
+  pub readonly log: Log,
+  // The first slot that hasn't been answered.
+  next: Slot = 0,
+}
+  claim @next <= @log.entries.size
+  // An answer vouches for every earlier slot too, since the order's trades depend on them.
+  claim every slot in 0..@next { @log.entries[slot] is not :missing }
+  claim every method { keeps_empties((old self).log.entries, @log.entries) }
+
+pub fn Follower.new(seat: Seat, take log: Log) -> Follower { Follower { seat, log } }
+
+pub fn Follower.is_idle(self) -> Bool { @next == @log.entries.size }
+
+pub fn Follower.receive_packet(edit self, packet: Packet, edit out: Outbox) {
+  @log.receive(packet, edit out.events)
+  @answer_orders(edit out)
+}
+
+// Handles a message from the leader.
+pub fn Follower.receive(edit self, body: Body, edit out: Outbox) {
+  match body {
+    :seek(slot) => if @log.entries.get(slot) is some(:order(order)) {
+      @send(:found(slot, order), edit out)
+    }
+    :found(slot, order) => @log.fill(slot, order, :replica(@leader()), edit out.events)
+    :record_empty(slot) => {
+      @log.record_empty(slot, edit out.events)
+      @send(:recorded_empty(slot), edit out)
+    }
+    :alive => {}
+    :recorded_empty(_) => panic("this is only sent to a view's leader")
+  }
+
+  @answer_orders(edit out)
+}
+
+pub fn Follower.on_timer(self, edit out: Outbox) {
+  for slot in @next..@log.window_end(@next) {
+    if @log.entries[slot] is :missing { @send(:seek(slot), edit out) }
+  }
+}
+
+fn Follower.answer_orders(edit self, edit out: Outbox) {
+  while @next < @log.entries.size and @log.entries[@next] is not :missing {
+    if @log.entries[@next] is :order(order) {
+      placement = Placement { order: order.id, view: @log.view, slot: @next }
+      out.answers.push(Answer { from: @seat.id, placement })
+    }
+
+    @next += 1
+  }
+}
+
+fn Follower.leader(self) -> Size { @log.view.leader(@seat.group_size) }
+
+fn Follower.send(self, take body: Body, edit out: Outbox) {
+  // A follower only votes for what it has already recorded.
+  proved require if body is :recorded_empty(slot) { @log.entries.get(slot) == :empty }
+
+  out.messages.push(Message { from: @seat.id, to: @leader(), view: @log.view, body })
+}
