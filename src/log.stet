@@ -1,6 +1,8 @@
 // One replica's log, which has a slot for each stamp.
+part log_merge
+
 import ./events { Event, Gap, Source }
-import ./group { View }
+import ./group { View, Votes, majorities_overlap }
 import ./orders { Order }
 import ./sequencer { Packet, Stamp }
 

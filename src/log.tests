@@ -27,3 +27,29 @@ test "an empty slot stays empty when its packet or a copy turns up" {
   expect log.entries == [:empty]
   expect events[2..] == [:kept_empty(first_gap, :switch), :kept_empty(first_gap, :replica(2))]
 }
+
+fn report(entries: List<Entry>, term: Size = 0) -> Log? { Log { view: View { term }, entries } }
+
+test "a merge takes a majority's logs" {
+  expect Log.merge(View { term: 1 }, [report([]), none, none, report([])]) is none
+}
+
+test "in a merge, a vote beats a copy, a copy fills a gap, and a gap that all share is empty" {
+  one = report([:order(order(0)), :missing, :missing, :order(order(3))])
+  other = report([:empty, :order(order(1))])
+  merged = Log.merge(View { term: 1 }, each([one, none, other], [other, one, none]))
+  expect merged?.entries == [:empty, :order(order(1)), :empty, :order(order(3))]
+}
+
+test "a merge ignores logs from older views, however long they are" {
+  reports = [report([:empty, :order(order(1))]), report([:order(order(0))], term: 1), none]
+  expect Log.merge(View { term: 2 }, reports)?.entries == [:order(order(0))]
+}
+
+test "a new session starts after the merged log, and closes the ones before it" {
+  var log = Log.merge(View { session: 2 }, [report([:order(order(0))])]) else panic("one of one")
+  var events = List<Event>()
+  for session in 0..=2 { log.receive(packet(1, session), edit events) }
+  expect log.entries == [:order(order(0)), :missing, :order(order(1))]
+  expect events == [:missed(Gap { stamp: Stamp { session: 2, number: 0 }, slot: 1 })]
+}

@@ -1,0 +1,143 @@
+// How a new view's log is made from the logs that replicas report.
+part of log
+
+// `reports` has a place for each replica. Returns none until a majority have reported.
+pub fn Log.merge(view: View, reports: [Log?]) -> Log? {
+  claim (result is not none) == reporters(reports).is_majority()
+  claim if result is some(merged) {
+    merged.view == view
+      and merged.inherited == merged.entries.size
+      and not merged.entries.has(:missing)
+  }
+
+  if not reporters(reports).is_majority() { return none }
+
+  // A log from an older view may hold orders and votes that a later leader has overruled.
+  newest = newest_and_longest(reports) else panic("a majority isn't empty")
+  size = newest.entries.size
+  entries = List.filled_by(size, slot => merged_entry(reports, newest.view, slot))
+  var starts = copy newest.starts
+  starts.grow_to(view.session + 1, size)
+  Log { view, inherited: size, entries, starts }
+}
+
+pub fn reporters(reports: [Log?]) -> Votes {
+  Votes { flags: reports.map(report => report is not none) }
+}
+
+fn newest_and_longest(reports: [Log?]) -> read Log? {
+  claim if result is some(best) { reports.has(best) }
+  claim every report in reports {
+    if report is some(log) { result is some(best) and not log.is_ahead_of(best) }
+  }
+
+  var best: read Log? = none
+  for at, report in reports {
+    invariant if best is some(log) { reports.has(log) }
+    invariant every earlier in reports[..at] {
+      if earlier is some(log) { best is some(rival) and not log.is_ahead_of(rival) }
+    }
+
+    log = report else continue
+    if best is some(rival) and not log.is_ahead_of(rival) { continue }
+    best = log
+  }
+
+  best
+}
+
+fn Log.is_ahead_of(self, other: Log) -> Bool {
+  if @view == other.view { @entries.size > other.entries.size } else { @view > other.view }
+}
+
+// One vote for empty beats any number of copies, since that voter may be the only one of a majority
+// to have reported. A slot that no reporter has can't have been confirmed, so it's empty too.
+fn merged_entry(reports: [Log?], newest: View, slot: Slot) -> Entry {
+  claim result is not :missing
+  claim if is_reported(reports, newest, slot, :empty) { result is :empty }
+  claim result is :empty or is_reported(reports, newest, slot, result)
+  claim every order: Order {
+    if result is :empty and is_reported(reports, newest, slot, :order(order)) {
+      is_reported(reports, newest, slot, :empty)
+    }
+  }
+
+  var merged = Entry.empty
+  for report in reports {
+    log = report else continue
+    if log.view != newest { continue }
+    match log.entries.get(slot) {
+      some(:empty) => return :empty
+      some(:order(order)) => merged = :order(order)
+      some(:missing) | none => {}
+    }
+  }
+
+  merged
+}
+
+spec fn is_reported(reports: [Log?], view: View, slot: Slot, entry: Entry) -> Bool {
+  any report in reports {
+    report is some(log) and log.view == view and log.entries.get(slot) == entry
+  }
+}
+
+// A majority had this entry in `view`, those of them who reported still have it, and no reporter
+// has been in a later view.
+spec fn was_held(reports: [Log?], holders: Votes, view: View, slot: Slot, entry: Entry) -> Bool {
+  holders.flags.size == reports.size and holders.is_majority() and every id, report in reports {
+    if report is some(log) {
+      log.view <= view
+        and if holders.flags[id] { log.view == view and log.entries.get(slot) == entry }
+    }
+  }
+}
+
+// A slot that a majority recorded as empty is empty in the next view, whoever reports.
+pub proof fn agreed_empty_survives(
+  reports: [Log?],
+  voters: Votes,
+  view: View,
+  slot: Slot,
+  next: View,
+) {
+  require was_held(reports, voters, view, slot, :empty)
+  claim if Log.merge(next, reports) is some(merged) { merged.entries.get(slot) == :empty }
+
+  if reporters(reports).is_majority() { holder_reports(reports, voters, view, slot, :empty) }
+}
+
+// An order that a majority logged is in the next view, if nobody in its view has anything else
+// there.
+pub proof fn logged_order_survives(
+  reports: [Log?],
+  holders: Votes,
+  view: View,
+  slot: Slot,
+  order: Order,
+  next: View,
+) {
+  require was_held(reports, holders, view, slot, :order(order))
+  require every report in reports {
+    if report is some(log) and log.view == view and log.entries.get(slot) is some(entry) {
+      entry == :missing or entry == :order(order)
+    }
+  }
+
+  claim if Log.merge(next, reports) is some(merged) { merged.entries.get(slot) == :order(order) }
+
+  if reporters(reports).is_majority() {
+    holder_reports(reports, holders, view, slot, :order(order))
+  }
+}
+
+proof fn holder_reports(reports: [Log?], holders: Votes, view: View, slot: Slot, entry: Entry) {
+  require was_held(reports, holders, view, slot, entry), reporters(reports).is_majority()
+  claim is_reported(reports, view, slot, entry)
+  claim newest_and_longest(reports) is some(newest)
+    and newest.view == view
+    and slot < newest.entries.size
+
+  majorities_overlap(holders, reporters(reports))
+  prove is_reported(reports, view, slot, entry)
+}
