@@ -8,14 +8,16 @@ pub type Follower {
   seat: Seat,
   pub readonly log: Log,
   // The first slot that hasn't been answered.
-  next: Slot = 0,
+  next: Slot,
 }
   claim @next <= @log.entries.size
   // An answer vouches for every earlier slot too, since the order's trades depend on them.
   claim every slot in 0..@next { @log.entries[slot] is not :missing }
   claim every method { keeps_empties((old self).log.entries, @log.entries) }
 
-pub fn Follower.new(seat: Seat, take log: Log) -> Follower { Follower { seat, log } }
+pub fn Follower.new(seat: Seat, take log: Log) -> Follower {
+  Follower { seat, next: log.inherited, log }
+}
 
 pub fn Follower.is_idle(self) -> Bool { @next == @log.entries.size }
 
@@ -36,7 +38,9 @@ pub fn Follower.receive(edit self, body: Body, edit out: Outbox) {
       @send(:recorded_empty(slot), edit out)
     }
     :alive => {}
-    :recorded_empty(_) => panic("this is only sent to a view's leader")
+    // Adopting a repeated log would erase the votes that were cast since the first.
+    :invite | :start(_) => @send(:joined, edit out)
+    :recorded_empty(_) | :report(_) | :joined => panic("this is only sent to a view's leader")
   }
 
   @answer_orders(edit out)

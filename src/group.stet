@@ -26,6 +26,10 @@ pub data Votes { flags: List<Bool> }
 
 pub fn Votes.new(group_size: GroupSize) -> Votes { Votes { flags: List.filled(group_size, false) } }
 
+pub fn Votes.everyone(group_size: GroupSize) -> Votes {
+  Votes { flags: List.filled(group_size, true) }
+}
+
 pub fn Seat.own_vote(self) -> Votes {
   var votes = Votes(@group_size)
   votes.add(@id)

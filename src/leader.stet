@@ -12,23 +12,29 @@ const max_searches = 2
 pub type Leader {
   seat: Seat,
   pub readonly log: Log,
+  // Who has adopted this view's log. That's their vote for each empty slot that it inherited.
+  members: Votes,
   // How often a copy has been sought, for each slot that was missing.
   searches: Map<Slot, Int> = Map(),
-  // Who has recorded each empty slot.
+  // Who has recorded each slot that was emptied in this view.
   ballots: Map<Slot, Votes> = Map(),
   // The first slot that hasn't been matched.
   pub readonly next: Slot = 0,
   pub readonly matcher: Matcher = Matcher(),
 }
   claim @next <= @log.entries.size
+  claim @members.flags.size == @seat.group_size
   claim every _, ballot in @ballots { ballot.flags.size == @seat.group_size }
   // The book has been offered the orders before `next`, in their slots' order, and no others.
   claim @matcher.offered == orders_in(@log.entries[..@next])
+  // Nothing is matched until a majority has agreed on what the earlier views left.
+  claim @next == 0 or @members.is_majority()
   // No slot before `next` is an unresolved gap.
   claim every slot in 0..@next {
     match @log.entries[slot] {
       :order(_) => true
-      :empty => @ballots.get(slot) is some(ballot) and ballot.is_majority()
+      :empty =>
+        slot < @log.inherited or (@ballots.get(slot) is some(ballot) and ballot.is_majority())
       :missing => false
     }
   }
@@ -39,9 +45,13 @@ spec fn orders_in(entries: [Entry]) -> [Order] {
   entries.flat_map(entry => if entry is :order(order) { [order] } else { [] })
 }
 
-pub fn Leader.new(seat: Seat, take log: Log) -> Leader { Leader { seat, log } }
+pub fn Leader.new(seat: Seat, take log: Log, take members: Votes) -> Leader {
+  require members.flags.size == seat.group_size
 
-pub fn Leader.is_idle(self) -> Bool { @next == @log.entries.size }
+  Leader { seat, log, members }
+}
+
+pub fn Leader.is_idle(self) -> Bool { @members.is_majority() and @next == @log.entries.size }
 
 pub fn Leader.receive_packet(edit self, packet: Packet, edit out: Outbox) {
   @log.receive(packet, edit out.events)
@@ -53,13 +63,18 @@ pub fn Leader.receive(edit self, from: ReplicaId, body: Body, edit out: Outbox) 
     :seek(slot) => @answer_search(from, slot, edit out)
     :found(slot, order) => @log.fill(slot, order, :replica(from), edit out.events)
     :recorded_empty(slot) => @count_vote(from, slot, edit out)
-    :record_empty(_) | :alive => panic("only a view's leader sends this")
+    :report(_) => @send(from, :start(@log), edit out)
+    :joined => @admit(from, edit out)
+    :record_empty(_) | :alive | :invite | :start(_) => panic("only a view's leader sends this")
   }
 
   @match_orders(edit out)
 }
 
 pub fn Leader.on_timer(edit self, edit out: Outbox) {
+  for id in @members.absentees() { @send(id, :invite, edit out) }
+  if not @members.is_majority() { return }
+
   for slot in @next..@log.window_end(@next) { @work_on(slot, edit out) }
   @match_orders(edit out)
 }
@@ -102,10 +117,23 @@ fn Leader.count_vote(edit self, voter: ReplicaId, slot: Slot, edit out: Outbox) 
   }
 }
 
+fn Leader.admit(edit self, member: ReplicaId, edit out: Outbox) {
+  was_majority = @members.is_majority()
+  @members.add(member)
+  if @members.is_majority() and not was_majority {
+    out.events.push(:established(@log.view, @members.voters()))
+    for slot in 0..@log.inherited {
+      if @log.entries[slot] is :empty {
+        out.events.push(:agreed_empty(@log.gap_at(slot), @members.voters()))
+      }
+    }
+  }
+}
+
 fn Leader.is_resolved(self, slot: Slot) -> Bool {
-  match @log.entries[slot] {
+  @members.is_majority() and match @log.entries[slot] {
     :order(_) => true
-    :empty => @ballots[slot].is_majority()
+    :empty => slot < @log.inherited or @ballots[slot].is_majority()
     :missing => false
   }
 }
@@ -120,7 +148,11 @@ fn Leader.match_next(edit self, edit out: Outbox) {
   if @log.entries[@next] is :order(order) {
     fills = @matcher.offer(order)
     placement = Placement { order: order.id, view: @log.view, slot: @next }
-    out.answers.push(Answer { from: @seat.id, placement, fills })
+
+    // An inherited order only rebuilds the book. If it's still unconfirmed, it will be sent again.
+    if @next >= @log.inherited {
+      out.answers.push(Answer { from: @seat.id, placement, fills })
+    }
   }
 
   @next += 1

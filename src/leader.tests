@@ -1,9 +1,10 @@
+import ./group { View }
 import ./orders { Fill }
 import ./samples { answered_slots, order, packet, sent }
 
 // The leader of five, which has missed the packet in slot 1.
 fn leader_with_gap(edit out: Outbox) -> Leader {
-  var leader = Leader(Seat { id: 0, group_size: 5 }, Log())
+  var leader = Leader(Seat { id: 0, group_size: 5 }, Log(), Votes.everyone(5))
   for number in [0, 2, 3] { leader.receive_packet(packet(number), edit out) }
   leader
 }
@@ -53,4 +54,20 @@ test "a follower that seeks a slot is told what the leader has there" {
   out.messages.clear()
   for slot in [0, 1, 4] { leader.receive(2, :seek(slot), edit out) }
   expect sent(out) == [(2, :found(0, order(0))), (2, :record_empty(1)), (2, :alive)]
+}
+
+test "a new leader matches nothing until a majority has adopted its log" {
+  var out = Outbox {}
+  earlier = leader_with_gap(edit out).log
+  log = Log.merge(View { session: 1 }, [earlier, earlier, none]) else panic("two of three")
+  seat = Seat { id: 0, group_size: 3 }
+  var leader = Leader(seat, log, seat.own_vote())
+  out = Outbox {}
+  leader.receive_packet(packet(0, session: 1), edit out)
+  leader.on_timer(edit out)
+  expect sent(out) == [(1, :invite), (2, :invite)] and leader.next == 0
+
+  leader.receive(2, :joined, edit out)
+  expect answered_slots(out) == [4]
+  expect out.events.last() == :agreed_empty(log.gap_at(1), [0, 2])
 }

@@ -24,6 +24,7 @@ pub type Log {
   starts: List<Slot> = [0],
 }
   claim @inherited <= @entries.size
+  claim every slot in 0..@inherited { @entries[slot] is not :missing }
   // A slot that's recorded as empty stays empty.
   claim every method { keeps_empties((old self).entries, @entries) }
 

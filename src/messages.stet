@@ -1,7 +1,7 @@
 // What replicas send to each other and to the gateway. Any of it may be lost, late or repeated.
 import ./events { Event }
 import ./group { ReplicaId, View }
-import ./log { Slot }
+import ./log { Log, Slot }
 import ./orders { Fill, Order, OrderId }
 
 // Where an order was logged. Two answers match if they have the same placement.
@@ -16,6 +16,10 @@ pub type Body =
   | record_empty(Slot)    // The leader has given up on this slot.
   | recorded_empty(Slot)  // A follower's vote.
   | alive                 // The leader is there, but has nothing to tell yet.
+  | invite                // A new leader asks for a replica's log.
+  | report(Log)           // That log.
+  | start(Log)            // The new view's log.
+  | joined                // A follower has adopted it.
 
 pub data Message { from: ReplicaId, to: ReplicaId, view: View, body: Body }
 

@@ -1,19 +1,21 @@
 // One replica. It reacts to packets, messages and a timer, by the rules of its present role.
 import ./follower { Follower }
-import ./group { Seat }
+import ./group { Seat, View, Votes }
+import ./handover { Handover }
 import ./leader { Leader }
 import ./log { Log }
 import ./messages { Message, Outbox }
 import ./sequencer { Packet }
 
-pub type Role = leading(Leader) | following(Follower)
+pub type Role = leading(Leader) | following(Follower) | changing(Handover)
 
 pub type Replica { pub readonly seat: Seat, pub readonly role: Role }
 
+// Every replica starts in the first view with the same empty log, so that needs no handover.
 pub fn Replica.new(seat: Seat) -> Replica {
   log = Log()
   if log.view.leader(seat.group_size) == seat.id {
-    Replica { seat, role: :leading(Leader(seat, log)) }
+    Replica { seat, role: :leading(Leader(seat, log, Votes.everyone(seat.group_size))) }
   } else {
     Replica { seat, role: :following(Follower(seat, log)) }
   }
@@ -23,27 +25,37 @@ pub fn Replica.log(self) -> read Log {
   match @role {
     :leading(leader) => leader.log
     :following(follower) => follower.log
+    :changing(handover) => handover.log
   }
+}
+
+pub fn Replica.view(self) -> View {
+  if @role is :changing(handover) { handover.view } else { @log().view }
 }
 
 pub fn Replica.is_idle(self) -> Bool {
   match @role {
     :leading(leader) => leader.is_idle()
     :following(follower) => follower.is_idle()
+    :changing(_) => false
   }
 }
 
 pub fn Replica.receive_packet(edit self, packet: Packet, edit out: Outbox) {
-  match edit @role {
-    :leading(leader) => leader.receive_packet(packet, edit out)
-    :following(follower) => follower.receive_packet(packet, edit out)
-  }
+  // After a restart of the switch, the group has to agree on where the old session ended.
+  @advance_to(View { ..@view(), session: packet.stamp().session }, edit out)
+  @deliver(packet, edit out)
 }
 
 pub fn Replica.receive(edit self, message: Message, edit out: Outbox) {
+  if message.view < @view() { return }
+  @advance_to(message.view, edit out)
   match edit @role {
     :leading(leader) => leader.receive(message.from, message.body, edit out)
     :following(follower) => follower.receive(message.body, edit out)
+    :changing(handover) => if handover.receive(message.from, message.body, edit out) is some(log) {
+      @adopt(log, edit out)
+    }
   }
 }
 
@@ -52,5 +64,43 @@ pub fn Replica.on_timer(edit self, edit out: Outbox) {
   match edit @role {
     :leading(leader) => leader.on_timer(edit out)
     :following(follower) => follower.on_timer(edit out)
+    :changing(handover) => if handover.on_timer(edit out) is some(log) { @adopt(log, edit out) }
   }
+}
+
+fn Replica.deliver(edit self, packet: Packet, edit out: Outbox) {
+  match edit @role {
+    :leading(leader) => leader.receive_packet(packet, edit out)
+    :following(follower) => follower.receive_packet(packet, edit out)
+    :changing(handover) => handover.hold(packet)
+  }
+}
+
+// Leaves the present view, if this one is later.
+fn Replica.advance_to(edit self, view: View, edit out: Outbox) {
+  if view <= @view() { return }
+  out.events.push(:began_handover(view))
+  if edit @role is :changing(handover) {
+    handover.skip_to(view)
+  } else {
+    @role = :changing(Handover(@seat, view, @log()))
+  }
+}
+
+fn Replica.adopt(edit self, take log: Log, edit out: Outbox) {
+  :changing(handover) = @role else panic("only a handover gives a new log")
+  held = handover.held
+  view = log.view
+  leader_id = view.leader(@seat.group_size)
+  out.events.push(:adopted(view))
+  if leader_id == @seat.id {
+    var leader = Leader(@seat, log, Votes(@seat.group_size))
+    leader.receive(@seat.id, :joined, edit out)
+    @role = :leading(leader)
+  } else {
+    @role = :following(Follower(@seat, log))
+    out.messages.push(Message { from: @seat.id, to: leader_id, view, body: :joined })
+  }
+
+  for packet in held { @deliver(packet, edit out) }
 }

@@ -1,4 +1,4 @@
-import ./samples { answered_slots, packet }
+import ./samples { answered_slots, order, packet }
 
 test "a replica that misses nothing answers at once, and sends no message" {
   var replica = Replica(Seat { id: each(0, 1), group_size: 3 }), out = Outbox {}
@@ -9,4 +9,41 @@ test "a replica that misses nothing answers at once, and sends no message" {
   }
 
   expect out.messages.is_empty() and out.events.is_empty()
+}
+
+type Trio { replicas: List<Replica>, out: Outbox = Outbox {} }
+
+fn Trio.new() -> Trio {
+  Trio { replicas: List.filled_by(3, id => Replica(Seat { id, group_size: 3 })) }
+}
+
+fn Trio.send(edit self, packet: Packet, ids: [Size]) {
+  for id in ids { @replicas[id].receive_packet(packet, edit @out) }
+}
+
+// Lets these replicas talk for a while. The others hear nothing.
+fn Trio.run(edit self, ids: [Size]) {
+  for _ in 0..30 {
+    for id in ids { @replicas[id].on_timer(edit @out) }
+    while @out.messages.pop() is some(message) {
+      if ids.has(message.to) { @replicas[message.to].receive(message, edit @out) }
+    }
+  }
+}
+
+test "a restart keeps what the majority logged, and the packet that announced it" {
+  var trio = Trio()
+  trio.send(packet(1), [1])
+  trio.send(packet(2), [2])
+  trio.send(packet(0, session: 1), [0, 1])
+  trio.run([0, 1])
+  expect answered_slots(trio.out) == [2, 2]
+
+  // The third replica joins late, and then the old session's packets turn up.
+  trio.run([0, 1, 2])
+  for number in 0..3 { trio.send(packet(number), [0, 1, 2]) }
+  for replica in trio.replicas {
+    expect replica.log().entries == [:empty, :order(order(1)), :order(order(0))]
+    expect replica.is_idle()
+  }
 }

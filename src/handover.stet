@@ -1,0 +1,64 @@
+// A replica between two views. Its log is frozen while the new view's leader gathers a majority's.
+import ./group { ReplicaId, Seat, View }
+import ./log { Log, reporters }
+import ./messages { Body, Message, Outbox }
+import ./sequencer { Packet }
+
+pub type Handover {
+  seat: Seat,
+  // The view that's being joined.
+  pub readonly view: View,
+  pub readonly log: Log,
+  // Packets to be logged when the view begins. Dropping them would turn each into a gap.
+  pub readonly held: List<Packet> = [],
+  // The logs that were reported for this view. Only its leader gets any.
+  reports: List<Log?>,
+}
+  // A replica can't vote or answer in the old view after it has reported what it did there.
+  claim every method { @log == (old self).log }
+
+pub fn Handover.new(seat: Seat, view: View, take log: Log) -> Handover {
+  Handover { seat, view, log, reports: List.filled(seat.group_size, none) }
+}
+
+// Gives up on this view, for a later one.
+pub fn Handover.skip_to(edit self, view: View) {
+  @view = view
+  for edit report in @reports { report = none }
+}
+
+pub fn Handover.hold(edit self, packet: Packet) { @held.push(packet) }
+
+// Returns the new view's log, once that's known.
+pub fn Handover.receive(edit self, from: ReplicaId, body: Body, edit out: Outbox) -> Log? {
+  match body {
+    :invite => @send(from, :report(@log), edit out)
+    :report(log) => {
+      @reports[from] = log
+      return @try_merge()
+    }
+    :start(log) => return log
+    // The view has begun without this replica. Its leader will ask again if it needs to.
+    :seek(_) | :found(_, _) | :record_empty(_) | :recorded_empty(_) | :alive | :joined => {}
+  }
+
+  none
+}
+
+// Returns the new view's log if this replica is a majority by itself.
+pub fn Handover.on_timer(edit self, edit out: Outbox) -> Log? {
+  if @view.leader(@seat.group_size) != @seat.id { return none }
+
+  merged = @try_merge()
+  for id in reporters(@reports).absentees() { @send(id, :invite, edit out) }
+  merged
+}
+
+fn Handover.try_merge(edit self) -> Log? {
+  if @reports[@seat.id] is none { @reports[@seat.id] = @log }
+  Log.merge(@view, @reports)
+}
+
+fn Handover.send(self, to: ReplicaId, take body: Body, edit out: Outbox) {
+  out.messages.push(Message { from: @seat.id, to, view: @view, body })
+}
