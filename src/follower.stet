@@ -9,6 +9,8 @@ pub type Follower {
   pub readonly log: Log,
   // The first slot that hasn't been answered.
   next: Slot,
+  // An order had to be sent again since the leader was last heard. This stands in for heartbeats.
+  has_doubts: Bool = false,
 }
   claim @next <= @log.entries.size
   // An answer vouches for every earlier slot too, since the order's trades depend on them.
@@ -19,15 +21,17 @@ pub fn Follower.new(seat: Seat, take log: Log) -> Follower {
   Follower { seat, next: log.inherited, log }
 }
 
-pub fn Follower.is_idle(self) -> Bool { @next == @log.entries.size }
+pub fn Follower.is_idle(self) -> Bool { @next == @log.entries.size and not @has_doubts }
 
 pub fn Follower.receive_packet(edit self, packet: Packet, edit out: Outbox) {
+  if packet is :stamped(_, request) and request.is_resend { @has_doubts = true }
   @log.receive(packet, edit out.events)
   @answer_orders(edit out)
 }
 
 // Handles a message from the leader.
 pub fn Follower.receive(edit self, body: Body, edit out: Outbox) {
+  @has_doubts = false
   match body {
     :seek(slot) => if @log.entries.get(slot) is some(:order(order)) {
       @send(:found(slot, order), edit out)
@@ -40,13 +44,15 @@ pub fn Follower.receive(edit self, body: Body, edit out: Outbox) {
     :alive => {}
     // Adopting a repeated log would erase the votes that were cast since the first.
     :invite | :start(_) => @send(:joined, edit out)
-    :recorded_empty(_) | :report(_) | :joined => panic("this is only sent to a view's leader")
+    :recorded_empty(_) | :probe | :report(_) | :joined =>
+      panic("this is only sent to a view's leader")
   }
 
   @answer_orders(edit out)
 }
 
 pub fn Follower.on_timer(self, edit out: Outbox) {
+  if @has_doubts { @send(:probe, edit out) }
   for slot in @next..@log.window_end(@next) {
     if @log.entries[slot] is :missing { @send(:seek(slot), edit out) }
   }

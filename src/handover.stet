@@ -38,6 +38,7 @@ pub fn Handover.receive(edit self, from: ReplicaId, body: Body, edit out: Outbox
       return @try_merge()
     }
     :start(log) => return log
+    :probe => {}
     // The view has begun without this replica. Its leader will ask again if it needs to.
     :seek(_) | :found(_, _) | :record_empty(_) | :recorded_empty(_) | :alive | :joined => {}
   }
@@ -47,7 +48,12 @@ pub fn Handover.receive(edit self, from: ReplicaId, body: Body, edit out: Outbox
 
 // Returns the new view's log if this replica is a majority by itself.
 pub fn Handover.on_timer(edit self, edit out: Outbox) -> Log? {
-  if @view.leader(@seat.group_size) != @seat.id { return none }
+  leader = @view.leader(@seat.group_size)
+  if leader != @seat.id {
+    // This tells it that the view is its to lead.
+    @send(leader, :probe, edit out)
+    return none
+  }
 
   merged = @try_merge()
   for id in reporters(@reports).absentees() { @send(id, :invite, edit out) }

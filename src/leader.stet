@@ -63,6 +63,7 @@ pub fn Leader.receive(edit self, from: ReplicaId, body: Body, edit out: Outbox) 
     :seek(slot) => @answer_search(from, slot, edit out)
     :found(slot, order) => @log.fill(slot, order, :replica(from), edit out.events)
     :recorded_empty(slot) => @count_vote(from, slot, edit out)
+    :probe => @send(from, :alive, edit out)
     :report(_) => @send(from, :start(@log), edit out)
     :joined => @admit(from, edit out)
     :record_empty(_) | :alive | :invite | :start(_) => panic("only a view's leader sends this")

@@ -15,6 +15,7 @@ pub type Body =
   | found(Slot, Order)    // The copy.
   | record_empty(Slot)    // The leader has given up on this slot.
   | recorded_empty(Slot)  // A follower's vote.
+  | probe                 // Asks whether the leader is there.
   | alive                 // The leader is there, but has nothing to tell yet.
   | invite                // A new leader asks for a replica's log.
   | report(Log)           // That log.

@@ -3,13 +3,23 @@ import ./follower { Follower }
 import ./group { Seat, View, Votes }
 import ./handover { Handover }
 import ./leader { Leader }
-import ./log { Log }
+import ./log { Log, keeps_empties }
 import ./messages { Message, Outbox }
 import ./sequencer { Packet }
 
+// How many timers a replica waits for a silent leader, or a handover, before it tries the next one.
+const patience = 10
+
 pub type Role = leading(Leader) | following(Follower) | changing(Handover)
 
-pub type Replica { pub readonly seat: Seat, pub readonly role: Role }
+pub type Replica { pub readonly seat: Seat, pub readonly role: Role, timers_waited: Size = 0 }
+  claim if @role is :changing(handover) { handover.view > handover.log.view }
+  // A replica never goes back to a view that it has left.
+  claim every method { @view() >= (old self).view() }
+  // Nothing but a later view's log can replace a slot that it has recorded as empty.
+  claim every method {
+    @log().view > (old self).log().view or keeps_empties((old self).log().entries, @log().entries)
+  }
 
 // Every replica starts in the first view with the same empty log, so that needs no handover.
 pub fn Replica.new(seat: Seat) -> Replica {
@@ -52,7 +62,10 @@ pub fn Replica.receive(edit self, message: Message, edit out: Outbox) {
   @advance_to(message.view, edit out)
   match edit @role {
     :leading(leader) => leader.receive(message.from, message.body, edit out)
-    :following(follower) => follower.receive(message.body, edit out)
+    :following(follower) => {
+      follower.receive(message.body, edit out)
+      @timers_waited = 0
+    }
     :changing(handover) => if handover.receive(message.from, message.body, edit out) is some(log) {
       @adopt(log, edit out)
     }
@@ -61,6 +74,12 @@ pub fn Replica.receive(edit self, message: Message, edit out: Outbox) {
 
 // Call this regularly, at intervals that are longer than a round trip.
 pub fn Replica.on_timer(edit self, edit out: Outbox) {
+  is_waiting = @role is not :leading(_) and not @is_idle()
+  @timers_waited = if is_waiting { @timers_waited + 1 } else { 0 }
+  if @timers_waited > patience {
+    @advance_to(View { ..@view(), term: @view().term + 1 }, edit out)
+  }
+
   match edit @role {
     :leading(leader) => leader.on_timer(edit out)
     :following(follower) => follower.on_timer(edit out)
@@ -79,6 +98,7 @@ fn Replica.deliver(edit self, packet: Packet, edit out: Outbox) {
 // Leaves the present view, if this one is later.
 fn Replica.advance_to(edit self, view: View, edit out: Outbox) {
   if view <= @view() { return }
+  @timers_waited = 0
   out.events.push(:began_handover(view))
   if edit @role is :changing(handover) {
     handover.skip_to(view)
@@ -88,10 +108,13 @@ fn Replica.advance_to(edit self, view: View, edit out: Outbox) {
 }
 
 fn Replica.adopt(edit self, take log: Log, edit out: Outbox) {
+  require log.view == @view()
+
   :changing(handover) = @role else panic("only a handover gives a new log")
   held = handover.held
   view = log.view
   leader_id = view.leader(@seat.group_size)
+  @timers_waited = 0
   out.events.push(:adopted(view))
   if leader_id == @seat.id {
     var leader = Leader(@seat, log, Votes(@seat.group_size))

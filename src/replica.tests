@@ -1,4 +1,5 @@
 import ./samples { answered_slots, order, packet }
+import ./sequencer { Request, Stamp }
 
 test "a replica that misses nothing answers at once, and sends no message" {
   var replica = Replica(Seat { id: each(0, 1), group_size: 3 }), out = Outbox {}
@@ -46,4 +47,29 @@ test "a restart keeps what the majority logged, and the packet that announced it
     expect replica.log().entries == [:empty, :order(order(1)), :order(order(0))]
     expect replica.is_idle()
   }
+}
+
+test "a slot that was voted empty stays empty under a new leader who holds its packet" {
+  var trio = Trio()
+  trio.send(packet(0), [1])
+  trio.send(packet(1), [0, 1, 2])
+  trio.run([0, 2])
+  expect trio.replicas[1].log().entries[0] == :order(order(0))
+
+  // Replica 2 has a gap, and the leader doesn't answer.
+  trio.send(packet(2), [1])
+  trio.send(packet(3), [1, 2])
+  trio.run([1, 2])
+  expect trio.replicas[1].role is :leading(leader) and leader.next == 4
+  expect trio.replicas[1].log().entries
+    == [:empty, :order(order(1)), :order(order(2)), :order(order(3))]
+}
+
+test "a resent order makes the followers replace the leader only if it's silent" {
+  is_silent = each(false, true)
+  term = if is_silent { 1 } else { 0 }
+  var trio = Trio()
+  trio.send(:stamped(Stamp {}, Request { order: order(0), is_resend: true }), [1, 2])
+  if is_silent { trio.run([1, 2]) } else { trio.run([0, 1, 2]) }
+  expect trio.replicas[1..].all(replica => replica.view().term == term and replica.is_idle())
 }
