@@ -1,6 +1,7 @@
 // What traders ask for, and what they get.
 
-pub type Price = Decimal(2) where it > 0
+pub type Money = Decimal(2)
+pub type Price = Money where it > 0
 pub type Quantity = Int where it >= 1
 pub type Side = buy | sell
 

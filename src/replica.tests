@@ -73,3 +73,26 @@ test "a resent order makes the followers replace the leader only if it's silent"
   if is_silent { trio.run([1, 2]) } else { trio.run([0, 1, 2]) }
   expect trio.replicas[1..].all(replica => replica.view().term == term and replica.is_idle())
 }
+
+test "a copy from an old view can't fill a slot that the new session has reused" {
+  var trio = Trio()
+  trio.send(packet(1, session: 1), [0, 1, 2])
+  trio.send(packet(0, session: 1), [0])
+  trio.run([0, 1, 2])
+  before = copy trio.replicas[1].log()
+  trio.replicas[1].receive(
+    Message { from: 0, to: 1, view: View {}, body: :found(2, order(9)) },
+    edit trio.out,
+  )
+  expect trio.replicas[1].log() == before
+}
+
+test "a report for an abandoned view doesn't count toward a later one" {
+  var replica = Replica(Seat { id: 1, group_size: 5 }), out = Outbox {}
+  for (from, term) in [(2, 1), (3, 6), (2, 6)] {
+    expect replica.role is not :leading(_)
+    replica.receive(Message { from, to: 1, view: View { term }, body: :report(Log()) }, edit out)
+  }
+
+  expect replica.role is :leading(_)
+}

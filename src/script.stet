@@ -1,0 +1,127 @@
+// Reads the script that the command plays. README.md describes its lines.
+import ./group { GroupSize, ReplicaId }
+import ./network { Percent }
+import ./orders { Money, Order, Price, Quantity, Side }
+
+// These keep a slip of the finger from taking hours, or all of the memory. See NOTES.md.
+const max_replicas = 999
+const max_ticks = 1_000_000
+
+// What happens to an order's first packet on its way to one replica.
+pub type Fault = lost | delayed(ticks: Size)
+
+pub type Step =
+  | submit(Order, faults: Map<ReplicaId, Fault>)
+  | wait(ticks: Size)
+  | restart
+  | stop(List<ReplicaId>)
+  | resume(List<ReplicaId>)
+  | loss(Percent)
+  | jitter(ticks: Size)
+
+// An order's id is its position in `orders`.
+pub data Script { group_size: GroupSize = 3, steps: List<Step> = [], orders: List<Order> = [] }
+
+pub table Problem | message: LogLine {
+  unknown_step    | "expected buy, sell, wait, restart, stop, resume, loss, jitter or replicas"
+  bad_order       | "expected an order such as `buy 100 at 10.25`"
+  bad_quantity    | "a quantity is a whole number above 0"
+  bad_price       | "a price is above 0, with at most two decimal places"
+  bad_fault       | "expected a fault such as `lose r1 r2` or `delay all by 20`"
+  two_faults      | "a packet can have only one fault for each replica"
+  bad_replica     | "expected `all`, or replicas of this group such as `r1 r2`"
+  bad_ticks       | "expected a number of ticks from 0 to 1000000"
+  bad_percent     | "expected a percentage from 0% to 100%"
+  bad_restart     | "expected nothing after `restart`"
+  bad_group_size  | "expected a number of replicas from 1 to 999"
+  late_group_size | "`replicas` has to come before the other steps"
+}
+
+pub data BadLine { number: Int, problem: Problem }
+
+pub fn parse(text: Str) -> Script {
+  var script = Script {}
+  for index, line in text.lines() {
+    (step, _comment) = line.cut('#')
+    script.add_line(step.trim()) catch problem { fail BadLine { number: index + 1, problem } }
+  }
+
+  script
+}
+
+fn Script.add_line(edit self, line: Str) {
+  words = line.words().list()
+  verb = words.first() else return
+  rest = line.trim_prefix(verb).trim()
+  if verb == "replicas" {
+    if not @steps.is_empty() { fail Problem.late_group_size }
+    @group_size = number_in(rest, 1, max_replicas) else fail Problem.bad_group_size
+    return
+  }
+
+  step: Step = match verb {
+    "buy" => @read_order(:buy, rest)
+    "sell" => @read_order(:sell, rest)
+    "wait" => :wait(read_ticks(rest))
+    "restart" => if rest.is_empty() { :restart } else { fail Problem.bad_restart }
+    "stop" => :stop(@read_replicas(words[1..]))
+    "resume" => :resume(@read_replicas(words[1..]))
+    "loss" => :loss(read_percent(rest) else fail Problem.bad_percent)
+    "jitter" => :jitter(read_ticks(rest))
+    else => fail Problem.unknown_step
+  }
+
+  @steps.push(step)
+}
+
+// Reads text such as "100 at 10.25, lose r1, delay r2 r3 by 20".
+fn Script.read_order(edit self, side: Side, text: Str) -> Step {
+  clauses = text.split(',').list()
+  [shares, "at", price] = clauses[0].words().list() else fail Problem.bad_order
+  quantity: Quantity = number_in(shares, 1, Int.max_value()) else fail Problem.bad_quantity
+  limit = read_price(price) else fail Problem.bad_price
+
+  var faults = Map<ReplicaId, Fault>()
+  for clause in clauses[1..] {
+    (ids, fault) = @read_fault(clause.words().list())
+    for id in ids {
+      if faults.put(id, fault) is not none { fail Problem.two_faults }
+    }
+  }
+
+  order = Order { id: @orders.size, side, quantity, limit }
+  @orders.push(order)
+  :submit(order, faults)
+}
+
+fn Script.read_fault(self, words: [Str]) -> (List<ReplicaId>, Fault) {
+  match words {
+    ["lose", ..] => (@read_replicas(words[1..]), :lost)
+    ["delay", .., "by", ticks] =>
+      (@read_replicas(words[1..words.size - 2]), :delayed(read_ticks(ticks)))
+    else => fail Problem.bad_fault
+  }
+}
+
+fn Script.read_replicas(self, names: [Str]) -> List<ReplicaId> {
+  match names {
+    [] => fail Problem.bad_replica
+    ["all"] => List.filled_by(@group_size, id => id)
+    else => names.map(name => @replica_named(name) else fail Problem.bad_replica)
+  }
+}
+
+fn Script.replica_named(self, name: Str) -> ReplicaId? {
+  (try number_in(try name.strip_prefix("r"), 1, @group_size)) - 1
+}
+
+fn read_price(text: Str) -> Price? { Price.of(try Money.read(text)) }
+
+fn read_ticks(text: Str) -> Size { number_in(text, 0, max_ticks) else fail Problem.bad_ticks }
+
+fn read_percent(text: Str) -> Percent? { try number_in(try text.strip_suffix("%"), 0, 100) }
+
+fn number_in(text: Str, low: Int, high: Int) -> Int? {
+  number = try text.to_int()
+  if low <= number <= high { number } else { none }
+}

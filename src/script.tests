@@ -1,0 +1,60 @@
+test "every kind of line is read" {
+  script = parse("""
+    replicas 5  # a comment
+
+    sell 7 at 10.5, lose r1 r5 ,delay r2 by 20
+      wait 3\r
+    restart
+    stop r2
+    resume all
+    loss 15%
+    jitter 2
+    buy 1 at 3
+    """)
+  ask = Order { id: 0, side: :sell, quantity: 7, limit: 10.50 }
+  bid = Order { id: 1, side: :buy, quantity: 1, limit: 3.00 }
+  expect script.group_size == 5 and script.orders == [ask, bid]
+  expect script.steps == [
+    :submit(ask, Map.of_pairs([(0, :lost), (4, :lost), (1, :delayed(20))])),
+    :wait(3),
+    :restart,
+    :stop([1]),
+    :resume([0, 1, 2, 3, 4]),
+    :loss(15),
+    :jitter(2),
+    :submit(bid, Map()),
+  ]
+}
+
+fn problem_with(text: Str) -> Problem? {
+  _ = parse(text) catch bad { return bad.problem }
+  none
+}
+
+test problem_with {
+  ""                                    => none
+  "hold 1 at 2"                         => :unknown_step
+  "buy"                                 => :bad_order
+  "buy 1 at 2 lose r1"                  => :bad_order
+  "buy 0 at 2"                          => :bad_quantity
+  "buy 9223372036854775808 at 2"        => :bad_quantity
+  "buy 1 at 0"                          => :bad_price
+  "buy 1 at -1"                         => :bad_price
+  "buy 1 at 1.005"                      => :bad_price
+  "buy 1 at 92233720368547758.08"       => :bad_price
+  "buy 1 at 2,"                         => :bad_fault
+  "buy 1 at 2, delay r1"                => :bad_fault
+  "buy 1 at 2, delay by 3"              => :bad_replica
+  "buy 1 at 2, lose r4"                 => :bad_replica
+  "buy 1 at 2, lose all, delay r1 by 3" => :two_faults
+  "stop r0"                             => :bad_replica
+  "wait -1"                             => :bad_ticks
+  "wait 1000001"                        => :bad_ticks
+  "loss 5"                              => :bad_percent
+  "loss 101%"                           => :bad_percent
+  "restart r1"                          => :bad_restart
+  "replicas 0"                          => :bad_group_size
+  "replicas 1000"                       => :bad_group_size
+}
+
+expect parse("stop r3\n\nreplicas 2") fails BadLine { number: 3, problem: :late_group_size }
