@@ -41,7 +41,7 @@ pub fn Follower.receive(edit self, body: Body, edit out: Outbox) {
       @log.record_empty(slot, edit out.events)
       @send(:recorded_empty(slot), edit out)
     }
-    :alive => {}
+    :alive | :outdated => {}
     // Adopting a repeated log would erase the votes that were cast since the first.
     :invite | :start(_) => @send(:joined, edit out)
     :recorded_empty(_) | :probe | :report(_) | :joined =>

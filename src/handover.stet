@@ -38,7 +38,7 @@ pub fn Handover.receive(edit self, from: ReplicaId, body: Body, edit out: Outbox
       return @try_merge()
     }
     :start(log) => return log
-    :probe => {}
+    :probe | :outdated => {}
     // The view has begun without this replica. Its leader will ask again if it needs to.
     :seek(_) | :found(_, _) | :record_empty(_) | :recorded_empty(_) | :alive | :joined => {}
   }

@@ -66,6 +66,7 @@ pub fn Leader.receive(edit self, from: ReplicaId, body: Body, edit out: Outbox) 
     :probe => @send(from, :alive, edit out)
     :report(_) => @send(from, :start(@log), edit out)
     :joined => @admit(from, edit out)
+    :outdated => {}
     :record_empty(_) | :alive | :invite | :start(_) => panic("only a view's leader sends this")
   }
 

@@ -21,6 +21,7 @@ pub type Body =
   | report(Log)           // That log.
   | start(Log)            // The new view's log.
   | joined                // A follower has adopted it.
+  | outdated              // Answers a message from a view that the sender has left.
 
 pub data Message { from: ReplicaId, to: ReplicaId, view: View, body: Body }
 

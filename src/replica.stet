@@ -1,10 +1,10 @@
 // One replica. It reacts to packets, messages and a timer, by the rules of its present role.
 import ./follower { Follower }
-import ./group { Seat, View, Votes }
+import ./group { ReplicaId, Seat, View, Votes }
 import ./handover { Handover }
 import ./leader { Leader }
 import ./log { Log, keeps_empties }
-import ./messages { Message, Outbox }
+import ./messages { Body, Message, Outbox }
 import ./sequencer { Packet }
 
 // How many timers a replica waits for a silent leader, or a handover, before it tries the next one.
@@ -58,8 +58,15 @@ pub fn Replica.receive_packet(edit self, packet: Packet, edit out: Outbox) {
 }
 
 pub fn Replica.receive(edit self, message: Message, edit out: Outbox) {
-  if message.view < @view() { return }
+  if message.view < @view() {
+    // Without this, a leader that was replaced while it was stopped could wait for votes forever.
+    @send(message.from, :outdated, edit out)
+    return
+  }
+
   @advance_to(message.view, edit out)
+  if message.body is :outdated { return }
+
   match edit @role {
     :leading(leader) => leader.receive(message.from, message.body, edit out)
     :following(follower) => {
@@ -122,8 +129,12 @@ fn Replica.adopt(edit self, take log: Log, edit out: Outbox) {
     @role = :leading(leader)
   } else {
     @role = :following(Follower(@seat, log))
-    out.messages.push(Message { from: @seat.id, to: leader_id, view, body: :joined })
+    @send(leader_id, :joined, edit out)
   }
 
   for packet in held { @deliver(packet, edit out) }
+}
+
+fn Replica.send(self, to: ReplicaId, take body: Body, edit out: Outbox) {
+  out.messages.push(Message { from: @seat.id, to, view: @view(), body })
 }

@@ -96,3 +96,11 @@ test "a report for an abandoned view doesn't count toward a later one" {
 
   expect replica.role is :leading(_)
 }
+
+test "a replaced leader finds out, even if the new one is silent" {
+  var trio = Trio()
+  trio.send(packet(1), [0, 1, 2])
+  trio.run([1, 2])
+  trio.run([0, 2])
+  expect trio.replicas[0].role is :following(_) and trio.replicas[0].is_idle()
+}
