@@ -102,12 +102,11 @@ fn World.broadcast(edit self, packet: Packet) {
 }
 
 fn World.act(edit self, id: ReplicaId, step: fn(edit Replica, edit Outbox)) {
+  view = @replicas[id].log().view
   var out = Outbox {}
   step(edit @replicas[id], edit out)
   @referee.observe(@replicas[id])
-  if out.events.any(event => event is :adopted(_)) {
-    @referee.check_nothing_is_undone(@replicas[id])
-  }
+  if @replicas[id].log().view != view { @referee.check_nothing_is_undone(@replicas[id]) }
 
   for message in out.messages { @in_flight.push(:message(message)) }
   for answer in out.answers { @in_flight.push(:answer(answer)) }

@@ -115,7 +115,7 @@ fn Leader.count_vote(edit self, voter: ReplicaId, slot: Slot, edit out: Outbox) 
   if ballot.is_majority() { return }
   ballot.add(voter)
   if ballot.is_majority() {
-    out.events.push(:agreed_empty(@log.gap_at(slot), ballot.voters()))
+    out.events.push(:agreed_empty(@log.stamp_of(slot), ballot.voters()))
   }
 }
 
@@ -123,10 +123,10 @@ fn Leader.admit(edit self, member: ReplicaId, edit out: Outbox) {
   was_majority = @members.is_majority()
   @members.add(member)
   if @members.is_majority() and not was_majority {
-    out.events.push(:established(@log.view, @members.voters()))
+    out.events.push(:established(@log.view))
     for slot in 0..@log.inherited {
       if @log.entries[slot] is :empty {
-        out.events.push(:agreed_empty(@log.gap_at(slot), @members.voters()))
+        out.events.push(:agreed_empty(@log.stamp_of(slot), @members.voters()))
       }
     }
   }

@@ -38,7 +38,7 @@ test "the leader waits for a majority's votes, and ignores the packet once it ha
   leader.receive(2, :recorded_empty(1), edit out)
   expect answered_slots(out) == [0, 2, 3]
   expect out.answers[2].fills == [Fill { maker: order(0), quantity: 1, price: 1.00 }]
-  expect out.events.last() == :agreed_empty(leader.log.gap_at(1), [0, 2, 4])
+  expect out.events.last() == :agreed_empty(leader.log.stamp_of(1), [0, 2, 4])
 }
 
 test "only those who haven't voted are asked again" {
@@ -69,5 +69,5 @@ test "a new leader matches nothing until a majority has adopted its log" {
 
   leader.receive(2, :joined, edit out)
   expect answered_slots(out) == [4]
-  expect out.events.last() == :agreed_empty(log.gap_at(1), [0, 2])
+  expect out.events.last() == :agreed_empty(log.stamp_of(1), [0, 2])
 }

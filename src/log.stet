@@ -1,7 +1,7 @@
 // One replica's log, which has a slot for each stamp.
 part log_merge
 
-import ./events { Event, Gap, Source }
+import ./events { Event, Source }
 import ./group { View, Votes, majorities_overlap }
 import ./orders { Order }
 import ./sequencer { Packet, Stamp }
@@ -51,7 +51,7 @@ pub fn Log.receive(edit self, packet: Packet, edit events: List<Event>) {
 
 // Takes note that there are at least `size` slots.
 pub fn Log.extend_to(edit self, size: Size, edit events: List<Event>) {
-  for slot in @entries.size..size { events.push(:missed(@gap_at(slot))) }
+  for slot in @entries.size..size { events.push(:missed(@stamp_of(slot))) }
   @entries.grow_to(size, :missing)
 }
 
@@ -64,9 +64,9 @@ pub fn Log.fill(edit self, slot: Slot, order: Order, source: Source, edit events
     none => @entries.push(:order(order))
     some(:missing) => {
       @entries[slot] = :order(order)
-      events.push(:recovered(@gap_at(slot), source))
+      events.push(:recovered(@stamp_of(slot), source))
     }
-    some(:empty) => events.push(:kept_empty(@gap_at(slot), source))
+    some(:empty) => events.push(:kept_empty(@stamp_of(slot)))
     some(:order(_)) => {}
   }
 }
@@ -76,9 +76,7 @@ pub fn Log.record_empty(edit self, slot: Slot, edit events: List<Event>) {
   claim @entries.get(slot) == :empty
 
   @extend_to(slot + 1, edit events)
-  if @entries[slot] is :empty { return }
   @entries[slot] = :empty
-  events.push(:recorded_empty(@gap_at(slot)))
 }
 
 // Returns none if the stamp's session hasn't begun in this log, or was closed without it.
@@ -88,9 +86,9 @@ pub fn Log.slot_of(self, stamp: Stamp) -> Slot? {
   slot
 }
 
-pub fn Log.gap_at(self, slot: Slot) -> Gap {
+pub fn Log.stamp_of(self, slot: Slot) -> Stamp {
   session = @starts.partition_point(start => start <= slot) - 1
-  Gap { stamp: Stamp { session, number: slot - @starts[session] }, slot }
+  Stamp { session, number: slot - @starts[session] }
 }
 
 // Where the repairs stop for now, if the first unresolved slot is `first`.

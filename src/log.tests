@@ -1,6 +1,6 @@
 import ./samples { order, packet }
 
-const first_gap = Gap { stamp: Stamp {}, slot: 0 }
+const first_gap = Stamp {}
 
 test "a skipped number leaves a gap, which its packet fills" {
   var log = Log(), events = List<Event>()
@@ -25,7 +25,7 @@ test "an empty slot stays empty when its packet or a copy turns up" {
   log.receive(packet(0), edit events)
   log.fill(0, order(0), :replica(2), edit events)
   expect log.entries == [:empty]
-  expect events[2..] == [:kept_empty(first_gap, :switch), :kept_empty(first_gap, :replica(2))]
+  expect events == [:missed(first_gap), :kept_empty(first_gap), :kept_empty(first_gap)]
 }
 
 fn report(entries: List<Entry>, term: Size = 0) -> Log? { Log { view: View { term }, entries } }
@@ -51,5 +51,5 @@ test "a new session starts after the merged log, and closes the ones before it" 
   var events = List<Event>()
   for session in 0..=2 { log.receive(packet(1, session), edit events) }
   expect log.entries == [:order(order(0)), :missing, :order(order(1))]
-  expect events == [:missed(Gap { stamp: Stamp { session: 2, number: 0 }, slot: 1 })]
+  expect events == [:missed(Stamp { session: 2, number: 0 })]
 }

@@ -23,6 +23,8 @@ pub fn Network.new(seed: Int) -> Network { Network { rng: random.new(seed) } }
 
 pub fn Network.is_empty(self) -> Bool { @in_flight.is_empty() }
 
+pub fn Network.last_due(self) -> Int? { @in_flight.unordered().map(item => item.due).max() }
+
 pub fn Network.send(edit self, take delivery: Delivery, leaves_at: Int) {
   if @rng.below(100) < @loss { return }
   due = leaves_at + 1 + @rng.between(0, @jitter)

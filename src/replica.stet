@@ -53,7 +53,7 @@ pub fn Replica.is_idle(self) -> Bool {
 
 pub fn Replica.receive_packet(edit self, packet: Packet, edit out: Outbox) {
   // After a restart of the switch, the group has to agree on where the old session ended.
-  @advance_to(View { ..@view(), session: packet.stamp().session }, edit out)
+  @advance_to(View { ..@view(), session: packet.stamp().session })
   @deliver(packet, edit out)
 }
 
@@ -64,7 +64,7 @@ pub fn Replica.receive(edit self, message: Message, edit out: Outbox) {
     return
   }
 
-  @advance_to(message.view, edit out)
+  @advance_to(message.view)
   if message.body is :outdated { return }
 
   match edit @role {
@@ -83,9 +83,7 @@ pub fn Replica.receive(edit self, message: Message, edit out: Outbox) {
 pub fn Replica.on_timer(edit self, edit out: Outbox) {
   is_waiting = @role is not :leading(_) and not @is_idle()
   @timers_waited = if is_waiting { @timers_waited + 1 } else { 0 }
-  if @timers_waited > patience {
-    @advance_to(View { ..@view(), term: @view().term + 1 }, edit out)
-  }
+  if @timers_waited > patience { @advance_to(View { ..@view(), term: @view().term + 1 }) }
 
   match edit @role {
     :leading(leader) => leader.on_timer(edit out)
@@ -103,10 +101,9 @@ fn Replica.deliver(edit self, packet: Packet, edit out: Outbox) {
 }
 
 // Leaves the present view, if this one is later.
-fn Replica.advance_to(edit self, view: View, edit out: Outbox) {
+fn Replica.advance_to(edit self, view: View) {
   if view <= @view() { return }
   @timers_waited = 0
-  out.events.push(:began_handover(view))
   if edit @role is :changing(handover) {
     handover.skip_to(view)
   } else {
@@ -119,10 +116,8 @@ fn Replica.adopt(edit self, take log: Log, edit out: Outbox) {
 
   :changing(handover) = @role else panic("only a handover gives a new log")
   held = handover.held
-  view = log.view
-  leader_id = view.leader(@seat.group_size)
+  leader_id = log.view.leader(@seat.group_size)
   @timers_waited = 0
-  out.events.push(:adopted(view))
   if leader_id == @seat.id {
     var leader = Leader(@seat, log, Votes(@seat.group_size))
     leader.receive(@seat.id, :joined, edit out)
