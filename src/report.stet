@@ -1,0 +1,143 @@
+// Describes a finished run. Orders, replicas, slots and stamps are shown numbered from 1.
+import unicode
+import ./group { ReplicaId }
+import ./journal { GapOutcome, Repair, Resolution }
+import ./log { Slot }
+import ./matcher { Matcher }
+import ./orders { Fill, Order, OrderId }
+import ./simulation { Simulation }
+
+pub fn describe(run: Simulation, orders: [Order]) -> Text {
+  settled = settled_part(run)
+  gaps = run.journal.outcomes(run.latest_log(), run.replicas)
+  sections = [
+    section(
+      "Orders",
+      ["id", "order", "sent", "slot", "confirmed by", "trades"],
+      order_rows(run, orders, settled),
+    ),
+    section("Book", ["side", "price", "shares", "order"], book_rows(settled)),
+    section("Gaps", ["slot", "stamp", "order", "missed by", "resolution"], gaps.map(gap_row)),
+    summary(run, orders.size, gaps.size),
+  ]
+  sections.join("\n")
+}
+
+type Settled { matcher: Matcher = Matcher(), slots: Map<OrderId, Slot> = Map() }
+
+// Matches the log as far as the last confirmed order. The leader may have gone further, but a
+// handover could still undo that.
+fn settled_part(run: Simulation) -> Settled {
+  end = run.confirmations.map((_, confirmation) => confirmation.placement.slot + 1).max() else 0
+  entries = run.latest_log().entries[..end]
+  var settled = Settled {}
+  for slot, entry in entries {
+    :order(order) = entry else continue
+    _ = settled.matcher.offer(order)
+    if not settled.slots.has(order.id) { settled.slots[order.id] = slot }
+  }
+
+  for id, confirmation in run.confirmations {
+    is_in_place = entries[confirmation.placement.slot] is :order(order) and order.id == id
+    if not is_in_place or settled.matcher.outcomes[id] != confirmation.fills {
+      panic("a confirmed order has lost its slot or its trades")
+    }
+  }
+
+  settled
+}
+
+fn section(title: Str, take header: List<Text>, take rows: List<List<Text>>) -> Text {
+  if rows.is_empty() { return "{title}\n  none\n" }
+  rows.insert(0, header)
+  var text = "{title}\n"
+  for line in unicode.format_table(rows, []).lines() { text.add("  {line}\n") }
+  text
+}
+
+fn order_rows(run: Simulation, orders: [Order], settled: Settled) -> List<List<Text>> {
+  var times_sent = List.filled(orders.size, 0)
+  for _, id in run.journal.stamped { times_sent[id] += 1 }
+
+  orders.map(order => [
+    order_name(order.id),
+    "{order.side.name} {order.quantity} at {order.limit}",
+    "{times_sent[order.id]}",
+    slot_name(settled.slots.get(order.id)),
+    run.confirmations.get(order.id).map(each => replica_names(each.votes.voters()))
+      else "unconfirmed",
+    settled.matcher.outcomes.get(order.id).map(fills => describe_fills(fills)) else "-",
+  ])
+}
+
+fn describe_fills(fills: [Fill]) -> Text {
+  if fills.is_empty() { return "-" }
+  fills.map(fill => "{fill.quantity} at {fill.price} with {order_name(fill.maker.id)}").join(", ")
+}
+
+// Prices fall down the page, so the next orders to trade are in the middle.
+fn book_rows(settled: Settled) -> List<List<Text>> {
+  book = settled.matcher.book
+  (book.queue(:sell).reversed() + book.queue(:buy)).map(resting => {
+    order = resting.order
+    ["{order.side.name}", "{order.limit}", "{resting.left}", order_name(order.id)]
+  })
+}
+
+fn gap_row(gap: GapOutcome) -> List<Text> {
+  [
+    slot_name(gap.slot),
+    "{gap.stamp.session + 1}.{gap.stamp.number + 1}",
+    order_name(gap.order),
+    replica_names(gap.missed_by),
+    describe_resolution(gap.resolution),
+  ]
+}
+
+fn describe_resolution(resolution: Resolution) -> Text {
+  match resolution {
+    :recovered(repairs) => "recovered: "
+      + repairs.map(((id, repair)) => "{replica_name(id)} {describe_repair(repair)}").join(", ")
+    :empty(voters, turned_up_at) => {
+      var text = "voted empty by {replica_names(voters)}"
+      if not turned_up_at.is_empty() {
+        text.add("; {replica_names(turned_up_at)} ignored the late packet")
+      }
+
+      text
+    }
+    :dropped => "dropped when the switch restarted"
+    :unresolved => "unresolved: no majority"
+  }
+}
+
+fn describe_repair(repair: Repair) -> Text {
+  match repair {
+    :received(:switch) => "got it late"
+    :received(:replica(id)) => "copied it from {replica_name(id)}"
+    :handed_over => "got it in a handover"
+    :still_missing => "still lacks it"
+  }
+}
+
+fn summary(run: Simulation, order_count: Int, gap_count: Int) -> Text {
+  leader = replica_name(run.latest_log().view.leader(run.replicas.size))
+  stopped = run.running.absentees()
+  counts = [
+    gap_count.with_noun("gap", "gaps"),
+    run.journal.handovers.with_noun("handover", "handovers"),
+    run.message_count.with_noun("message", "messages"),
+  ]
+  var text = "{run.confirmations.size.with_commas()} of {order_count.with_noun("order", "orders")} confirmed. "
+  text.add("{counts.join(", ")} between replicas.\nLast leader: {leader}.")
+  if not stopped.is_empty() { text.add(" Stopped: {replica_names(stopped)}.") }
+  text + "\n"
+}
+
+fn order_name(id: OrderId) -> Text { "#{id + 1}" }
+
+fn slot_name(slot: Slot?) -> Text { slot.map(number => "{number + 1}") else "-" }
+
+fn replica_name(id: ReplicaId) -> Text { "r{id + 1}" }
+
+fn replica_names(ids: [ReplicaId]) -> Text { ids.map(replica_name).join(" ") }
