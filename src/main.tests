@@ -34,7 +34,7 @@ test "a trade that only the leader knows of isn't shown, and the exit code is 1"
 
     Gaps
       slot  stamp  order  missed by  resolution
-      3     1.3    #3     r1         unresolved: no majority
+      3     1.3    #3     r1         unresolved: no leader has heard from a majority
 
     1 of 3 orders confirmed. 1 gap, 0 handovers, 98 messages between replicas.
     Last leader: r1. Stopped: r2 r3.

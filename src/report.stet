@@ -107,7 +107,7 @@ fn describe_resolution(resolution: Resolution) -> Text {
       text
     }
     :dropped => "dropped when the switch restarted"
-    :unresolved => "unresolved: no majority"
+    :unresolved => "unresolved: no leader has heard from a majority"
   }
 }
 

@@ -1,4 +1,5 @@
 import ./journal { Resolution }
+import ./report
 import ./script as scripts
 
 // Plays lines that are separated by semicolons.
@@ -38,4 +39,48 @@ test "a gap is dropped if its session is closed by replicas that never heard of 
 test "a gap stays unresolved without a majority" {
   expect resolutions("stop r2 r3; buy 1 at 1, lose all") == [:unresolved]
   expect resolutions("stop r2 r3; buy 1 at 1, lose all; wait 20; restart") == [:unresolved]
+}
+
+type Few = Int where 1 <= it <= 5
+type Pause = Int where 0 <= it <= 60
+
+type Action =
+  | order(is_buy: Bool, shares: Few, price: Few, delays: [Pause?; 5])
+  | wait(Pause)
+  | restart
+  | stop(Few)
+  | resume(Few)
+  | loss(Pause)
+  | jitter(Few)
+
+fn line_for(action: Action, group_size: Few) -> Text {
+  match action {
+    :order(is_buy, shares, price, delays) => {
+      var line = "{if is_buy { "buy" } else { "sell" }} {shares} at {price}"
+      for id, delay in delays[..group_size] {
+        line.add(delay.map(ticks => ", delay r{id + 1} by {ticks}") else ", lose r{id + 1}")
+      }
+
+      line
+    }
+    :wait(ticks) => "wait {ticks}"
+    :restart => "restart"
+    :stop(number) => "stop r{min(number, group_size)}"
+    :resume(number) => "resume r{min(number, group_size)}"
+    :loss(percent) => "loss {percent}%"
+    :jitter(ticks) => "jitter {ticks}"
+  }
+}
+
+test "any script ends, with every order confirmed if a majority is running" (
+  group_size: Few,
+  actions: List<Action>,
+) {
+  lines = actions.map(action => line_for(action, group_size))
+  script = scripts.parse("replicas {group_size}\n{lines.join("\n")}")
+  run = play(script, seed: 1)
+
+  // This panics if a confirmation or an agreed slot was undone.
+  _ = report.describe(run, script.orders)
+  if run.running.is_majority() { expect run.confirmations.size == script.orders.size }
 }
