@@ -52,6 +52,8 @@ pub fn Follower.receive(edit self, body: Body, edit out: Outbox) {
 }
 
 pub fn Follower.on_timer(self, edit out: Outbox) {
+  claim if @is_idle() { identical(out, old out) }
+
   if @has_doubts { @send(:probe, edit out) }
   for slot in @next..@log.window_end(@next) {
     if @log.entries[slot] is :missing { @send(:seek(slot), edit out) }

@@ -38,13 +38,19 @@ pub fn Seat.own_vote(self) -> Votes {
 
 pub fn Votes.add(edit self, voter: ReplicaId) { @flags[voter] = true }
 
-pub fn Votes.is_majority(self) -> Bool { 2 * @flags.count(flag => flag) > @flags.size }
+pub fn Votes.is_majority(self) -> Bool {
+  claim result == (@flags.count(flag => flag) > @flags.count(flag => not flag))
+
+  2 * @flags.count(flag => flag) > @flags.size
+}
 
 pub fn Votes.voters(self) -> List<ReplicaId> { @with_flag(true) }
 
 pub fn Votes.absentees(self) -> List<ReplicaId> { @with_flag(false) }
 
 fn Votes.with_flag(self, wanted: Bool) -> List<ReplicaId> {
+  claim if not @flags.has(wanted) { result.is_empty() }
+
   var ids = List<ReplicaId>()
   for id, flag in @flags {
     if flag == wanted { ids.push(id) }

@@ -13,7 +13,7 @@ pub type Leader {
   seat: Seat,
   pub readonly log: Log,
   // Who has adopted this view's log. That's their vote for each empty slot that it inherited.
-  members: Votes,
+  pub readonly members: Votes,
   // How often a copy has been sought, for each slot that was missing.
   searches: Map<Slot, Int> = Map(),
   // Who has recorded each slot that was emptied in this view.
@@ -45,6 +45,10 @@ spec fn orders_in(entries: [Entry]) -> [Order] {
   entries.flat_map(entry => if entry is :order(order) { [order] } else { [] })
 }
 
+spec fn Leader.has_vote(self, slot: Slot, id: ReplicaId) -> Bool {
+  @ballots.get(slot) is some(ballot) and ballot.flags.get(id) == true
+}
+
 pub fn Leader.new(seat: Seat, take log: Log, take members: Votes) -> Leader {
   require members.flags.size == seat.group_size
 
@@ -54,11 +58,22 @@ pub fn Leader.new(seat: Seat, take log: Log, take members: Votes) -> Leader {
 pub fn Leader.is_idle(self) -> Bool { @members.is_majority() and @next == @log.entries.size }
 
 pub fn Leader.receive_packet(edit self, packet: Packet, edit out: Outbox) {
+  claim identical(@ballots, old @ballots)
+
   @log.receive(packet, edit out.events)
   @match_orders(edit out)
 }
 
 pub fn Leader.receive(edit self, from: ReplicaId, body: Body, edit out: Outbox) {
+  // A replica's vote is only counted for the slot that it voted on.
+  claim every slot: Slot {
+    every id: ReplicaId {
+      if @has_vote(slot, id) and not (old self).has_vote(slot, id) {
+        id == from and body == :recorded_empty(slot)
+      }
+    }
+  }
+
   match body {
     :seek(slot) => @answer_search(from, slot, edit out)
     :found(slot, order) => @log.fill(slot, order, :replica(from), edit out.events)
@@ -74,6 +89,17 @@ pub fn Leader.receive(edit self, from: ReplicaId, body: Body, edit out: Outbox) 
 }
 
 pub fn Leader.on_timer(edit self, edit out: Outbox) {
+  claim if (old self).is_idle() and not (old @members).flags.has(false) {
+    identical(self, old self) and identical(out, old out)
+  }
+
+  // The leader casts no vote but its own.
+  claim every slot: Slot {
+    every id: ReplicaId {
+      if @has_vote(slot, id) and not (old self).has_vote(slot, id) { id == @seat.id }
+    }
+  }
+
   for id in @members.absentees() { @send(id, :invite, edit out) }
   if not @members.is_majority() { return }
 

@@ -86,6 +86,10 @@ pub fn Log.slot_of(self, stamp: Stamp) -> Slot? {
   slot
 }
 
+pub spec fn Log.ends_at(self, stamp: Stamp) -> Bool {
+  @starts.get(stamp.session) is some(start) and start + stamp.number == @entries.size
+}
+
 pub fn Log.stamp_of(self, slot: Slot) -> Stamp {
   session = @starts.partition_point(start => start <= slot) - 1
   Stamp { session, number: slot - @starts[session] }

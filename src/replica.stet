@@ -23,6 +23,8 @@ pub type Replica { pub readonly seat: Seat, pub readonly role: Role, timers_wait
 
 // Every replica starts in the first view with the same empty log, so that needs no handover.
 pub fn Replica.new(seat: Seat) -> Replica {
+  claim result.is_undisturbed()
+
   log = Log()
   if log.view.leader(seat.group_size) == seat.id {
     Replica { seat, role: :leading(Leader(seat, log, Votes.everyone(seat.group_size))) }
@@ -51,7 +53,23 @@ pub fn Replica.is_idle(self) -> Bool {
   }
 }
 
+spec fn Replica.is_undisturbed(self) -> Bool {
+  @is_idle() and if @role is :leading(leader) { not leader.members.flags.has(false) }
+}
+
+// The packet has the stamp that follows the log's last, and isn't a resend.
+spec fn is_next_for(log: Log, packet: Packet) -> Bool {
+  packet.stamp().session == log.view.session
+    and log.ends_at(packet.stamp())
+    and if packet is :stamped(_, request) { not request.is_resend }
+}
+
 pub fn Replica.receive_packet(edit self, packet: Packet, edit out: Outbox) {
+  // While packets come in order, a replica has nothing to say to the others.
+  claim if (old self).is_undisturbed() and is_next_for((old self).log(), packet) {
+    @is_undisturbed() and out.messages == old out.messages
+  }
+
   // After a restart of the switch, the group has to agree on where the old session ended.
   @advance_to(View { ..@view(), session: packet.stamp().session })
   @deliver(packet, edit out)
@@ -81,6 +99,8 @@ pub fn Replica.receive(edit self, message: Message, edit out: Outbox) {
 
 // Call this regularly, at intervals that are longer than a round trip.
 pub fn Replica.on_timer(edit self, edit out: Outbox) {
+  claim if (old self).is_undisturbed() { @is_undisturbed() and out.messages == old out.messages }
+
   is_waiting = @role is not :leading(_) and not @is_idle()
   @timers_waited = if is_waiting { @timers_waited + 1 } else { 0 }
   if @timers_waited > patience { @advance_to(View { ..@view(), term: @view().term + 1 }) }
