@@ -2,7 +2,9 @@
 
 ## Open questions
 - **Can the leader fail?** SPEC.md names only packet losses and switch restarts. But a majority is only worth waiting for if it can outlive the leader, so a replica can be stopped, and the next one takes over from a silent leader. A stopped replica keeps its log. One that loses its memory isn't modeled.
-- **What kinds of order are there?** SPEC.md doesn't say. There are limit orders for one instrument, with no cancels and no accounts.
+- **What kinds of order are there?** SPEC.md doesn't say. There are limit orders for one instrument, with no cancels and no accounts. Prices are above 0, with at most two decimal places.
+- **Must orders keep the sequence in which they were sent?** Here they don't. An order whose slot is voted empty is sent again, and takes its place in time from the new slot, so later orders may trade first.
+- **How large may a script's numbers be?** SPEC.md gives no ranges. A group has 1 to 999 replicas, and one wait, delay or jitter is at most 1,000,000 ticks, since each replica and tick is really simulated. A script may be any length.
 
 ## Rules that must always hold
 1. My order is confirmed only when a majority of the replicas, with the leader among them, give matching answers.
@@ -12,3 +14,15 @@
 5. My order is matched once, however often it's sent.
 6. I never trade at a worse price than my limit, or more shares than I offered.
 7. Replicas don't talk to each other while nothing goes missing.
+
+## Other rules
+- A majority is more than half, so a group of four needs three.
+- A trade is at the resting order's price.
+- The replicas' timers fire every 4 ticks. The switch then announces its next stamp, so a lost last packet or a restart is noticed even if no order follows.
+- The leader seeks a copy on two timers, and calls a vote on the third. From then on it ignores the packet, even before the vote has passed.
+- The gateway sends an order again after 50 ticks without a confirmation, and at most one such order in a tick. Nothing is lost between the gateway and the switch.
+- There are no heartbeats. A follower checks on the leader only when it has a gap or sees a resend. After 10 timers of silence, or of a handover that doesn't finish, it turns to the next replica.
+- A handover leaves a slot empty if none of the merged logs has its packet. After a restart, a gap beyond those logs is dropped, and has no slot.
+- The printed book and trades go as far as the last confirmed slot. An unconfirmed order isn't refused: it's in the book if it came before that slot, and otherwise might still trade if the group came back.
+- An order's printed slot is the one where it was matched, even if a resend in a later slot got the confirmation. "Confirmed by" and "voted empty by" name those who had been heard when it was decided.
+- If no majority is running when the script ends, the run stops 200 ticks after the deliveries that were then on their way.
