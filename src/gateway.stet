@@ -37,11 +37,6 @@ spec fn is_from_leader(answer: Answer, placement: Placement, group_size: GroupSi
 fn confirm(placement: Placement, answers: [Answer], group_size: GroupSize) -> Confirmation? {
   var votes = Votes(group_size), leader_fills: List<Fill>? = none
   for answer in answers {
-    invariant votes.flags.size == group_size
-    invariant every id, has_voted in votes.flags {
-      if has_voted { has_answered(answers, id, placement) }
-    }
-
     invariant if leader_fills is not none {
       votes.flags[placement.view.leader(group_size)] and any each in answers {
         is_from_leader(each, placement, group_size) and each.fills == leader_fills

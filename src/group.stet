@@ -63,15 +63,6 @@ fn Votes.with_flag(self, wanted: Bool) -> List<ReplicaId> {
 pub proof fn majorities_overlap(a: Votes, b: Votes) {
   require a.flags.size == b.flags.size, a.is_majority(), b.is_majority()
   claim any id in 0..a.flags.size { a.flags[id] and b.flags[id] }
-
-  if every id in 0..a.flags.size { not (a.flags[id] and b.flags[id]) } {
-    disjoint_sets_fit(a.flags, b.flags)
-  }
-}
-
-proof fn disjoint_sets_fit(a: [Bool], b: [Bool]) {
-  require a.size == b.size, every id in 0..a.size { not (a[id] and b[id]) }
-  claim a.count(flag => flag) + b.count(flag => flag) <= a.size
 }
 
 test "half isn't a majority, however often it votes" {

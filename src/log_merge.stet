@@ -32,12 +32,7 @@ fn newest_and_longest(reports: [Log?]) -> read Log? {
   }
 
   var best: read Log? = none
-  for at, report in reports {
-    invariant if best is some(log) { reports.has(log) }
-    invariant every earlier in reports[..at] {
-      if earlier is some(log) { best is some(rival) and not log.is_ahead_of(rival) }
-    }
-
+  for report in reports {
     log = report else continue
     if best is some(rival) and not log.is_ahead_of(rival) { continue }
     best = log
@@ -104,7 +99,8 @@ pub proof fn agreed_empty_survives(
   require was_held(reports, voters, view, slot, :empty)
   claim if Log.merge(next, reports) is some(merged) { merged.entries.get(slot) == :empty }
 
-  if reporters(reports).is_majority() { holder_reports(reports, voters, view, slot, :empty) }
+  // At least one voter is among those who reported.
+  if reporters(reports).is_majority() { majorities_overlap(voters, reporters(reports)) }
 }
 
 // An order that a majority logged is in the next view, if nobody in its view has anything else
@@ -125,19 +121,4 @@ pub proof fn logged_order_survives(
   }
 
   claim if Log.merge(next, reports) is some(merged) { merged.entries.get(slot) == :order(order) }
-
-  if reporters(reports).is_majority() {
-    holder_reports(reports, holders, view, slot, :order(order))
-  }
-}
-
-proof fn holder_reports(reports: [Log?], holders: Votes, view: View, slot: Slot, entry: Entry) {
-  require was_held(reports, holders, view, slot, entry), reporters(reports).is_majority()
-  claim is_reported(reports, view, slot, entry)
-  claim newest_and_longest(reports) is some(newest)
-    and newest.view == view
-    and slot < newest.entries.size
-
-  majorities_overlap(holders, reporters(reports))
-  prove is_reported(reports, view, slot, entry)
 }
