@@ -82,10 +82,11 @@ These are about one node at a time, whatever reaches it and in whatever order.
 - A replica never returns to a view that it has left, and its log is frozen during a handover.
 - An order that the leader has already matched gets the same answer, and leaves the book alone.
 - A trade's price is within both orders' limits, and no order gains or loses a share.
-- A new replica sends the others nothing for as long as packets come in order, none is a resend, and no replica writes to it.
+- A new replica sends the others nothing for as long as each packet is the next one for its log, none is a resend, and no replica writes to it.
 
 ## What's only tested
 - That those rules add up across the group and through many handovers, so that no confirmed order or agreed empty slot is ever undone. src/adversary.tests checks this with up to five replicas, under loss, repeats, reordering, partitions and hasty timers. The command also checks it against the last leader's log at the end of every run, and panics rather than print a report that breaks it.
+- Collecting the answers that a confirmation rests on, and counting who has adopted a view's log.
 - That every order is confirmed in the end, if a majority is running.
 - That the best price trades first, and then the earliest order.
 - Reading the script, the simulated network and the report.
