@@ -28,3 +28,20 @@ test "jitter reorders deliveries, and loses none" {
 }
 
 expect busy_network(loss: 100, jitter: 0).is_empty()
+
+test "loss takes about its share of the deliveries" {
+  loss = each(0, 1, 20, 75, 99, 100)
+  var network = Network(1)
+  network.loss = loss
+  for id in 0..10_000 { network.send(:packet(id, packet(0)), 0) }
+
+  // Each margin is about four standard deviations.
+  margin = match loss {
+    0 | 100 => 0
+    1 | 99 => 40
+    else => 180
+  }
+
+  lost = 10_000 - network.arrivals(1).size
+  expect (lost - 100 * loss).abs() <= margin
+}

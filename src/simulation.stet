@@ -1,6 +1,6 @@
 // Plays a script on the switch, the replicas and the gateway, one tick at a time.
 import ./gateway { Confirmation, Gateway }
-import ./group { ReplicaId, Seat, Votes }
+import ./group { GroupSize, ReplicaId, Seat, Votes }
 import ./journal { Journal }
 import ./log { Log }
 import ./messages { Outbox }
@@ -30,17 +30,19 @@ pub type Simulation {
 }
 
 pub fn play(script: Script, seed: Int) -> Simulation {
-  group_size = script.group_size
-  var simulation = Simulation {
+  var simulation = Simulation(script.group_size, seed)
+  for step in script.steps { simulation.perform(step) }
+  simulation.settle()
+  simulation
+}
+
+fn Simulation.new(group_size: GroupSize, seed: Int) -> Simulation {
+  Simulation {
     replicas: List.filled_by(group_size, id => Replica(Seat { id, group_size })),
     running: Votes.everyone(group_size),
     gateway: Gateway(group_size),
     network: Network(seed),
   }
-
-  for step in script.steps { simulation.perform(step) }
-  simulation.settle()
-  simulation
 }
 
 fn Simulation.perform(edit self, step: Step) {

@@ -41,6 +41,56 @@ test "a gap stays unresolved without a majority" {
   expect resolutions("stop r2 r3; buy 1 at 1, lose all; wait 20; restart") == [:unresolved]
 }
 
+// Plays lines that are separated by semicolons, and stops before the network is mended.
+fn midway(lines: Str) -> Simulation {
+  script = scripts.parse(lines.replace(";", "\n"))
+  var run = Simulation(script.group_size, seed: 1)
+  for step in script.steps { run.perform(step) }
+  run
+}
+
+fn Simulation.log_sizes(self) -> List<Size> { @replicas.map(replica => replica.log().entries.size) }
+
+// With the longest jitter, next to nothing arrives within these tests' few ticks.
+test "loss and jitter hold back the switch's packets" {
+  (fault, size) = each(("loss 0%", 1), ("loss 100%", 0), ("jitter 1000000", 0))
+  expect midway("{fault}; buy 1 at 1; wait 20").log_sizes() == [size, size, size]
+}
+
+test "loss and jitter hold back the answers" {
+  (fault, confirmed) = each(("loss 0%", 1), ("loss 100%", 0), ("jitter 1000000", 0))
+  run = midway("buy 1 at 1, delay all by 5; {fault}; wait 20")
+  expect run.log_sizes() == [1, 1, 1] and run.confirmations.size == confirmed
+}
+
+test "loss and jitter hold back the messages between replicas" {
+  (fault, is_missing) = each(("loss 0%", false), ("loss 100%", true), ("jitter 1000000", true))
+  run = midway("buy 1 at 1, lose r2; buy 1 at 1; {fault}; wait 20")
+  expect run.message_count > 0 and run.replicas[1].log().entries.has(:missing) == is_missing
+}
+
+test "a later line ends loss or jitter" {
+  lines = each("loss 100%; wait 9; loss 0%", "jitter 1000000; wait 9; jitter 0")
+  expect midway("{lines}; buy 1 at 1; wait 1").confirmations.size == 1
+}
+
+test "jitter delays a packet by at most its ticks, and loses none" {
+  lines = "replicas 50; jitter 2; buy 1 at 1"
+  expect midway("{lines}; wait 1").log_sizes().has(0)
+  expect not midway("{lines}; wait 2").log_sizes().has(0)
+}
+
+test "a packet is delayed by exactly the ticks that its line gives" {
+  (ticks, sizes) = each((1, [1, 0, 1]), (2, [1, 1, 1]))
+  expect midway("buy 1 at 1, delay r2 by 2; wait {ticks}").log_sizes() == sizes
+}
+
+test "stop and resume apply to each replica that they name, and to no other" {
+  expect midway("replicas 6; stop r1 r3 r4 r6; buy 1 at 1").log_sizes() == [0, 1, 0, 0, 1, 0]
+  expect midway("replicas 6; stop all; resume r1 r3 r4 r6; buy 1 at 1").log_sizes()
+    == [1, 0, 1, 1, 0, 1]
+}
+
 type Few = Int where 1 <= it <= 5
 type Pause = Int where 0 <= it <= 60
 
