@@ -1,0 +1,71 @@
+import ./script as scripts
+import ./simulation { play }
+
+// Plays lines that are separated by semicolons, and returns one section of the report.
+fn printed(title: Str, lines: Str) -> Text {
+  script = scripts.parse(lines.replace(";", "\n"))
+  report = describe(play(script, seed: 1), script.orders)
+  report.split_text("\n\n").first_where(part => part.starts_with(title)) else panic("no {title}")
+}
+
+test "an order's row has each of its trades, in turn" {
+  expect printed("Orders", "sell 6 at 2; sell 7 at 1; sell 8 at 2; buy 15 at 3") == """
+    Orders
+      id  order           sent  slot  confirmed by  trades
+      #1  sell 6 at 2.00  1     1     r1 r2         -
+      #2  sell 7 at 1.00  1     2     r1 r2         -
+      #3  sell 8 at 2.00  1     3     r1 r2         -
+      #4  buy 15 at 3.00  1     4     r1 r2         7 at 1.00 with #2, 6 at 2.00 with #1, 2 at 2.00 with #3
+    """
+}
+
+test "an order that's logged twice is shown in the slot where it was matched" {
+  expect printed("Orders", "buy 1 at 1, delay all by 1; loss 100%; wait 9") == """
+    Orders
+      id  order          sent  slot  confirmed by  trades
+      #1  buy 1 at 1.00  2     1     r1 r2         -
+    """
+}
+
+test "prices fall down the book, and the next orders to trade are in the middle" {
+  lines = "sell 1 at 5; sell 2 at 6; sell 3 at 5; buy 4 at 3; buy 5 at 4; buy 6 at 4; sell 2 at 4"
+  expect printed("Book", lines) == """
+    Book
+      side  price  shares  order
+      sell  6.00   2       #2
+      sell  5.00   3       #3
+      sell  5.00   1       #1
+      buy   4.00   3       #5
+      buy   4.00   6       #6
+      buy   3.00   4       #4
+    """
+}
+
+test "a gap's stamp has its own session, and its slot runs on from the sessions before" {
+  session = "buy 1 at 1; buy 1 at 1, lose r2; wait 20"
+  expect printed("Gaps", [session, session, session].join("; restart; wait 20;")) == """
+    Gaps
+      slot  stamp  order  missed by  resolution
+      2     1.2    #2     r2         recovered: r2 copied it from r1
+      4     2.2    #4     r2         recovered: r2 copied it from r1
+      6     3.2    #6     r2         recovered: r2 copied it from r1
+    """
+}
+
+test "a replica that got its packet late is told from one that still lacks it" {
+  expect printed("Gaps", "buy 1 at 1, delay r2 by 2, lose r3; buy 1 at 1; stop r3") == """
+    Gaps
+      slot  stamp  order  missed by  resolution
+      1     1.1    #1     r2 r3      recovered: r2 got it late, r3 still lacks it
+    """
+}
+
+test "a dropped gap has no slot, and isn't called recovered" {
+  expect printed("Gaps", "buy 1 at 1, lose all; buy 1 at 1, lose r1 r2; restart; stop r3") == """
+    Gaps
+      slot  stamp  order  missed by  resolution
+      -     1.1    #1     r3         dropped when the switch restarted
+    """
+}
+
+expect printed("Book", "buy 1 at 1; sell 1 at 1") == "Book\n  none"
