@@ -1,14 +1,15 @@
 // Describes a finished run. Orders, replicas, slots and stamps are shown numbered from 1.
 import unicode
+import ./gateway { Confirmation }
 import ./group { ReplicaId }
 import ./journal { GapOutcome, Repair, Resolution }
-import ./log { Slot }
+import ./log { Log, Slot }
 import ./matcher { Matcher }
 import ./orders { Fill, Order, OrderId }
 import ./simulation { Simulation }
 
 pub fn describe(run: Simulation, orders: [Order]) -> Text {
-  settled = settled_part(run)
+  settled = settled_part(run.latest_log(), run.confirmations)
   gaps = run.journal.outcomes(run.latest_log(), run.replicas)
   sections = [
     section(
@@ -27,9 +28,9 @@ type Settled { matcher: Matcher = Matcher(), slots: Map<OrderId, Slot> = Map() }
 
 // Matches the log as far as the last confirmed order. The leader may have gone further, but a
 // handover could still undo that.
-fn settled_part(run: Simulation) -> Settled {
-  end = run.confirmations.map((_, confirmation) => confirmation.placement.slot + 1).max() else 0
-  entries = run.latest_log().entries[..end]
+fn settled_part(log: Log, confirmations: Map<OrderId, Confirmation>) -> Settled {
+  end = confirmations.map((_, confirmation) => confirmation.placement.slot + 1).max() else 0
+  entries = log.entries[..end]
   var settled = Settled {}
   for slot, entry in entries {
     :order(order) = entry else continue
@@ -37,7 +38,7 @@ fn settled_part(run: Simulation) -> Settled {
     if not settled.slots.has(order.id) { settled.slots[order.id] = slot }
   }
 
-  for id, confirmation in run.confirmations {
+  for id, confirmation in confirmations {
     is_in_place = entries[confirmation.placement.slot] is :order(order) and order.id == id
     if not is_in_place or settled.matcher.outcomes[id] != confirmation.fills {
       panic("a confirmed order has lost its slot or its trades")
