@@ -4,8 +4,9 @@ import ./orders { Fill, Order, OrderId, Quantity, Side }
 pub data Resting { order: Order, left: Quantity, arrival: Size }
 
 pub type Book { bids: Heap<Resting> = Heap(), asks: Heap<Resting> = Heap(), arrivals: Size = 0 }
-  claim every bid in @bids.items() { bid.order.side == :buy }
-  claim every ask in @asks.items() { ask.order.side == :sell }
+  claim every bid in @bids.items() { bid.order.side == :buy and bid.arrival < @arrivals }
+  claim every ask in @asks.items() { ask.order.side == :sell and ask.arrival < @arrivals }
+  claim is_heap(@bids.items(), goes_before) and is_heap(@asks.items(), goes_before)
 
 pub fn Book.new() -> Book { Book {} }
 
@@ -26,6 +27,22 @@ pub fn Book.place(edit self, order: Order) -> List<Fill> {
     @shares_of(id) + shares_taken(result, id)
       == (old self).shares_of(id)
         + if id == order.id { order.quantity - result.sum(fill => fill.quantity) } else { 0 }
+  }
+
+  // The best price trades first, and then the earliest order.
+  claim takes_turns((old self).facing(order), result)
+
+  // What's left of the order only rests if nothing more in the book is within its limit.
+  claim result.sum(fill => fill.quantity) == order.quantity
+    or every maker in @facing(order) { not order.accepts(maker.order.limit) }
+
+  // The order joins the back of the queue, and no other loses or gains a place.
+  claim @arrivals == old @arrivals + 1
+  claim every side: Side {
+    every resting in @side(side) {
+      (resting.order == order and resting.arrival == old @arrivals)
+        or stems_from((old self).side(side), resting)
+    }
   }
 
   fills = match order.side {
@@ -50,6 +67,13 @@ pub fn Book.queue(self, side: Side) -> List<Resting> {
 }
 
 fn trade(edit makers: Heap<Resting>, order: Order) -> List<Fill> {
+  proved require is_heap(makers.items(), goes_before)
+  proved require every maker in makers.items() { maker.order.side != order.side }
+  claim is_heap(makers.items(), goes_before)
+  claim takes_turns((old makers).items(), result)
+  claim every maker in makers.items() { stems_from((old makers).items(), maker) }
+  claim result.sum(fill => fill.quantity) == order.quantity
+    or every maker in makers.items() { not order.accepts(maker.order.limit) }
   claim every id: OrderId {
     shares_left(makers.items(), id) + shares_taken(result, id)
       == shares_left((old makers).items(), id)
@@ -57,6 +81,15 @@ fn trade(edit makers: Heap<Resting>, order: Order) -> List<Fill> {
 
   var fills = List<Fill>(), wanted: Int = order.quantity
   while wanted > 0 and makers.peek() is some(next) and order.accepts(next.order.limit) {
+    invariant is_heap(makers.items(), goes_before)
+    invariant wanted >= 0 and wanted == order.quantity - fills.sum(fill => fill.quantity)
+    invariant takes_turns((old makers).items(), fills)
+    invariant every maker in makers.items() { stems_from((old makers).items(), maker) }
+    invariant wanted == 0 or every maker in makers.items() { (old makers).items().has(maker) }
+    invariant wanted == 0 or every maker in (old makers).items() {
+      makers.items().has(maker) or is_used_up(maker, fills, fills.size)
+    }
+
     invariant every id: OrderId {
       shares_left(makers.items(), id) + shares_taken(fills, id)
         == shares_left((old makers).items(), id)
@@ -79,6 +112,46 @@ fn goes_before(a: Resting, b: Resting) -> Bool { a.rank() < b.rank() }
 fn Resting.rank(self) -> (Int, Int) {
   cents = @order.limit.units
   (if @order.side is :buy { -cents } else { cents }, @arrival)
+}
+
+// Each trade is with one of `makers` at its own price, and all who are ahead of it have had theirs.
+spec fn takes_turns(makers: [Resting], fills: [Fill]) -> Bool {
+  every turn, fill in fills {
+    any maker in makers {
+      fill.maker == maker.order and fill.price == maker.order.limit and every rival in makers {
+        if is_ahead_of(rival, maker) { is_used_up(rival, fills, turn) }
+      }
+    }
+  }
+}
+
+spec fn is_ahead_of(rival: Resting, maker: Resting) -> Bool {
+  if rival.order.limit == maker.order.limit { return rival.arrival < maker.arrival }
+  match maker.order.side {
+    :buy => rival.order.limit > maker.order.limit
+    :sell => rival.order.limit < maker.order.limit
+  }
+}
+
+// One of the trades before this turn took all of the maker's shares.
+spec fn is_used_up(maker: Resting, fills: [Fill], turn: Int) -> Bool {
+  any earlier, fill in fills {
+    earlier < turn and fill.maker == maker.order and fill.quantity == maker.left
+  }
+}
+
+spec fn stems_from(before: [Resting], resting: Resting) -> Bool {
+  any earlier in before {
+    earlier.order == resting.order and earlier.arrival == resting.arrival
+  }
+}
+
+spec fn Book.side(self, side: Side) -> [Resting] {
+  if side is :buy { @bids.items() } else { @asks.items() }
+}
+
+spec fn Book.facing(self, order: Order) -> [Resting] {
+  if order.side is :buy { @asks.items() } else { @bids.items() }
 }
 
 spec fn Book.shares_of(self, id: OrderId) -> Int {
