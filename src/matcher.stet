@@ -8,7 +8,32 @@ pub type Matcher {
   pub readonly outcomes: Map<OrderId, List<Fill>> = Map(),
   pub readonly offered: ProofOnly<List<Order>> = proof_only([]),
 }
-  claim every order in @offered { @outcomes.has(order.id) }
+  claim every id: OrderId { @outcomes.has(id) == @offered.any(order => order.id == id) }
+  // The book and the answers depend only on the sequence of orders, so any leader gets the same.
+  claim identical(book_after(@offered), @book)
+  claim every id: OrderId { @outcomes.get(id) == trades_of(id, @offered) }
+
+// The book that comes of placing each of these orders in turn, and skipping the repeats.
+spec fn book_after(orders: [Order]) -> Book? {
+  last = orders.last() else return Book()
+  earlier = orders[..orders.size - 1]
+  book = try book_after(earlier)
+  if earlier.any(order => order.id == last.id) { book } else { (try placed(book, last)).0 }
+}
+
+// What an order trades when it's first placed in that book.
+pub spec fn trades_of(id: OrderId, orders: [Order]) -> List<Fill>? {
+  last = try orders.last()
+  earlier = orders[..orders.size - 1]
+  if last.id != id or earlier.any(order => order.id == id) { return trades_of(id, earlier) }
+  (try placed(try book_after(earlier), last)).1
+}
+
+// This is for claims, which can't edit a book. To them it's none if placing the order panics.
+fn placed(take book: Book, order: Order) -> (Book, List<Fill>)? {
+  fills = book.place(order)
+  (book, fills)
+}
 
 pub fn Matcher.new() -> Matcher { Matcher {} }
 
