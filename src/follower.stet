@@ -1,11 +1,11 @@
 // A follower logs each packet and answers the gateway. It asks the leader about its gaps.
 import ./group { Seat }
-import ./log { Log, Slot, keeps_empties }
+import ./log { Log, Slot, keeps_empties, only_fills_gaps }
 import ./messages { Answer, Body, Message, Outbox, Placement }
 import ./sequencer { Packet }
 
 pub type Follower {
-  seat: Seat,
+  pub readonly seat: Seat,
   pub readonly log: Log,
   // The first slot that hasn't been answered.
   next: Slot,
@@ -16,6 +16,11 @@ pub type Follower {
   // An answer vouches for every earlier slot too, since the order's trades depend on them.
   claim every slot in 0..@next { @log.entries[slot] is not :missing }
   claim every method { keeps_empties((old self).log.entries, @log.entries) }
+  claim every method { @seat == old @seat and @log.grew_from(old @log) }
+
+pub spec fn Follower.stands_by(self, answer: Answer) -> Bool {
+  answer.from == @seat.id and answer.is_true_of(@log) and answer.fills is none
+}
 
 pub fn Follower.new(seat: Seat, take log: Log) -> Follower {
   Follower { seat, next: log.inherited, log }
@@ -24,6 +29,9 @@ pub fn Follower.new(seat: Seat, take log: Log) -> Follower {
 pub fn Follower.is_idle(self) -> Bool { @next == @log.entries.size and not @has_doubts }
 
 pub fn Follower.receive_packet(edit self, packet: Packet, edit out: Outbox) {
+  claim only_fills_gaps(old @log.entries, @log.entries)
+  claim every answer in out.answers { (old out).answers.has(answer) or @stands_by(answer) }
+
   if packet is :stamped(_, request) and request.is_resend { @has_doubts = true }
   @log.receive(packet, edit out.events)
   @answer_orders(edit out)
@@ -31,6 +39,8 @@ pub fn Follower.receive_packet(edit self, packet: Packet, edit out: Outbox) {
 
 // Handles a message from the leader.
 pub fn Follower.receive(edit self, body: Body, edit out: Outbox) {
+  claim every answer in out.answers { (old out).answers.has(answer) or @stands_by(answer) }
+
   @has_doubts = false
   match body {
     :seek(slot) => if @log.entries.get(slot) is some(:order(order)) {
@@ -52,6 +62,7 @@ pub fn Follower.receive(edit self, body: Body, edit out: Outbox) {
 }
 
 pub fn Follower.on_timer(self, edit out: Outbox) {
+  claim out.answers == old out.answers
   claim if @is_idle() { identical(out, old out) }
 
   if @has_doubts { @send(:probe, edit out) }
@@ -61,6 +72,8 @@ pub fn Follower.on_timer(self, edit out: Outbox) {
 }
 
 fn Follower.answer_orders(edit self, edit out: Outbox) {
+  claim every answer in out.answers { (old out).answers.has(answer) or @stands_by(answer) }
+
   while @next < @log.entries.size and @log.entries[@next] is not :missing {
     if @log.entries[@next] is :order(order) {
       placement = Placement { order: order.id, view: @log.view, slot: @next }

@@ -5,7 +5,7 @@ import ./messages { Body, Message, Outbox }
 import ./sequencer { Packet }
 
 pub type Handover {
-  seat: Seat,
+  pub readonly seat: Seat,
   // The view that's being joined.
   pub readonly view: View,
   pub readonly log: Log,
@@ -15,7 +15,7 @@ pub type Handover {
   reports: List<Log?>,
 }
   // A replica can't vote or answer in the old view after it has reported what it did there.
-  claim every method { @log == (old self).log }
+  claim every method { @seat == old @seat and @log == old @log }
 
 pub fn Handover.new(seat: Seat, view: View, take log: Log) -> Handover {
   Handover { seat, view, log, reports: List.filled(seat.group_size, none) }

@@ -10,7 +10,7 @@ import ./sequencer { Packet }
 const max_searches = 2
 
 pub type Leader {
-  seat: Seat,
+  pub readonly seat: Seat,
   pub readonly log: Log,
   // Who has adopted this view's log. That's their vote for each empty slot that it inherited.
   pub readonly members: Votes,
@@ -40,6 +40,26 @@ pub type Leader {
   }
   // The leader never changes its mind about a slot, whether that's empty or holds an order.
   claim every method { only_fills_gaps((old self).log.entries, @log.entries) }
+  claim every method { @carries_on(old self) }
+  // Only a replica's own `joined` makes it a member.
+  claim every pub method except [receive] { @members == old @members }
+
+pub spec fn Leader.carries_on(self, before: Leader) -> Bool {
+  @seat == before.seat
+    and @log.grew_from(before.log)
+    and only_fills_gaps(before.log.entries, @log.entries)
+    and @next >= before.next
+    and every id, fills in before.matcher.outcomes { @matcher.outcomes.get(id) == fills }
+}
+
+// The answer is for a slot that has been matched, and has the trades that the matcher gave.
+pub spec fn Leader.stands_by(self, answer: Answer) -> Bool {
+  answer.from == @seat.id
+    and answer.is_true_of(@log)
+    and answer.placement.slot < @next
+    and answer.fills is some(fills)
+    and @matcher.outcomes.get(answer.placement.order) == fills
+}
 
 spec fn orders_in(entries: [Entry]) -> [Order] {
   entries.flat_map(entry => if entry is :order(order) { [order] } else { [] })
@@ -58,6 +78,8 @@ pub fn Leader.new(seat: Seat, take log: Log, take members: Votes) -> Leader {
 pub fn Leader.is_idle(self) -> Bool { @members.is_majority() and @next == @log.entries.size }
 
 pub fn Leader.receive_packet(edit self, packet: Packet, edit out: Outbox) {
+  claim every answer in out.answers { (old out).answers.has(answer) or @stands_by(answer) }
+
   claim identical(@ballots, old @ballots)
 
   @log.receive(packet, edit out.events)
@@ -65,6 +87,12 @@ pub fn Leader.receive_packet(edit self, packet: Packet, edit out: Outbox) {
 }
 
 pub fn Leader.receive(edit self, from: ReplicaId, body: Body, edit out: Outbox) {
+  claim every answer in out.answers { (old out).answers.has(answer) or @stands_by(answer) }
+
+  claim every id, is_member in @members.flags {
+    is_member == ((old @members).flags[id] or (id == from and body is :joined))
+  }
+
   // A replica's vote is only counted for the slot that it voted on.
   claim every slot: Slot {
     every id: ReplicaId {
@@ -89,6 +117,8 @@ pub fn Leader.receive(edit self, from: ReplicaId, body: Body, edit out: Outbox) 
 }
 
 pub fn Leader.on_timer(edit self, edit out: Outbox) {
+  claim every answer in out.answers { (old out).answers.has(answer) or @stands_by(answer) }
+
   claim if (old self).is_idle() and not (old @members).flags.has(false) {
     identical(self, old self) and identical(out, old out)
   }
@@ -167,11 +197,14 @@ fn Leader.is_resolved(self, slot: Slot) -> Bool {
 }
 
 fn Leader.match_orders(edit self, edit out: Outbox) {
+  claim every answer in out.answers { (old out).answers.has(answer) or @stands_by(answer) }
+
   while @next < @log.entries.size and @is_resolved(@next) { @match_next(edit out) }
 }
 
 fn Leader.match_next(edit self, edit out: Outbox) {
   require @next < @log.entries.size and @is_resolved(@next)
+  claim every answer in out.answers { (old out).answers.has(answer) or @stands_by(answer) }
 
   if @log.entries[@next] is :order(order) {
     fills = @matcher.offer(order)

@@ -27,6 +27,25 @@ pub type Log {
   claim every slot in 0..@inherited { @entries[slot] is not :missing }
   // A slot that's recorded as empty stays empty.
   claim every method { keeps_empties((old self).entries, @entries) }
+  claim every method { @grew_from(old self) }
+
+pub spec fn Log.at(self, slot: Int) -> Entry { @entries.get(slot) else :missing }
+
+// Both logs were begun by the same handover, so they give each stamp the same slot.
+pub spec fn Log.is_laid_out_like(self, other: Log) -> Bool {
+  @view == other.view and @inherited == other.inherited and @starts == other.starts
+}
+
+// Since `before`, no empty slot has been filled, and no settled slot has become a gap.
+pub spec fn Log.grew_from(self, before: Log) -> Bool {
+  @is_laid_out_like(before)
+    and keeps_empties(before.entries, @entries)
+    and every slot, entry in before.entries { entry is :missing or @at(slot) is not :missing }
+}
+
+pub spec fn Log.has_no_gap_through(self, last: Slot) -> Bool {
+  last < @entries.size and every slot in 0..=last { @entries[slot] is not :missing }
+}
 
 pub spec fn keeps_empties(before: [Entry], after: [Entry]) -> Bool {
   before.size <= after.size and every slot in 0..before.size {

@@ -10,6 +10,14 @@ pub data Placement { order: OrderId, view: View, slot: Slot }
 // Only the leader matches orders, so only its answer has fills.
 pub data Answer { from: ReplicaId, placement: Placement, fills: List<Fill>? = none }
 
+// The answer names the order in that slot of this log, in the log's view, with no gap before it.
+pub spec fn Answer.is_true_of(self, log: Log) -> Bool {
+  @placement.view == log.view
+    and log.has_no_gap_through(@placement.slot)
+    and log.at(@placement.slot) is :order(order)
+    and order.id == @placement.order
+}
+
 pub type Body =
   | seek(Slot)            // Asks for a copy of a missing packet.
   | found(Slot, Order)    // The copy.

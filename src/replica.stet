@@ -4,7 +4,7 @@ import ./group { ReplicaId, Seat, View, Votes }
 import ./handover { Handover }
 import ./leader { Leader }
 import ./log { Log, keeps_empties }
-import ./messages { Body, Message, Outbox }
+import ./messages { Answer, Body, Message, Outbox }
 import ./sequencer { Packet }
 
 // How many timers a replica waits for a silent leader, or a handover, before it tries the next one.
@@ -13,7 +13,15 @@ const patience = 10
 pub type Role = leading(Leader) | following(Follower) | changing(Handover)
 
 pub type Replica { pub readonly seat: Seat, pub readonly role: Role, timers_waited: Size = 0 }
+  claim match @role {
+    :leading(leader) =>
+      leader.seat == @seat and leader.log.view.leader(@seat.group_size) == @seat.id
+    :following(follower) =>
+      follower.seat == @seat and follower.log.view.leader(@seat.group_size) != @seat.id
+    :changing(handover) => handover.seat == @seat
+  }
   claim if @role is :changing(handover) { handover.view > handover.log.view }
+  claim every method { @seat == old @seat }
   // A replica never goes back to a view that it has left.
   claim every method { @view() >= (old self).view() }
   // Nothing but a later view's log can replace a slot that it has recorded as empty.
@@ -53,6 +61,19 @@ pub fn Replica.is_idle(self) -> Bool {
   }
 }
 
+// An answer is from the replica's own log, in its own view. None is given during a handover.
+pub spec fn Replica.stands_by(self, answer: Answer) -> Bool {
+  match @role {
+    :leading(leader) => leader.stands_by(answer)
+    :following(follower) => follower.stands_by(answer)
+    :changing(_) => false
+  }
+}
+
+spec fn Replica.has_member(self, view: View, id: ReplicaId) -> Bool {
+  @role is :leading(leader) and leader.log.view == view and leader.members.flags.get(id) == true
+}
+
 spec fn Replica.is_undisturbed(self) -> Bool {
   @is_idle() and if @role is :leading(leader) { not leader.members.flags.has(false) }
 }
@@ -65,6 +86,8 @@ spec fn is_next_for(log: Log, packet: Packet) -> Bool {
 }
 
 pub fn Replica.receive_packet(edit self, packet: Packet, edit out: Outbox) {
+  claim every answer in out.answers { (old out).answers.has(answer) or @stands_by(answer) }
+
   // While packets come in order, a replica has nothing to say to the others.
   claim if (old self).is_undisturbed() and is_next_for((old self).log(), packet) {
     @is_undisturbed() and out.messages == old out.messages
@@ -76,6 +99,15 @@ pub fn Replica.receive_packet(edit self, packet: Packet, edit out: Outbox) {
 }
 
 pub fn Replica.receive(edit self, message: Message, edit out: Outbox) {
+  claim every answer in out.answers { (old out).answers.has(answer) or @stands_by(answer) }
+
+  // A leader only counts another replica as a member once that one has joined this very view.
+  claim every id in 0..@seat.group_size {
+    if @has_member(@view(), id) and not (old self).has_member(@view(), id) and id != @seat.id {
+      message.from == id and message.view == @view() and message.body is :joined
+    }
+  }
+
   if message.view < @view() {
     // Without this, a leader that was replaced while it was stopped could wait for votes forever.
     @send(message.from, :outdated, edit out)
@@ -99,6 +131,8 @@ pub fn Replica.receive(edit self, message: Message, edit out: Outbox) {
 
 // Call this regularly, at intervals that are longer than a round trip.
 pub fn Replica.on_timer(edit self, edit out: Outbox) {
+  claim every answer in out.answers { (old out).answers.has(answer) or @stands_by(answer) }
+
   claim if (old self).is_undisturbed() { @is_undisturbed() and out.messages == old out.messages }
 
   is_waiting = @role is not :leading(_) and not @is_idle()
@@ -113,6 +147,16 @@ pub fn Replica.on_timer(edit self, edit out: Outbox) {
 }
 
 fn Replica.deliver(edit self, packet: Packet, edit out: Outbox) {
+  claim every answer in out.answers { (old out).answers.has(answer) or @stands_by(answer) }
+  claim every answer: Answer {
+    if (old self).stands_by(answer) { @stands_by(answer) }
+  }
+
+  claim @view() == (old self).view()
+  claim every id: ReplicaId {
+    @has_member(@view(), id) == (old self).has_member(@view(), id)
+  }
+
   match edit @role {
     :leading(leader) => leader.receive_packet(packet, edit out)
     :following(follower) => follower.receive_packet(packet, edit out)
@@ -133,6 +177,12 @@ fn Replica.advance_to(edit self, view: View) {
 
 fn Replica.adopt(edit self, take log: Log, edit out: Outbox) {
   require log.view == @view()
+  claim @view() == (old self).view()
+  claim every id: ReplicaId {
+    if @has_member(@view(), id) { id == @seat.id }
+  }
+
+  claim every answer in out.answers { (old out).answers.has(answer) or @stands_by(answer) }
 
   :changing(handover) = @role else panic("only a handover gives a new log")
   held = handover.held
@@ -147,7 +197,15 @@ fn Replica.adopt(edit self, take log: Log, edit out: Outbox) {
     @send(leader_id, :joined, edit out)
   }
 
-  for packet in held { @deliver(packet, edit out) }
+  for packet in held {
+    invariant every id: ReplicaId {
+      if @has_member(@view(), id) { id == @seat.id }
+    }
+
+    invariant every answer in out.answers { (old out).answers.has(answer) or @stands_by(answer) }
+
+    @deliver(packet, edit out)
+  }
 }
 
 fn Replica.send(self, to: ReplicaId, take body: Body, edit out: Outbox) {
