@@ -22,6 +22,10 @@ pub spec fn Follower.stands_by(self, answer: Answer) -> Bool {
   answer.from == @seat.id and answer.is_true_of(@log) and answer.fills is none
 }
 
+spec fn Follower.means(self, message: Message) -> Bool {
+  message.is_true_of(@seat, @log.view, @log)
+}
+
 pub fn Follower.new(seat: Seat, take log: Log) -> Follower {
   Follower { seat, next: log.inherited, log }
 }
@@ -29,6 +33,7 @@ pub fn Follower.new(seat: Seat, take log: Log) -> Follower {
 pub fn Follower.is_idle(self) -> Bool { @next == @log.entries.size and not @has_doubts }
 
 pub fn Follower.receive_packet(edit self, packet: Packet, edit out: Outbox) {
+  claim out.messages == old out.messages
   claim only_fills_gaps(old @log.entries, @log.entries)
   claim every answer in out.answers { (old out).answers.has(answer) or @stands_by(answer) }
 
@@ -39,6 +44,7 @@ pub fn Follower.receive_packet(edit self, packet: Packet, edit out: Outbox) {
 
 // Handles a message from the leader.
 pub fn Follower.receive(edit self, body: Body, edit out: Outbox) {
+  claim every message in out.messages { (old out).messages.has(message) or @means(message) }
   claim every answer in out.answers { (old out).answers.has(answer) or @stands_by(answer) }
 
   @has_doubts = false
@@ -62,6 +68,7 @@ pub fn Follower.receive(edit self, body: Body, edit out: Outbox) {
 }
 
 pub fn Follower.on_timer(self, edit out: Outbox) {
+  claim every message in out.messages { (old out).messages.has(message) or @means(message) }
   claim out.answers == old out.answers
   claim if @is_idle() { identical(out, old out) }
 
@@ -72,6 +79,7 @@ pub fn Follower.on_timer(self, edit out: Outbox) {
 }
 
 fn Follower.answer_orders(edit self, edit out: Outbox) {
+  claim out.messages == old out.messages
   claim every answer in out.answers { (old out).answers.has(answer) or @stands_by(answer) }
 
   while @next < @log.entries.size and @log.entries[@next] is not :missing {

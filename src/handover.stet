@@ -14,15 +14,22 @@ pub type Handover {
   // The logs that were reported for this view. Only its leader gets any.
   reports: List<Log?>,
 }
+  claim @view > @log.view and @reports.size == @seat.group_size
   // A replica can't vote or answer in the old view after it has reported what it did there.
   claim every method { @seat == old @seat and @log == old @log }
 
+spec fn Handover.means(self, message: Message) -> Bool { message.is_true_of(@seat, @view, @log) }
+
 pub fn Handover.new(seat: Seat, view: View, take log: Log) -> Handover {
+  proved require view > log.view
+
   Handover { seat, view, log, reports: List.filled(seat.group_size, none) }
 }
 
 // Gives up on this view, for a later one.
 pub fn Handover.skip_to(edit self, view: View) {
+  proved require view > @view
+
   @view = view
   for edit report in @reports { report = none }
 }
@@ -31,8 +38,12 @@ pub fn Handover.hold(edit self, packet: Packet) { @held.push(packet) }
 
 // Returns the new view's log, once that's known.
 pub fn Handover.receive(edit self, from: ReplicaId, body: Body, edit out: Outbox) -> Log? {
+  claim every message in out.messages { (old out).messages.has(message) or @means(message) }
+  claim if result is not none { out.messages == old out.messages }
+  claim out.answers == old out.answers and @view == old @view
+
   match body {
-    :invite => @send(from, :report(@log), edit out)
+    :invite => @send(@leader(), :report(@log), edit out)
     :report(log) => {
       @reports[from] = log
       return @try_merge()
@@ -48,10 +59,15 @@ pub fn Handover.receive(edit self, from: ReplicaId, body: Body, edit out: Outbox
 
 // Returns the new view's log if this replica is a majority by itself.
 pub fn Handover.on_timer(edit self, edit out: Outbox) -> Log? {
-  leader = @view.leader(@seat.group_size)
-  if leader != @seat.id {
+  claim every message in out.messages {
+    (old out).messages.has(message) or (@means(message) and message.body is :probe | :invite)
+  }
+
+  claim out.answers == old out.answers and @view == old @view
+
+  if @leader() != @seat.id {
     // This tells it that the view is its to lead.
-    @send(leader, :probe, edit out)
+    @send(@leader(), :probe, edit out)
     return none
   }
 
@@ -64,6 +80,8 @@ fn Handover.try_merge(edit self) -> Log? {
   if @reports[@seat.id] is none { @reports[@seat.id] = @log }
   Log.merge(@view, @reports)
 }
+
+fn Handover.leader(self) -> ReplicaId { @view.leader(@seat.group_size) }
 
 fn Handover.send(self, to: ReplicaId, take body: Body, edit out: Outbox) {
   out.messages.push(Message { from: @seat.id, to, view: @view, body })

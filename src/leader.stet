@@ -24,7 +24,9 @@ pub type Leader {
 }
   claim @next <= @log.entries.size
   claim @members.flags.size == @seat.group_size
-  claim every _, ballot in @ballots { ballot.flags.size == @seat.group_size }
+  claim every slot, ballot in @ballots {
+    ballot.flags.size == @seat.group_size and @log.at(slot) is :empty
+  }
   // The book has been offered the orders before `next`, in their slots' order, and no others.
   claim @matcher.offered == orders_in(@log.entries[..@next])
   // Nothing is matched until a majority has agreed on what the earlier views left.
@@ -61,6 +63,8 @@ pub spec fn Leader.stands_by(self, answer: Answer) -> Bool {
     and @matcher.outcomes.get(answer.placement.order) == fills
 }
 
+spec fn Leader.means(self, message: Message) -> Bool { message.is_true_of(@seat, @log.view, @log) }
+
 spec fn orders_in(entries: [Entry]) -> [Order] {
   entries.flat_map(entry => if entry is :order(order) { [order] } else { [] })
 }
@@ -78,6 +82,7 @@ pub fn Leader.new(seat: Seat, take log: Log, take members: Votes) -> Leader {
 pub fn Leader.is_idle(self) -> Bool { @members.is_majority() and @next == @log.entries.size }
 
 pub fn Leader.receive_packet(edit self, packet: Packet, edit out: Outbox) {
+  claim out.messages == old out.messages
   claim every answer in out.answers { (old out).answers.has(answer) or @stands_by(answer) }
 
   claim identical(@ballots, old @ballots)
@@ -87,6 +92,7 @@ pub fn Leader.receive_packet(edit self, packet: Packet, edit out: Outbox) {
 }
 
 pub fn Leader.receive(edit self, from: ReplicaId, body: Body, edit out: Outbox) {
+  claim every message in out.messages { (old out).messages.has(message) or @means(message) }
   claim every answer in out.answers { (old out).answers.has(answer) or @stands_by(answer) }
 
   claim every id, is_member in @members.flags {
@@ -117,6 +123,7 @@ pub fn Leader.receive(edit self, from: ReplicaId, body: Body, edit out: Outbox) 
 }
 
 pub fn Leader.on_timer(edit self, edit out: Outbox) {
+  claim every message in out.messages { (old out).messages.has(message) or @means(message) }
   claim every answer in out.answers { (old out).answers.has(answer) or @stands_by(answer) }
 
   claim if (old self).is_idle() and not (old @members).flags.has(false) {
@@ -130,18 +137,49 @@ pub fn Leader.on_timer(edit self, edit out: Outbox) {
     }
   }
 
-  for id in @members.absentees() { @send(id, :invite, edit out) }
+  @send_to_each(@members.absentees(), :invite, edit out)
   if not @members.is_majority() { return }
 
-  for slot in @next..@log.window_end(@next) { @work_on(slot, edit out) }
+  for slot in @next..@log.window_end(@next) {
+    invariant if (old self).is_idle() and not (old @members).flags.has(false) {
+      identical(self, old self) and identical(out, old out)
+    }
+
+    invariant @carries_on(old self) and @members == old @members and out.answers == old out.answers
+    invariant every other: Slot {
+      every id: ReplicaId {
+        if @has_vote(other, id) and not (old self).has_vote(other, id) { id == @seat.id }
+      }
+    }
+
+    invariant every message in out.messages {
+      (old out).messages.has(message) or (@means(message) and message.body is not :start(_))
+    }
+
+    @work_on(slot, edit out)
+  }
+
   @match_orders(edit out)
 }
 
 fn Leader.work_on(edit self, slot: Slot, edit out: Outbox) {
+  proved require @members.is_majority()
+  claim @members == old @members
+  claim out.answers == old out.answers
+  claim every other: Slot {
+    every id: ReplicaId {
+      if @has_vote(other, id) and not (old self).has_vote(other, id) { id == @seat.id }
+    }
+  }
+
+  claim every message in out.messages {
+    (old out).messages.has(message) or (@means(message) and message.body is not :start(_))
+  }
+
   if @log.entries[slot] is :missing {
     @searches.increment(slot)
     if @searches[slot] <= max_searches {
-      for id in @seat.own_vote().absentees() { @send(id, :seek(slot), edit out) }
+      @send_to_each(@seat.own_vote().absentees(), :seek(slot), edit out)
       return
     }
 
@@ -152,7 +190,7 @@ fn Leader.work_on(edit self, slot: Slot, edit out: Outbox) {
   }
 
   if @is_resolved(slot) { return }
-  for id in @ballots[slot].absentees() { @send(id, :record_empty(slot), edit out) }
+  @send_to_each(@ballots[slot].absentees(), :record_empty(slot), edit out)
 }
 
 fn Leader.answer_search(edit self, from: ReplicaId, slot: Slot, edit out: Outbox) {
@@ -197,6 +235,10 @@ fn Leader.is_resolved(self, slot: Slot) -> Bool {
 }
 
 fn Leader.match_orders(edit self, edit out: Outbox) {
+  claim identical(@ballots, old @ballots) and @members == old @members
+  claim if (old self).is_idle() { identical(self, old self) and identical(out, old out) }
+  claim out.messages == old out.messages
+  claim @log == old @log
   claim every answer in out.answers { (old out).answers.has(answer) or @stands_by(answer) }
 
   while @next < @log.entries.size and @is_resolved(@next) { @match_next(edit out) }
@@ -217,6 +259,17 @@ fn Leader.match_next(edit self, edit out: Outbox) {
   }
 
   @next += 1
+}
+
+fn Leader.send_to_each(self, ids: [ReplicaId], body: Body, edit out: Outbox) {
+  claim if ids.is_empty() { identical(out, old out) }
+  claim out.answers == old out.answers
+  claim every message in out.messages {
+    (old out).messages.has(message)
+      or (message.from == @seat.id and message.view == @log.view and message.body == body)
+  }
+
+  for id in ids { @send(id, body, edit out) }
 }
 
 fn Leader.send(self, to: ReplicaId, take body: Body, edit out: Outbox) {

@@ -1,6 +1,6 @@
 // What replicas send to each other and to the gateway. Any of it may be lost, late or repeated.
 import ./events { Event }
-import ./group { ReplicaId, View }
+import ./group { ReplicaId, Seat, View }
 import ./log { Log, Slot }
 import ./orders { Fill, Order, OrderId }
 
@@ -32,6 +32,18 @@ pub type Body =
   | outdated              // Answers a message from a view that the sender has left.
 
 pub data Message { from: ReplicaId, to: ReplicaId, view: View, body: Body }
+
+// The message is from a replica with this seat, view and log, and says nothing that isn't so.
+pub spec fn Message.is_true_of(self, seat: Seat, view: View, log: Log) -> Bool {
+  @from == seat.id and @view == view and match @body {
+    :found(slot, order) => log.view == view and log.at(slot) == :order(order)
+    :record_empty(slot) | :recorded_empty(slot) => log.view == view and log.at(slot) is :empty
+    :report(sent) => log.view < view and sent == log and @to == view.leader(seat.group_size)
+    :start(sent) => log.view == view and sent == log
+    :joined => log.view == view
+    :seek(_) | :probe | :alive | :invite | :outdated => true
+  }
+}
 
 // The rules use no network. They put what they send here, for the caller to deliver.
 pub data Outbox {

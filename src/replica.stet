@@ -20,7 +20,6 @@ pub type Replica { pub readonly seat: Seat, pub readonly role: Role, timers_wait
       follower.seat == @seat and follower.log.view.leader(@seat.group_size) != @seat.id
     :changing(handover) => handover.seat == @seat
   }
-  claim if @role is :changing(handover) { handover.view > handover.log.view }
   claim every method { @seat == old @seat }
   // A replica never goes back to a view that it has left.
   claim every method { @view() >= (old self).view() }
@@ -70,6 +69,10 @@ pub spec fn Replica.stands_by(self, answer: Answer) -> Bool {
   }
 }
 
+pub spec fn Replica.means(self, message: Message) -> Bool {
+  message.is_true_of(@seat, @view(), @log())
+}
+
 spec fn Replica.has_member(self, view: View, id: ReplicaId) -> Bool {
   @role is :leading(leader) and leader.log.view == view and leader.members.flags.get(id) == true
 }
@@ -86,6 +89,7 @@ spec fn is_next_for(log: Log, packet: Packet) -> Bool {
 }
 
 pub fn Replica.receive_packet(edit self, packet: Packet, edit out: Outbox) {
+  claim out.messages == old out.messages
   claim every answer in out.answers { (old out).answers.has(answer) or @stands_by(answer) }
 
   // While packets come in order, a replica has nothing to say to the others.
@@ -99,6 +103,7 @@ pub fn Replica.receive_packet(edit self, packet: Packet, edit out: Outbox) {
 }
 
 pub fn Replica.receive(edit self, message: Message, edit out: Outbox) {
+  claim every sent in out.messages { (old out).messages.has(sent) or @means(sent) }
   claim every answer in out.answers { (old out).answers.has(answer) or @stands_by(answer) }
 
   // A leader only counts another replica as a member once that one has joined this very view.
@@ -131,6 +136,7 @@ pub fn Replica.receive(edit self, message: Message, edit out: Outbox) {
 
 // Call this regularly, at intervals that are longer than a round trip.
 pub fn Replica.on_timer(edit self, edit out: Outbox) {
+  claim every message in out.messages { (old out).messages.has(message) or @means(message) }
   claim every answer in out.answers { (old out).answers.has(answer) or @stands_by(answer) }
 
   claim if (old self).is_undisturbed() { @is_undisturbed() and out.messages == old out.messages }
@@ -147,12 +153,13 @@ pub fn Replica.on_timer(edit self, edit out: Outbox) {
 }
 
 fn Replica.deliver(edit self, packet: Packet, edit out: Outbox) {
+  claim out.messages == old out.messages
   claim every answer in out.answers { (old out).answers.has(answer) or @stands_by(answer) }
   claim every answer: Answer {
     if (old self).stands_by(answer) { @stands_by(answer) }
   }
 
-  claim @view() == (old self).view()
+  claim @view() == (old self).view() and @log().grew_from((old self).log())
   claim every id: ReplicaId {
     @has_member(@view(), id) == (old self).has_member(@view(), id)
   }
@@ -177,6 +184,11 @@ fn Replica.advance_to(edit self, view: View) {
 
 fn Replica.adopt(edit self, take log: Log, edit out: Outbox) {
   require log.view == @view()
+  claim @log().view == log.view
+  claim every message in out.messages {
+    (old out).messages.has(message) or (@means(message) and message.body is :joined)
+  }
+
   claim @view() == (old self).view()
   claim every id: ReplicaId {
     if @has_member(@view(), id) { id == @seat.id }
@@ -198,6 +210,10 @@ fn Replica.adopt(edit self, take log: Log, edit out: Outbox) {
   }
 
   for packet in held {
+    invariant every message in out.messages {
+      (old out).messages.has(message) or (@means(message) and message.body is :joined)
+    }
+
     invariant every id: ReplicaId {
       if @has_member(@view(), id) { id == @seat.id }
     }
