@@ -33,6 +33,10 @@ pub fn Follower.new(seat: Seat, take log: Log) -> Follower {
 pub fn Follower.is_idle(self) -> Bool { @next == @log.entries.size and not @has_doubts }
 
 pub fn Follower.receive_packet(edit self, packet: Packet, edit out: Outbox) {
+  claim every slot, entry in @log.entries {
+    entry == (old @log).at(slot) or @log.may_take(packet, slot, entry)
+  }
+
   claim out.messages == old out.messages
   claim only_fills_gaps(old @log.entries, @log.entries)
   claim every answer in out.answers { (old out).answers.has(answer) or @stands_by(answer) }
@@ -44,6 +48,15 @@ pub fn Follower.receive_packet(edit self, packet: Packet, edit out: Outbox) {
 
 // Handles a message from the leader.
 pub fn Follower.receive(edit self, body: Body, edit out: Outbox) {
+  // The log only changes as the leader says.
+  claim every slot, entry in @log.entries {
+    entry == (old @log).at(slot)
+      or (entry is :order(order)
+        and body == :found(slot, order)
+        and (old @log).at(slot) is :missing)
+      or (entry is :empty and body == :record_empty(slot))
+  }
+
   claim every message in out.messages { (old out).messages.has(message) or @means(message) }
   claim every answer in out.answers { (old out).answers.has(answer) or @stands_by(answer) }
 
@@ -79,6 +92,7 @@ pub fn Follower.on_timer(self, edit out: Outbox) {
 }
 
 fn Follower.answer_orders(edit self, edit out: Outbox) {
+  claim @log == old @log
   claim out.messages == old out.messages
   claim every answer in out.answers { (old out).answers.has(answer) or @stands_by(answer) }
 

@@ -82,6 +82,10 @@ pub fn Leader.new(seat: Seat, take log: Log, take members: Votes) -> Leader {
 pub fn Leader.is_idle(self) -> Bool { @members.is_majority() and @next == @log.entries.size }
 
 pub fn Leader.receive_packet(edit self, packet: Packet, edit out: Outbox) {
+  claim every slot, entry in @log.entries {
+    entry == (old @log).at(slot) or @log.may_take(packet, slot, entry)
+  }
+
   claim out.messages == old out.messages
   claim every answer in out.answers { (old out).answers.has(answer) or @stands_by(answer) }
 
@@ -92,6 +96,11 @@ pub fn Leader.receive_packet(edit self, packet: Packet, edit out: Outbox) {
 }
 
 pub fn Leader.receive(edit self, from: ReplicaId, body: Body, edit out: Outbox) {
+  claim if body is :joined { @log == old @log }
+  claim every slot, entry in @log.entries {
+    entry == (old @log).at(slot) or (entry is :order(order) and body == :found(slot, order))
+  }
+
   claim every message in out.messages { (old out).messages.has(message) or @means(message) }
   claim every answer in out.answers { (old out).answers.has(answer) or @stands_by(answer) }
 
@@ -123,6 +132,7 @@ pub fn Leader.receive(edit self, from: ReplicaId, body: Body, edit out: Outbox) 
 }
 
 pub fn Leader.on_timer(edit self, edit out: Outbox) {
+  claim every slot, entry in @log.entries { entry == (old @log).at(slot) or entry is :empty }
   claim every message in out.messages { (old out).messages.has(message) or @means(message) }
   claim every answer in out.answers { (old out).answers.has(answer) or @stands_by(answer) }
 
@@ -141,6 +151,10 @@ pub fn Leader.on_timer(edit self, edit out: Outbox) {
   if not @members.is_majority() { return }
 
   for slot in @next..@log.window_end(@next) {
+    invariant every other, entry in @log.entries {
+      entry == (old @log).at(other) or entry is :empty
+    }
+
     invariant if (old self).is_idle() and not (old @members).flags.has(false) {
       identical(self, old self) and identical(out, old out)
     }
@@ -166,6 +180,7 @@ fn Leader.work_on(edit self, slot: Slot, edit out: Outbox) {
   proved require @members.is_majority()
   claim @members == old @members
   claim out.answers == old out.answers
+  claim every other, entry in @log.entries { entry == (old @log).at(other) or entry is :empty }
   claim every other: Slot {
     every id: ReplicaId {
       if @has_vote(other, id) and not (old self).has_vote(other, id) { id == @seat.id }

@@ -25,6 +25,8 @@ pub type Log {
 }
   claim @inherited <= @entries.size
   claim every slot in 0..@inherited { @entries[slot] is not :missing }
+  // Every session but the last was closed by a handover.
+  claim @starts.size > 0 and every start in @starts { start <= @inherited }
   // A slot that's recorded as empty stays empty.
   claim every method { keeps_empties((old self).entries, @entries) }
   claim every method { @grew_from(old self) }
@@ -58,9 +60,23 @@ pub spec fn only_fills_gaps(before: [Entry], after: [Entry]) -> Bool {
     and every slot in 0..before.size { before[slot] is :missing or after[slot] == before[slot] }
 }
 
+// The packet is the one for this slot, which the log didn't inherit, and the entry is its order.
+pub spec fn Log.may_take(self, packet: Packet, slot: Int, entry: Entry) -> Bool {
+  packet is :stamped(stamp, request)
+    and entry == :order(request.order)
+    and slot >= @inherited
+    and stamp.session == @starts.size - 1
+    and slot == @starts[stamp.session] + stamp.number
+}
+
 pub fn Log.new() -> Log { Log {} }
 
 pub fn Log.receive(edit self, packet: Packet, edit events: List<Event>) {
+  claim only_fills_gaps(old @entries, @entries)
+  claim every slot, entry in @entries {
+    entry == (old self).at(slot) or @may_take(packet, slot, entry)
+  }
+
   slot = @slot_of(packet.stamp()) else return
   match packet {
     :stamped(_, request) => @fill(slot, request.order, :switch, edit events)
@@ -70,11 +86,14 @@ pub fn Log.receive(edit self, packet: Packet, edit events: List<Event>) {
 
 // Takes note that there are at least `size` slots.
 pub fn Log.extend_to(edit self, size: Size, edit events: List<Event>) {
+  claim @entries.size >= size and every slot, entry in @entries { entry == (old self).at(slot) }
+
   for slot in @entries.size..size { events.push(:missed(@stamp_of(slot))) }
   @entries.grow_to(size, :missing)
 }
 
 pub fn Log.fill(edit self, slot: Slot, order: Order, source: Source, edit events: List<Event>) {
+  claim every other, entry in @entries { other == slot or entry == (old self).at(other) }
   claim only_fills_gaps(old @entries, @entries)
   claim if (old @entries).get(slot) is none | some(:missing) { @entries[slot] == :order(order) }
 
@@ -92,6 +111,7 @@ pub fn Log.fill(edit self, slot: Slot, order: Order, source: Source, edit events
 
 // This overwrites an order, since a follower may hold one that the leader never got.
 pub fn Log.record_empty(edit self, slot: Slot, edit events: List<Event>) {
+  claim every other, entry in @entries { other == slot or entry == (old self).at(other) }
   claim @entries.get(slot) == :empty
 
   @extend_to(slot + 1, edit events)

@@ -10,6 +10,8 @@ pub fn Log.merge(view: View, reports: [Log?]) -> Log? {
       and not merged.entries.has(:missing)
   }
 
+  claim if result is some(merged) { merged.is_merge_of(reports) }
+
   if not reporters(reports).is_majority() { return none }
 
   // A log from an older view may hold orders and votes that a later leader has overruled.
@@ -19,6 +21,38 @@ pub fn Log.merge(view: View, reports: [Log?]) -> Log? {
   var starts = copy newest.starts
   starts.grow_to(view.session + 1, size)
   Log { view, inherited: size, entries, starts }
+}
+
+// A majority reported, and the log has all that may have been agreed in the latest of their views.
+pub spec fn Log.is_merge_of(self, reports: [Log?]) -> Bool {
+  reporters(reports).is_majority()
+    and @inherited == @entries.size
+    and (any report in reports { report is some(log) and is_newest(reports, log.view) })
+    and every report in reports {
+      if report is some(log) and is_newest(reports, log.view) {
+        every slot, entry in log.entries {
+          if entry is :empty
+              or (entry is :order(_) and is_uncontested(reports, log.view, slot, entry)) {
+            @at(slot) == entry
+          }
+        }
+      }
+    }
+}
+
+pub spec fn is_newest(reports: [Log?], view: View) -> Bool {
+  every report in reports {
+    if report is some(log) { log.view <= view }
+  }
+}
+
+// No reporter from this view has something else in the slot.
+pub spec fn is_uncontested(reports: [Log?], view: View, slot: Int, entry: Entry) -> Bool {
+  every report in reports {
+    if report is some(log) and log.view == view {
+      log.at(slot) is :missing or log.at(slot) == entry
+    }
+  }
 }
 
 pub fn reporters(reports: [Log?]) -> Votes {
@@ -79,7 +113,13 @@ spec fn is_reported(reports: [Log?], view: View, slot: Slot, entry: Entry) -> Bo
 
 // A majority had this entry in `view`, those of them who reported still have it, and no reporter
 // has been in a later view.
-spec fn was_held(reports: [Log?], holders: Votes, view: View, slot: Slot, entry: Entry) -> Bool {
+pub spec fn was_held(
+  reports: [Log?],
+  holders: Votes,
+  view: View,
+  slot: Slot,
+  entry: Entry,
+) -> Bool {
   holders.flags.size == reports.size and holders.is_majority() and every id, report in reports {
     if report is some(log) {
       log.view <= view
@@ -94,13 +134,13 @@ pub proof fn agreed_empty_survives(
   voters: Votes,
   view: View,
   slot: Slot,
-  next: View,
+  merged: Log,
 ) {
-  require was_held(reports, voters, view, slot, :empty)
-  claim if Log.merge(next, reports) is some(merged) { merged.entries.get(slot) == :empty }
+  require merged.is_merge_of(reports), was_held(reports, voters, view, slot, :empty)
+  claim merged.entries.get(slot) == :empty
 
   // At least one voter is among those who reported.
-  if reporters(reports).is_majority() { majorities_overlap(voters, reporters(reports)) }
+  majorities_overlap(voters, reporters(reports))
 }
 
 // An order that a majority logged is in the next view, if nobody in its view has anything else
@@ -111,14 +151,11 @@ pub proof fn logged_order_survives(
   view: View,
   slot: Slot,
   order: Order,
-  next: View,
+  merged: Log,
 ) {
-  require was_held(reports, holders, view, slot, :order(order))
-  require every report in reports {
-    if report is some(log) and log.view == view and log.entries.get(slot) is some(entry) {
-      entry == :missing or entry == :order(order)
-    }
-  }
+  require merged.is_merge_of(reports), was_held(reports, holders, view, slot, :order(order))
+  require is_uncontested(reports, view, slot, :order(order))
+  claim merged.entries.get(slot) == :order(order)
 
-  claim if Log.merge(next, reports) is some(merged) { merged.entries.get(slot) == :order(order) }
+  majorities_overlap(holders, reporters(reports))
 }
