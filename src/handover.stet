@@ -12,7 +12,7 @@ pub type Handover {
   // Packets to be logged when the view begins. Dropping them would turn each into a gap.
   pub readonly held: List<Packet> = [],
   // The logs that were reported for this view. Only its leader gets any.
-  reports: List<Log?>,
+  pub readonly reports: List<Log?>,
 }
   claim @view > @log.view and @reports.size == @seat.group_size
   // A replica can't vote or answer in the old view after it has reported what it did there.
@@ -38,9 +38,19 @@ pub fn Handover.hold(edit self, packet: Packet) { @held.push(packet) }
 
 // Returns the new view's log, once that's known.
 pub fn Handover.receive(edit self, from: ReplicaId, body: Body, edit out: Outbox) -> Log? {
+  claim if result is some(log) {
+    body == :start(log) or (body is :report(_) and log.is_merge_of(@reports))
+  }
+
+  claim every id, report in @reports {
+    report == (old @reports)[id]
+      or (id == @seat.id and report == @log)
+      or (id == from and body is :report(log) and report == log)
+  }
+
   claim every message in out.messages { (old out).messages.has(message) or @means(message) }
   claim if result is not none { out.messages == old out.messages }
-  claim out.answers == old out.answers and @view == old @view
+  claim out.answers == old out.answers and @view == old @view and @held == old @held
 
   match body {
     :invite => @send(@leader(), :report(@log), edit out)
@@ -59,11 +69,16 @@ pub fn Handover.receive(edit self, from: ReplicaId, body: Body, edit out: Outbox
 
 // Returns the new view's log if this replica is a majority by itself.
 pub fn Handover.on_timer(edit self, edit out: Outbox) -> Log? {
+  claim if result is some(log) { @leader() == @seat.id and log.is_merge_of(@reports) }
+  claim every id, report in @reports {
+    report == (old @reports)[id] or (id == @seat.id and report == @log)
+  }
+
   claim every message in out.messages {
     (old out).messages.has(message) or (@means(message) and message.body is :probe | :invite)
   }
 
-  claim out.answers == old out.answers and @view == old @view
+  claim out.answers == old out.answers and @view == old @view and @held == old @held
 
   if @leader() != @seat.id {
     // This tells it that the view is its to lead.

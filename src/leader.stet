@@ -69,8 +69,15 @@ spec fn orders_in(entries: [Entry]) -> [Order] {
   entries.flat_map(entry => if entry is :order(order) { [order] } else { [] })
 }
 
-spec fn Leader.has_vote(self, slot: Slot, id: ReplicaId) -> Bool {
+pub spec fn Leader.has_vote(self, slot: Slot, id: ReplicaId) -> Bool {
   @ballots.get(slot) is some(ballot) and ballot.flags.get(id) == true
+}
+
+// It has counted no vote, and no member but itself.
+pub spec fn Leader.is_alone(self) -> Bool {
+  @ballots.is_empty() and every id, is_member in @members.flags {
+    if is_member { id == @seat.id }
+  }
 }
 
 pub fn Leader.new(seat: Seat, take log: Log, take members: Votes) -> Leader {
@@ -96,7 +103,7 @@ pub fn Leader.receive_packet(edit self, packet: Packet, edit out: Outbox) {
 }
 
 pub fn Leader.receive(edit self, from: ReplicaId, body: Body, edit out: Outbox) {
-  claim if body is :joined { @log == old @log }
+  claim if body is :joined { @log == old @log and identical(@ballots, old @ballots) }
   claim every slot, entry in @log.entries {
     entry == (old @log).at(slot) or (entry is :order(order) and body == :found(slot, order))
   }

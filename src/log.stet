@@ -72,6 +72,11 @@ pub spec fn Log.may_take(self, packet: Packet, slot: Int, entry: Entry) -> Bool 
 pub fn Log.new() -> Log { Log {} }
 
 pub fn Log.receive(edit self, packet: Packet, edit events: List<Event>) {
+  claim if (old self).ends_at(packet.stamp()) {
+    @entries.size <= old @entries.size + 1
+      and every slot in old @entries.size..@entries.size { @entries[slot] is :order(_) }
+  }
+
   claim only_fills_gaps(old @entries, @entries)
   claim every slot, entry in @entries {
     entry == (old self).at(slot) or @may_take(packet, slot, entry)

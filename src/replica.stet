@@ -1,9 +1,11 @@
 // One replica. It reacts to packets, messages and a timer, by the rules of its present role.
+part transition
+
 import ./follower { Follower }
 import ./group { ReplicaId, Seat, View, Votes }
 import ./handover { Handover }
 import ./leader { Leader }
-import ./log { Log, keeps_empties }
+import ./log { Log, Slot, keeps_empties, only_fills_gaps }
 import ./messages { Answer, Body, Message, Outbox }
 import ./sequencer { Packet }
 
@@ -12,7 +14,12 @@ const patience = 10
 
 pub type Role = leading(Leader) | following(Follower) | changing(Handover)
 
-pub type Replica { pub readonly seat: Seat, pub readonly role: Role, timers_waited: Size = 0 }
+pub type Replica {
+  pub readonly seat: Seat,
+  pub readonly role: Role,
+  timers_waited: Size = 0,
+  pub readonly origin: ProofOnly<Origin> = proof_only(Origin { log: Log(), reports: [] }),
+}
   claim match @role {
     :leading(leader) =>
       leader.seat == @seat and leader.log.view.leader(@seat.group_size) == @seat.id
@@ -89,6 +96,7 @@ spec fn is_next_for(log: Log, packet: Packet) -> Bool {
 }
 
 pub fn Replica.receive_packet(edit self, packet: Packet, edit out: Outbox) {
+  claim Transition { before: old self, after: self, packet }.is_lawful()
   claim out.messages == old out.messages
   claim every answer in out.answers { (old out).answers.has(answer) or @stands_by(answer) }
 
@@ -103,6 +111,7 @@ pub fn Replica.receive_packet(edit self, packet: Packet, edit out: Outbox) {
 }
 
 pub fn Replica.receive(edit self, message: Message, edit out: Outbox) {
+  claim Transition { before: old self, after: self, message }.is_lawful()
   claim every sent in out.messages { (old out).messages.has(sent) or @means(sent) }
   claim every answer in out.answers { (old out).answers.has(answer) or @stands_by(answer) }
 
@@ -136,6 +145,7 @@ pub fn Replica.receive(edit self, message: Message, edit out: Outbox) {
 
 // Call this regularly, at intervals that are longer than a round trip.
 pub fn Replica.on_timer(edit self, edit out: Outbox) {
+  claim Transition { before: old self, after: self }.is_lawful()
   claim every message in out.messages { (old out).messages.has(message) or @means(message) }
   claim every answer in out.answers { (old out).answers.has(answer) or @stands_by(answer) }
 
@@ -153,6 +163,20 @@ pub fn Replica.on_timer(edit self, edit out: Outbox) {
 }
 
 fn Replica.deliver(edit self, packet: Packet, edit out: Outbox) {
+  claim if (old self).is_undisturbed() and is_next_for((old self).log(), packet) {
+    @is_undisturbed()
+  }
+
+  claim Transition { before: old self, after: self, packet }.is_lawful()
+  claim @origin == old @origin and only_fills_gaps((old self).log().entries, @log().entries)
+  claim if (old @role) is :leading(before) and before.is_alone() {
+    @role is :leading(after) and after.is_alone()
+  }
+
+  claim every slot, entry in @log().entries {
+    entry == (old self).log().at(slot) or @log().may_take(packet, slot, entry)
+  }
+
   claim out.messages == old out.messages
   claim every answer in out.answers { (old out).answers.has(answer) or @stands_by(answer) }
   claim every answer: Answer {
@@ -173,6 +197,8 @@ fn Replica.deliver(edit self, packet: Packet, edit out: Outbox) {
 
 // Leaves the present view, if this one is later.
 fn Replica.advance_to(edit self, view: View) {
+  claim if view <= (old self).view() { identical(self, old self) }
+
   if view <= @view() { return }
   @timers_waited = 0
   if edit @role is :changing(handover) {
@@ -182,9 +208,21 @@ fn Replica.advance_to(edit self, view: View) {
   }
 }
 
+// The replica has taken up this log, and has added nothing to it but these packets.
+spec fn Replica.began_with(self, adopted: Log, packets: [Packet]) -> Bool {
+  log = @log()
+  log.grew_from(adopted)
+    and only_fills_gaps(adopted.entries, log.entries)
+    and (if @role is :leading(leader) { leader.is_alone() })
+    and every slot, entry in log.entries {
+      entry == adopted.at(slot) or any packet in packets { log.may_take(packet, slot, entry) }
+    }
+}
+
 fn Replica.adopt(edit self, take log: Log, edit out: Outbox) {
   require log.view == @view()
-  claim @log().view == log.view
+  claim @role is not :changing(_) and @began_with(log, (old self).held())
+  claim (old @role) is :changing(handover) and @origin == Origin { log, reports: handover.reports }
   claim every message in out.messages {
     (old out).messages.has(message) or (@means(message) and message.body is :joined)
   }
@@ -198,6 +236,7 @@ fn Replica.adopt(edit self, take log: Log, edit out: Outbox) {
 
   :changing(handover) = @role else panic("only a handover gives a new log")
   held = handover.held
+  @origin = proof_only(Origin { log, reports: handover.reports })
   leader_id = log.view.leader(@seat.group_size)
   @timers_waited = 0
   if leader_id == @seat.id {
@@ -209,7 +248,10 @@ fn Replica.adopt(edit self, take log: Log, edit out: Outbox) {
     @send(leader_id, :joined, edit out)
   }
 
+  spec origin = @origin
   for packet in held {
+    invariant @role is not :changing(_) and @began_with(@origin.log, held)
+    invariant @origin == origin
     invariant every message in out.messages {
       (old out).messages.has(message) or (@means(message) and message.body is :joined)
     }
