@@ -62,10 +62,19 @@ type Pending { order: Order, answers: Map<Placement, List<Answer>> = Map() }
 type Deadline { order: OrderId, due: Int }
 
 pub type Gateway {
-  group_size: GroupSize,
+  pub readonly group_size: GroupSize,
   pending: Map<OrderId, Pending> = Map(),
   deadlines: Deque<Deadline> = Deque(),
+  // Every answer that has been received.
+  pub readonly heard: ProofOnly<List<Answer>> = proof_only([]),
 }
+  claim every _, pending in @pending {
+    every _, answers in pending.answers {
+      every answer in answers { @heard.has(answer) }
+    }
+  }
+  claim every method { @group_size == old @group_size }
+  claim every method except [receive] { @heard == old @heard }
 
 pub fn Gateway.new(group_size: GroupSize) -> Gateway { Gateway { group_size } }
 
@@ -78,6 +87,16 @@ pub fn Gateway.submit(edit self, order: Order, now: Int) -> Request {
 }
 
 pub fn Gateway.receive(edit self, answer: Answer) -> Confirmation? {
+  claim @heard == old @heard + [answer]
+
+  // A confirmation is for this group, and rests only on answers that really came.
+  claim if result is some(confirmation) {
+    confirmation.group_size == @group_size
+      and confirmation.placement == answer.placement
+      and every each in confirmation.answers { @heard.has(each) }
+  }
+
+  @heard = proof_only(@heard + [answer])
   placement = answer.placement
   edit pending = @pending.get(placement.order) else return none
   edit answers = pending.answers.get_or_insert(placement, [])
