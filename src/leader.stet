@@ -1,7 +1,7 @@
 // The leader matches orders, and is the only replica that may give up on a slot.
 import ./group { ReplicaId, Seat, Votes }
 import ./log { Entry, Log, Slot, only_fills_gaps }
-import ./matcher { Matcher }
+import ./matcher { Matcher, trades_are_final, trades_of }
 import ./messages { Answer, Body, Message, Outbox, Placement }
 import ./orders { Order }
 import ./sequencer { Packet }
@@ -65,12 +65,33 @@ pub spec fn Leader.stands_by(self, answer: Answer) -> Bool {
 
 spec fn Leader.means(self, message: Message) -> Bool { message.is_true_of(@seat, @log.view, @log) }
 
-spec fn orders_in(entries: [Entry]) -> [Order] {
+pub spec fn orders_in(entries: [Entry]) -> [Order] {
   entries.flat_map(entry => if entry is :order(order) { [order] } else { [] })
 }
 
 pub spec fn Leader.has_vote(self, slot: Slot, id: ReplicaId) -> Bool {
   @ballots.get(slot) is some(ballot) and ballot.flags.get(id) == true
+}
+
+// Who has agreed that the slot is empty, if it is.
+pub spec fn Leader.voters(self, slot: Slot) -> Votes {
+  if slot < @log.inherited { @members } else { @ballots.get(slot) else @members }
+}
+
+// The trades in the leader's answer are those that come of matching its log as far as that slot.
+pub proof fn answer_follows_from_log(leader: Leader, answer: Answer) {
+  require leader.stands_by(answer)
+  claim answer.fills
+    == trades_of(answer.placement.order, orders_in(leader.log.entries[..=answer.placement.slot]))
+
+  slot = answer.placement.slot
+  entries = leader.log.entries
+  prove entries[..leader.next] == entries[..=slot] + entries[slot + 1..leader.next]
+  trades_are_final(
+    answer.placement.order,
+    orders_in(entries[..=slot]),
+    orders_in(entries[slot + 1..leader.next]),
+  )
 }
 
 // It has counted no vote, and no member but itself.

@@ -29,6 +29,14 @@ pub spec fn trades_of(id: OrderId, orders: [Order]) -> List<Fill>? {
   (try placed(try book_after(earlier), last)).1
 }
 
+// Later orders don't change an order's trades.
+pub proof fn trades_are_final(id: OrderId, orders: [Order], later: [Order]) {
+  require orders.any(order => order.id == id)
+  claim trades_of(id, orders + later) == trades_of(id, orders)
+
+  if later.size > 0 { trades_are_final(id, orders, later[..later.size - 1]) }
+}
+
 // This is for claims, which can't edit a book. To them it's none if placing the order panics.
 fn placed(take book: Book, order: Order) -> (Book, List<Fill>)? {
   fills = book.place(order)
