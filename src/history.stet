@@ -1,16 +1,16 @@
 // What a proof remembers about a whole group: all that was sent, and each replica's last log in
 // each view. None of this is built into the program.
-part history_rules
+part history_rules, history_steps
 
 import ./gateway { Confirmation }
-import ./group { GroupSize, ReplicaId, View, Votes, majorities_overlap }
+import ./group { GroupSize, ReplicaId, Seat, View, Votes, majorities_overlap }
 import ./leader { Leader, answer_follows_from_log, orders_in }
 import ./log {
   Entry, Log, Slot, agreed_empty_survives, is_newest, logged_order_survives, reporters, was_held,
 }
 import ./matcher { trades_of }
-import ./messages { Answer, Message, Placement }
-import ./replica { Origin, Replica }
+import ./messages { Answer, Message, Outbox, Placement }
+import ./replica { Origin, Replica, Transition }
 import ./sequencer { Packet }
 
 pub spec data History {
