@@ -168,3 +168,28 @@ pub spec fn History.knows(self, replica: Replica) -> Bool {
         and every packet in handover.held { @packets.has(packet) }
     }
 }
+
+pub spec fn History.knows_all(self, replicas: [Replica]) -> Bool {
+  replicas.size == @group_size
+    and every id, replica in replicas { replica.seat.id == id and @knows(replica) }
+}
+
+pub spec fn History.has_sent(self, out: Outbox) -> Bool {
+  (every message in out.messages { @messages.has(message) })
+    and every answer in out.answers { @answers.has(answer) }
+}
+
+// All that had been sent, and each slot that a replica had recorded as empty, is still on record.
+pub spec fn History.remembers(self, earlier: History) -> Bool {
+  @group_size == earlier.group_size
+    and (every packet in earlier.packets { @packets.has(packet) })
+    and (every message in earlier.messages { @messages.has(message) })
+    and (every answer in earlier.answers { @answers.has(answer) })
+    and every id: ReplicaId {
+      every view: View {
+        every slot: Slot {
+          if earlier.has_logged(id, view, slot, :empty) { @has_logged(id, view, slot, :empty) }
+        }
+      }
+    }
+}

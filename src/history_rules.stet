@@ -202,3 +202,29 @@ pub proof fn confirmed_stays_confirmed(history: History, confirmation: Confirmat
     prove heir.entries[..=last] == log.entries[..=last]
   }
 }
+
+// Of the replicas with a log from the latest view, one is its leader, and is heir to every view.
+pub proof fn latest_is_heir(history: History, replicas: [Replica], latest: View) {
+  require history.is_sound(), history.knows_all(replicas)
+  require every replica in replicas { replica.log().view <= latest }
+  require any replica in replicas { replica.log().view == latest }
+
+  spec log = replicas[latest.leader(history.group_size)].log()
+  claim every view: View {
+    every id: ReplicaId {
+      if history.logs.has((view, id)) { history.is_heir(log, view) }
+    }
+  }
+
+  prove history.leaders.has(latest)
+  prove history.has_counted_fairly(history.leaders[latest])
+  prove history.knows(replicas[latest.leader(history.group_size)])
+  prove log.view == latest and history.fits(log)
+  prove every view: View {
+    every id: ReplicaId {
+      if history.logs.has((view, id)) { view <= latest }
+    }
+  } by {
+    prove history.knows(replicas[id])
+  }
+}

@@ -330,3 +330,29 @@ pub proof fn sending_is_sound(history: History, replicas: [Replica], sender: Rep
   prove every message in out.messages { history.bears_out_message(message) }
   prove every answer in out.answers { history.bears_out_answer(answer) }
 }
+
+// Records a replica's step, and what it sent.
+pub spec fn History.with_turn(self, replica: Replica, out: Outbox) -> History {
+  @with_replica(replica).with_sent(out)
+}
+
+pub proof fn turn_is_sound(history: History, replicas: [Replica], step: Transition, out: Outbox) {
+  spec id = step.before.seat.id
+
+  require history.permits(step), history.knows_all(replicas), id < replicas.size
+  require every message in out.messages { step.after.means(message) }
+  require every answer in out.answers { step.after.stands_by(answer) }
+
+  spec now = history.with_turn(step.after, out)
+  claim now.is_sound() and now.knows_all(replicas.with_item_at(id, step.after))
+  claim now.remembers(history) and now.has_sent(out) and now.packets == history.packets
+
+  stepped = history.with_replica(step.after)
+  after = replicas.with_item_at(id, step.after)
+  step_is_sound(history, step)
+  prove every other, replica in after { replica.seat.id == other and stepped.knows(replica) } by {
+    if other != id { still_knows(history, step, replica) }
+  }
+
+  sending_is_sound(stepped, after, step.after, out)
+}
