@@ -32,5 +32,5 @@ fn main() -> u8 {
     return io.report(3, "gaps: output was lost: {e}")
   }
 
-  if run.confirmations.size == script.orders.size { 0 } else { 1 }
+  if run.cluster.confirmations.size == script.orders.size { 0 } else { 1 }
 }

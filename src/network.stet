@@ -19,6 +19,8 @@ pub type Network {
   in_flight: Heap<InFlight> = Heap(),
 }
 
+pub spec fn Network.on_the_way(self) -> [Delivery] { @in_flight.items().map(item => item.delivery) }
+
 pub fn Network.new(seed: Int) -> Network { Network { rng: random.new(seed) } }
 
 pub fn Network.is_empty(self) -> Bool { @in_flight.is_empty() }
@@ -26,6 +28,8 @@ pub fn Network.is_empty(self) -> Bool { @in_flight.is_empty() }
 pub fn Network.last_due(self) -> Int? { @in_flight.unordered().map(item => item.due).max() }
 
 pub fn Network.send(edit self, take delivery: Delivery, leaves_at: Int) {
+  claim every each in @on_the_way() { each == delivery or (old self).on_the_way().has(each) }
+
   if @rng.below(100) < @loss { return }
   due = leaves_at + 1 + @rng.between(0, @jitter)
   @in_flight.push(InFlight { due, serial: @sent, delivery }, arrives_before)
@@ -33,6 +37,9 @@ pub fn Network.send(edit self, take delivery: Delivery, leaves_at: Int) {
 }
 
 pub fn Network.next_arrival(edit self, now: Int) -> Delivery? {
+  claim if result is some(delivery) { (old self).on_the_way().has(delivery) }
+  claim every each in @on_the_way() { (old self).on_the_way().has(each) }
+
   if (try @in_flight.peek()).due > now { return none }
   arrival = try @in_flight.pop(arrives_before)
   arrival.delivery

@@ -9,8 +9,8 @@ import ./orders { Fill, Order, OrderId }
 import ./simulation { Simulation }
 
 pub fn describe(run: Simulation, orders: [Order]) -> Text {
-  settled = settled_part(run.latest_log(), run.confirmations)
-  gaps = run.journal.outcomes(run.latest_log(), run.replicas)
+  settled = settled_part(run.cluster.latest_log(), run.cluster.confirmations)
+  gaps = run.journal.outcomes(run.cluster.latest_log(), run.cluster.replicas)
   sections = [
     section(
       "Orders",
@@ -65,7 +65,7 @@ fn order_rows(run: Simulation, orders: [Order], settled: Settled) -> List<List<T
     "{order.side.name} {order.quantity} at {order.limit}",
     "{times_sent[order.id]}",
     slot_name(settled.slots.get(order.id)),
-    run.confirmations.get(order.id).map(each => replica_names(each.votes.voters()))
+    run.cluster.confirmations.get(order.id).map(each => replica_names(each.votes.voters()))
       else "unconfirmed",
     settled.matcher.outcomes.get(order.id).map(fills => describe_fills(fills)) else "-",
   ])
@@ -122,14 +122,14 @@ fn describe_repair(repair: Repair) -> Text {
 }
 
 fn summary(run: Simulation, order_count: Int, gap_count: Int) -> Text {
-  leader = replica_name(run.latest_log().view.leader(run.replicas.size))
+  leader = replica_name(run.cluster.latest_log().view.leader(run.cluster.replicas.size))
   stopped = run.running.absentees()
   counts = [
     gap_count.with_noun("gap", "gaps"),
     run.journal.handovers.with_noun("handover", "handovers"),
     run.message_count.with_noun("message", "messages"),
   ]
-  var text = "{run.confirmations.size.with_commas()} of {order_count.with_noun("order", "orders")} confirmed. "
+  var text = "{run.cluster.confirmations.size.with_commas()} of {order_count.with_noun("order", "orders")} confirmed. "
   text.add("{counts.join(", ")} between replicas.\nLast leader: {leader}.")
   if not stopped.is_empty() { text.add(" Stopped: {replica_names(stopped)}.") }
   text + "\n"

@@ -79,8 +79,8 @@ fn complaint(lines: Str, other_lines: Str) -> Text? {
   other = play(scripts.parse(other_lines.replace(";", "\n")), seed: 1)
   sim.allow_panics(1)
   tasks.isolated(() => {
-    _ = settled_part(other.latest_log(), run.confirmations)
-    _ = run.journal.outcomes(other.latest_log(), run.replicas)
+    _ = settled_part(other.cluster.latest_log(), run.cluster.confirmations)
+    _ = run.journal.outcomes(other.cluster.latest_log(), run.cluster.replicas)
   }) catch _ {
     return runtime.last_stop()?.message
   }

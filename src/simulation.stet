@@ -1,14 +1,12 @@
 // Plays a script on the switch, the replicas and the gateway, one tick at a time.
-import ./gateway { Confirmation, Gateway }
-import ./group { GroupSize, ReplicaId, Seat, Votes }
+import ./cluster { Cluster }
+import ./group { GroupSize, ReplicaId, Votes }
 import ./journal { Journal }
-import ./log { Log }
 import ./messages { Outbox }
 import ./network { Delivery, Network }
-import ./orders { OrderId }
 import ./replica { Replica }
 import ./script { Fault, Script, Step }
-import ./sequencer { Packet, Request, Sequencer }
+import ./sequencer { Packet }
 
 // Ticks between the replicas' timers, and between the switch's beacons. A round trip takes two.
 const timer_period = 4
@@ -18,15 +16,23 @@ const grace_ticks = 200
 
 pub type Simulation {
   pub readonly now: Int = 0,
-  pub readonly replicas: List<Replica>,
+  pub readonly cluster: Cluster,
   pub readonly running: Votes,
-  pub readonly sequencer: Sequencer = Sequencer(),
   pub readonly journal: Journal = Journal(),
-  pub readonly confirmations: Map<OrderId, Confirmation> = Map(),
   // How many messages the replicas have sent to each other.
   pub readonly message_count: Int = 0,
-  gateway: Gateway,
   network: Network,
+}
+  // The network makes nothing up, which is all that the cluster's proofs ask of it.
+  claim every delivery in @network.on_the_way() { was_sent(@cluster, delivery) }
+  claim every method { @cluster.history.remembers(old @cluster.history) }
+
+spec fn was_sent(cluster: Cluster, delivery: Delivery) -> Bool {
+  match delivery {
+    :packet(_, packet) => cluster.history.packets.has(packet)
+    :message(message) => cluster.history.messages.has(message)
+    :answer(answer) => cluster.history.answers.has(answer)
+  }
 }
 
 pub fn play(script: Script, seed: Int) -> Simulation {
@@ -38,9 +44,8 @@ pub fn play(script: Script, seed: Int) -> Simulation {
 
 fn Simulation.new(group_size: GroupSize, seed: Int) -> Simulation {
   Simulation {
-    replicas: List.filled_by(group_size, id => Replica(Seat { id, group_size })),
+    cluster: Cluster(group_size),
     running: Votes.everyone(group_size),
-    gateway: Gateway(group_size),
     network: Network(seed),
   }
 }
@@ -48,11 +53,12 @@ fn Simulation.new(group_size: GroupSize, seed: Int) -> Simulation {
 fn Simulation.perform(edit self, step: Step) {
   match step {
     :submit(order, faults) => {
-      @stamp(@gateway.submit(order, @now), faults)
+      packet = @cluster.submit(order, @now)
+      @broadcast(packet, faults)
       @tick()
     }
     :wait(ticks) => for _ in 0..ticks { @tick() }
-    :restart => @sequencer.restart()
+    :restart => @cluster.restart_switch()
     :stop(ids) => for id in ids { @running.flags[id] = false }
     :resume(ids) => for id in ids { @running.add(id) }
     :loss(percent) => @network.loss = percent
@@ -73,35 +79,35 @@ fn Simulation.settle(edit self) {
 
 fn Simulation.is_quiet(self) -> Bool {
   @network.is_empty()
-    and @gateway.is_idle()
-    and @replicas.all(replica => not @running.flags[replica.seat.id] or @is_caught_up(replica))
+    and @cluster.gateway.is_idle()
+    and @cluster.replicas.all(
+      replica => not @running.flags[replica.seat.id] or @is_caught_up(replica)
+    )
 }
 
 fn Simulation.is_caught_up(self, replica: Replica) -> Bool {
   log = replica.log()
-  replica.is_idle() and log.slot_of(@sequencer.next) == log.entries.size
+  replica.is_idle() and log.slot_of(@cluster.sequencer.next) == log.entries.size
 }
 
 fn Simulation.tick(edit self) {
   @now += 1
   while @network.next_arrival(@now) is some(delivery) { @deliver(delivery) }
-  if @gateway.next_resend(@now) is some(request) { @stamp(request, Map()) }
+  if @cluster.next_resend(@now) is some(packet) { @broadcast(packet, Map()) }
   if @now % timer_period == 0 {
-    @broadcast(@sequencer.beacon(), Map())
-    for id in 0..@replicas.size {
-      @drive(id, (edit replica, edit out) => replica.on_timer(edit out))
+    beacon = @cluster.beacon()
+    @broadcast(beacon, Map())
+    for id in 0..@cluster.replicas.size {
+      if @running.flags[id] { @post(id, @cluster.on_timer(id)) }
     }
   }
 }
 
-fn Simulation.stamp(edit self, request: Request, faults: Map<ReplicaId, Fault>) {
-  packet = @sequencer.stamp(request)
-  @journal.note_stamp(packet.stamp(), request.order.id)
-  @broadcast(packet, faults)
-}
-
 fn Simulation.broadcast(edit self, packet: Packet, faults: Map<ReplicaId, Fault>) {
-  for id in 0..@replicas.size {
+  proved require @cluster.history.packets.has(packet)
+
+  if packet is :stamped(stamp, request) { @journal.note_stamp(stamp, request.order.id) }
+  for id in 0..@cluster.replicas.size {
     match faults.get(id) {
       none => @network.send(:packet(id, packet), @now)
       some(:delayed(ticks)) => @network.send(:packet(id, packet), @now + ticks)
@@ -110,33 +116,26 @@ fn Simulation.broadcast(edit self, packet: Packet, faults: Map<ReplicaId, Fault>
   }
 }
 
+// All that's sent to a stopped replica is lost.
 fn Simulation.deliver(edit self, delivery: Delivery) {
+  proved require was_sent(@cluster, delivery)
+
   match delivery {
-    :packet(id, packet) =>
-      @drive(id, (edit replica, edit out) => replica.receive_packet(packet, edit out))
-    :message(message) =>
-      @drive(message.to, (edit replica, edit out) => replica.receive(message, edit out))
-    :answer(answer) => if @gateway.receive(answer) is some(confirmation) {
-      @confirmations[answer.placement.order] = confirmation
+    :packet(id, packet) => if @running.flags[id] { @post(id, @cluster.receive_packet(id, packet)) }
+    :message(message) => if @running.flags[message.to] {
+      @post(message.to, @cluster.receive(message))
     }
+    :answer(answer) => @cluster.receive_answer(answer)
   }
 }
 
-// Has a replica take a step, unless it's stopped, and sends what it wrote.
-fn Simulation.drive(edit self, id: ReplicaId, step: fn(edit Replica, edit Outbox)) {
-  if not @running.flags[id] { return }
-  var out = Outbox {}
-  step(edit @replicas[id], edit out)
+// Sends what a replica wrote.
+fn Simulation.post(edit self, id: ReplicaId, take out: Outbox) {
+  proved require @cluster.history.has_sent(out)
 
   Outbox { messages, answers, events } = take out
   @message_count += messages.size
   for message in take messages { @network.send(:message(message), @now) }
   for answer in take answers { @network.send(:answer(answer), @now) }
   for event in events { @journal.note(id, event) }
-}
-
-// The log of the latest leader, which has everything that was ever confirmed or agreed.
-pub fn Simulation.latest_log(self) -> read Log {
-  view = @replicas.map(replica => replica.log().view).max() else panic("a group isn't empty")
-  @replicas[view.leader(@replicas.size)].log()
 }

@@ -5,7 +5,7 @@ import ./script as scripts
 // Plays lines that are separated by semicolons.
 fn resolutions(lines: Str) -> List<Resolution> {
   run = play(scripts.parse(lines.replace(";", "\n")), seed: 1)
-  run.journal.outcomes(run.latest_log(), run.replicas).map(gap => gap.resolution)
+  run.journal.outcomes(run.cluster.latest_log(), run.cluster.replicas).map(gap => gap.resolution)
 }
 
 test "a gap is recovered if any replica that's asked has the packet" {
@@ -49,7 +49,9 @@ fn midway(lines: Str) -> Simulation {
   run
 }
 
-fn Simulation.log_sizes(self) -> List<Size> { @replicas.map(replica => replica.log().entries.size) }
+fn Simulation.log_sizes(self) -> List<Size> {
+  @cluster.replicas.map(replica => replica.log().entries.size)
+}
 
 // With the longest jitter, next to nothing arrives within these tests' few ticks.
 test "loss and jitter hold back the switch's packets" {
@@ -60,18 +62,18 @@ test "loss and jitter hold back the switch's packets" {
 test "loss and jitter hold back the answers" {
   (fault, confirmed) = each(("loss 0%", 1), ("loss 100%", 0), ("jitter 1000000", 0))
   run = midway("buy 1 at 1, delay all by 5; {fault}; wait 20")
-  expect run.log_sizes() == [1, 1, 1] and run.confirmations.size == confirmed
+  expect run.log_sizes() == [1, 1, 1] and run.cluster.confirmations.size == confirmed
 }
 
 test "loss and jitter hold back the messages between replicas" {
   (fault, is_missing) = each(("loss 0%", false), ("loss 100%", true), ("jitter 1000000", true))
   run = midway("buy 1 at 1, lose r2; buy 1 at 1; {fault}; wait 20")
-  expect run.message_count > 0 and run.replicas[1].log().entries.has(:missing) == is_missing
+  expect run.message_count > 0 and run.cluster.replicas[1].log().entries.has(:missing) == is_missing
 }
 
 test "a later line ends loss or jitter" {
   lines = each("loss 100%; wait 9; loss 0%", "jitter 1000000; wait 9; jitter 0")
-  expect midway("{lines}; buy 1 at 1; wait 1").confirmations.size == 1
+  expect midway("{lines}; buy 1 at 1; wait 1").cluster.confirmations.size == 1
 }
 
 test "jitter delays a packet by at most its ticks, and loses none" {
@@ -132,5 +134,5 @@ test "any script ends, with every order confirmed if a majority is running" (
 
   // This panics if a confirmation or an agreed slot was undone.
   _ = report.describe(run, script.orders)
-  if run.running.is_majority() { expect run.confirmations.size == script.orders.size }
+  if run.running.is_majority() { expect run.cluster.confirmations.size == script.orders.size }
 }
