@@ -33,8 +33,13 @@ pub fn Book.place(edit self, order: Order) -> List<Fill> {
   claim takes_turns((old self).facing(order), result)
 
   // What's left of the order only rests if nothing more in the book is within its limit.
-  claim result.sum(fill => fill.quantity) == order.quantity
-    or every maker in @facing(order) { not order.accepts(maker.order.limit) }
+  claim result.sum(fill => fill.quantity) == order.quantity or every maker in @facing(order) {
+    if order.side is :buy {
+      maker.order.limit > order.limit
+    } else {
+      maker.order.limit < order.limit
+    }
+  }
 
   // The order joins the back of the queue, and no other loses or gains a place.
   claim @arrivals == old @arrivals + 1
