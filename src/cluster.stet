@@ -4,8 +4,8 @@
 import ./gateway { Confirmation, Gateway }
 import ./group { GroupSize, ReplicaId, Seat, View, Votes }
 import ./history {
-  History, confirmed_stays_confirmed, empty_stays_empty, keeps, latest_is_heir, passes_no_gap,
-  stamping_is_sound, starts_sound, turn_is_sound,
+  History, confirmed_stays_confirmed, empty_stays_empty, has_only_stamped_orders, keeps,
+  latest_is_heir, passes_no_gap, stamping_is_sound, starts_sound, turn_is_sound,
 }
 import ./leader { Leader }
 import ./log { Log, Slot }
@@ -23,7 +23,9 @@ pub type Cluster {
 }
   claim @history.is_sound() and @history.knows_all(@replicas)
   claim every packet in @history.packets {
-    packet is :beacon(_) or packet.stamp() < @sequencer.next
+    if packet is :stamped(stamp, request) {
+      stamp < @sequencer.next and @gateway.submitted.has(request.order)
+    }
   }
   claim @gateway.group_size == @replicas.size
   claim every answer in @gateway.heard { @history.answers.has(answer) }
@@ -64,6 +66,7 @@ pub fn Cluster.next_resend(edit self, now: Int) -> Packet? {
 }
 
 fn Cluster.stamp(edit self, request: Request) -> Packet {
+  proved require @gateway.submitted.has(request.order)
   claim @history.packets.has(result)
 
   packet = @sequencer.stamp(request)
@@ -209,4 +212,14 @@ pub proof fn leader_passes_no_gap(cluster: Cluster, id: ReplicaId, slot: Slot) {
   if cluster.replicas[id].role is :leading(leader) and slot < leader.next {
     passes_no_gap(cluster.history, leader.log.view, slot)
   }
+}
+
+// No copy, resend or handover makes up an order, or alters one.
+pub proof fn logged_order_was_submitted(cluster: Cluster, id: ReplicaId, slot: Slot, order: Order) {
+  require id < cluster.replicas.size, cluster.replicas[id].log().at(slot) == :order(order)
+  claim cluster.gateway.submitted.has(order)
+
+  prove cluster.history.knows(cluster.replicas[id])
+
+  has_only_stamped_orders(cluster.history, cluster.replicas[id].log(), slot, order)
 }

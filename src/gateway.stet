@@ -65,7 +65,8 @@ pub type Gateway {
   pub readonly group_size: GroupSize,
   pending: Map<OrderId, Pending> = Map(),
   deadlines: Deque<Deadline> = Deque(),
-  // Every answer that has been received.
+  // Every order that has been submitted, and every answer that has been received.
+  pub readonly submitted: ProofOnly<List<Order>> = proof_only([]),
   pub readonly heard: ProofOnly<List<Answer>> = proof_only([]),
 }
   claim every _, pending in @pending {
@@ -73,7 +74,9 @@ pub type Gateway {
       every answer in answers { @heard.has(answer) }
     }
   }
+  claim every _, pending in @pending { @submitted.has(pending.order) }
   claim every method { @group_size == old @group_size }
+  claim every method except [submit] { @submitted == old @submitted }
   claim every method except [receive] { @heard == old @heard }
 
 pub fn Gateway.new(group_size: GroupSize) -> Gateway { Gateway { group_size } }
@@ -81,6 +84,9 @@ pub fn Gateway.new(group_size: GroupSize) -> Gateway { Gateway { group_size } }
 pub fn Gateway.is_idle(self) -> Bool { @pending.is_empty() }
 
 pub fn Gateway.submit(edit self, order: Order, now: Int) -> Request {
+  claim @submitted == old @submitted + [order] and result.order == order
+
+  @submitted = proof_only(@submitted + [order])
   @pending[order.id] = Pending { order }
   @deadlines.push_back(Deadline { order: order.id, due: now + resend_after })
   Request { order }
@@ -108,6 +114,8 @@ pub fn Gateway.receive(edit self, answer: Answer) -> Confirmation? {
 
 // Returns the order that's longest overdue. One at a time, resends can't flood a stalled group.
 pub fn Gateway.next_resend(edit self, now: Int) -> Request? {
+  claim if result is some(request) { @submitted.has(request.order) }
+
   while @deadlines.first() is some(deadline) and deadline.due <= now {
     id = deadline.order
     @deadlines.pop_front()

@@ -10,6 +10,7 @@ import ./log {
 }
 import ./matcher { trades_of }
 import ./messages { Answer, Message, Outbox, Placement }
+import ./orders { Order }
 import ./replica { Origin, Replica, Transition }
 import ./sequencer { Packet }
 
@@ -48,7 +49,9 @@ spec fn History.has_unique_stamps(self) -> Bool {
 
 spec fn History.has_sound_origins(self) -> Bool {
   every view, origin in @origins {
-    origin.log.view == view and @leaders.has(view) and (view == View {} or @is_founded(origin))
+    origin.log.view == view
+      and @leaders.has(view)
+      and (if view == View {} { origin.log.inherited == 0 } else { @is_founded(origin) })
   }
 }
 

@@ -228,3 +228,24 @@ pub proof fn latest_is_heir(history: History, replicas: [Replica], latest: View)
     prove history.knows(replicas[id])
   }
 }
+
+// Each order in a log was stamped by the switch.
+pub proof fn has_only_stamped_orders(history: History, log: Log, slot: Slot, order: Order) {
+  require history.is_sound(), history.fits(log), log.at(slot) == :order(order)
+  decreases (log.view.session, log.view.term)
+  claim any packet in history.packets { packet is :stamped(_, request) and request.order == order }
+
+  prove history.allows(log.view, slot, :order(order))
+
+  origin = history.origins[log.view]
+  if slot < log.inherited {
+    prove history.is_founded(origin) and origin.log.entries[slot] == :order(order)
+    prove every id, report in origin.reports {
+      if report is some(earlier) and earlier.at(slot) == :order(order) {
+        any packet in history.packets { packet is :stamped(_, request) and request.order == order }
+      }
+    } by {
+      if report is some(earlier) { has_only_stamped_orders(history, earlier, slot, order) }
+    }
+  }
+}

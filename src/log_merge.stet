@@ -23,10 +23,14 @@ pub fn Log.merge(view: View, reports: [Log?]) -> Log? {
   Log { view, inherited: size, entries, starts }
 }
 
-// A majority reported, and the log has all that may have been agreed in the latest of their views.
+// A majority reported. The log has no order but theirs, and has all that may have been agreed in
+// the latest of their views.
 pub spec fn Log.is_merge_of(self, reports: [Log?]) -> Bool {
   reporters(reports).is_majority()
     and @inherited == @entries.size
+    and (every slot, entry in @entries {
+      entry is :empty or any report in reports { report is some(log) and log.at(slot) == entry }
+    })
     and (any report in reports { report is some(log) and is_newest(reports, log.view) })
     and every report in reports {
       if report is some(log) and is_newest(reports, log.view) {
