@@ -71,3 +71,27 @@ test "a new leader matches nothing until a majority has adopted its log" {
   expect answered_slots(out) == [4]
   expect out.events.last() == :agreed_empty(log.stamp_of(1), [0, 2])
 }
+
+test "a leader isn't idle while it has a gap, or lacks a majority" {
+  var out = Outbox {}
+  seat = Seat { id: 0, group_size: 3 }
+  expect not leader_with_gap(edit out).is_idle()
+  expect not Leader(seat, Log(), seat.own_vote()).is_idle()
+}
+
+test "a leader that's a majority by itself matches on as soon as it votes" {
+  var out = Outbox {}, leader = Leader(Seat { id: 0, group_size: 1 }, Log(), Votes.everyone(1))
+  leader.receive_packet(packet(1), edit out)
+  for _ in 0..2 { leader.on_timer(edit out) }
+  expect answered_slots(out).is_empty()
+
+  leader.on_timer(edit out)
+  expect answered_slots(out) == [1]
+}
+
+test "a vote that comes after the decision isn't reported" {
+  var out = Outbox {}, leader = leader_calling_vote(edit out)
+  for voter in [4, 2, 1] { leader.receive(voter, :recorded_empty(1), edit out) }
+  expect out.events.filter(event => event is :agreed_empty(_, _))
+    == [:agreed_empty(leader.log.stamp_of(1), [0, 2, 4])]
+}

@@ -104,3 +104,28 @@ test "a replaced leader finds out, even if the new one is silent" {
   trio.run([0, 2])
   expect trio.replicas[0].role is :following(_) and trio.replicas[0].is_idle()
 }
+
+test "a follower with a gap waits for 10 timers after it last heard from its leader" {
+  var replica = Replica(Seat { id: 2, group_size: 3 }), out = Outbox {}
+  replica.receive_packet(packet(1), edit out)
+  for _ in 0..3 {
+    replica.receive(Message { from: 0, to: 2, view: View {}, body: :alive }, edit out)
+    for _ in 0..10 { replica.on_timer(edit out) }
+    expect replica.view().term == 0
+  }
+
+  replica.on_timer(edit out)
+  expect replica.view().term == 1
+}
+
+test "the timers spent in a handover don't count against the new leader" {
+  view = View { session: 1 }
+  var replica = Replica(Seat { id: 2, group_size: 3 }), out = Outbox {}
+  replica.receive_packet(packet(1, session: 1), edit out)
+  for _ in 0..10 { replica.on_timer(edit out) }
+
+  log = Log.merge(view, [Log(), Log(), none]) else panic("two of three")
+  replica.receive(Message { from: 0, to: 2, view, body: :start(log) }, edit out)
+  for _ in 0..10 { replica.on_timer(edit out) }
+  expect replica.view() == view and replica.role is :following(_)
+}

@@ -93,6 +93,11 @@ test "stop and resume apply to each replica that they name, and to no other" {
     == [1, 0, 1, 1, 0, 1]
 }
 
+test "without a majority, the run stops 200 ticks after the last delivery that was on its way" {
+  script = scripts.parse("stop r2 r3\nbuy 1 at 1, delay r1 by 999, delay r2 by 9")
+  expect play(script, seed: 1).now == 1200
+}
+
 type Few = Int where 1 <= it <= 5
 type Pause = Int where 0 <= it <= 60
 
@@ -135,4 +140,15 @@ test "any script ends, with every order confirmed if a majority is running" (
   // This panics if a confirmation or an agreed slot was undone.
   _ = report.describe(run, script.orders)
   if run.running.is_majority() { expect run.cluster.confirmations.size == script.orders.size }
+}
+
+test "with no fault, each order is confirmed in its turn, and the replicas send no message" (
+  group_size: Few,
+  orders: List<(Bool, Pause)>,
+) {
+  lines =
+    orders.map(((is_buy, pause)) => "{if is_buy { "buy" } else { "sell" }} 1 at 1\nwait {pause}")
+  run = play(scripts.parse("replicas {group_size}\n{lines.join("\n")}"), seed: 1)
+  expect run.message_count == 0 and run.journal.stamped.size == orders.size
+  expect every id in 0..orders.size { run.cluster.confirmations[id].placement.slot == id }
 }
