@@ -196,7 +196,6 @@ pub proof fn agreed_slot_stays_empty(cluster: Cluster, view: View, slot: Slot, i
 
   claim replica.log().at(slot) is :empty
 
-  prove cluster.history.knows(replica)
   empty_stays_empty(cluster.history, view, slot, replica.log())
 }
 
@@ -207,8 +206,6 @@ pub proof fn leader_passes_no_gap(cluster: Cluster, id: ReplicaId, slot: Slot) {
     leader.log.at(slot) is :order(_) or cluster.history.is_agreed_empty(leader.log.view, slot)
   }
 
-  prove cluster.history.knows(cluster.replicas[id])
-
   if cluster.replicas[id].role is :leading(leader) and slot < leader.next {
     passes_no_gap(cluster.history, leader.log.view, slot)
   }
@@ -218,8 +215,6 @@ pub proof fn leader_passes_no_gap(cluster: Cluster, id: ReplicaId, slot: Slot) {
 pub proof fn logged_order_was_submitted(cluster: Cluster, id: ReplicaId, slot: Slot, order: Order) {
   require id < cluster.replicas.size, cluster.replicas[id].log().at(slot) == :order(order)
   claim cluster.gateway.submitted.has(order)
-
-  prove cluster.history.knows(cluster.replicas[id])
 
   has_only_stamped_orders(cluster.history, cluster.replicas[id].log(), slot, order)
 }

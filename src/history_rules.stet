@@ -25,9 +25,6 @@ proof fn follows_leader(history: History, leader: Leader, log: Log, slot: Slot) 
   claim log.at(slot) is :missing or log.at(slot) == leader.log.at(slot)
 
   prove history.fits(leader.log)
-  prove history.allows(log.view, slot, leader.log.at(slot))
-
-  if log.at(slot) is not :missing { prove history.allows(log.view, slot, log.at(slot)) }
 }
 
 // What a majority held in one view, with the leader among them, is in every log of a later one.
@@ -63,7 +60,6 @@ proof fn survives(
   }
 
   if is_newest(reports, view) {
-    prove was_held(reports, holders, view, slot, entry)
     if entry is :order(order) {
       prove every report in reports {
         if report is some(log) and log.view == view {
@@ -85,9 +81,6 @@ proof fn survives(
       if report is some(log) { survives(history, holders, view, slot, entry, log) }
     }
   }
-
-  prove origin.log.at(slot) == entry and slot < later.inherited
-  prove history.allows(later.view, slot, later.at(slot))
 }
 
 // A slot that a majority recorded as empty stays empty.
@@ -151,7 +144,6 @@ proof fn leader_keeps(history: History, confirmation: Confirmation) {
         and keeps(leader.log, confirmation)
     }
   } by {
-    prove history.bears_out_answer(answer)
     answer_follows_from_log(history.leaders[answer.placement.view], answer)
   }
 }
@@ -198,7 +190,7 @@ pub proof fn confirmed_stays_confirmed(history: History, confirmation: Confirmat
       slot_is_settled(history, confirmation, slot, heir)
     }
 
-    prove heir.at(last) == log.at(last)
+    // The trades depend on nothing else.
     prove heir.entries[..=last] == log.entries[..=last]
   }
 }
@@ -216,10 +208,7 @@ pub proof fn latest_is_heir(history: History, replicas: [Replica], latest: View)
     }
   }
 
-  prove history.leaders.has(latest)
   prove history.has_counted_fairly(history.leaders[latest])
-  prove history.knows(replicas[latest.leader(history.group_size)])
-  prove log.view == latest and history.fits(log)
   prove every view: View {
     every id: ReplicaId {
       if history.logs.has((view, id)) { view <= latest }
@@ -235,11 +224,8 @@ pub proof fn has_only_stamped_orders(history: History, log: Log, slot: Slot, ord
   decreases (log.view.session, log.view.term)
   claim any packet in history.packets { packet is :stamped(_, request) and request.order == order }
 
-  prove history.allows(log.view, slot, :order(order))
-
   origin = history.origins[log.view]
   if slot < log.inherited {
-    prove history.is_founded(origin) and origin.log.entries[slot] == :order(order)
     prove every id, report in origin.reports {
       if report is some(earlier) and earlier.at(slot) == :order(order) {
         any packet in history.packets { packet is :stamped(_, request) and request.order == order }

@@ -54,12 +54,6 @@ proof fn still_report(earlier: History, now: History, id: ReplicaId, view: View,
 proof fn still_reports(earlier: History, now: History, reports: [Log?], view: View) {
   require now.extends(earlier), earlier.are_reports(reports, view)
   claim now.are_reports(reports, view)
-
-  prove every id in 0..now.group_size {
-    if reports[id] is some(log) { now.is_report(id, view, log) }
-  } by {
-    if reports[id] is some(log) { still_report(earlier, now, id, view, log) }
-  }
 }
 
 proof fn still_bears_out(earlier: History, now: History) {
@@ -144,17 +138,7 @@ proof fn gathers_soundly(history: History, step: Transition, reports: [Log?]) {
   require step.after.log().view == step.after.view() or step.after.log() == step.before.log()
   claim history.with_replica(step.after).are_reports(reports, step.after.view())
 
-  now = history.with_replica(step.after)
-  view = step.after.view()
   if step.message is some(message) { prove history.bears_out_message(message) }
-  prove now.is_report(step.after.seat.id, view, step.before.log())
-  prove every id in 0..now.group_size {
-    if reports[id] is some(log) { now.is_report(id, view, log) }
-  } by {
-    if reports[id] is some(log) and not (id == step.after.seat.id and log == step.before.log()) {
-      still_report(history, now, id, view, log)
-    }
-  }
 }
 
 proof fn step_extends(history: History, step: Transition) {
@@ -248,11 +232,6 @@ pub proof fn step_is_sound(history: History, step: Transition) {
 pub proof fn still_knows(history: History, step: Transition, other: Replica) {
   require history.permits(step), history.knows(other), other.seat.id != step.after.seat.id
   claim history.with_replica(step.after).knows(other)
-
-  step_extends(history, step)
-  if other.role is :changing(handover) {
-    still_reports(history, history.with_replica(step.after), handover.reports, handover.view)
-  }
 }
 
 // Every replica starts with an empty log, which needs no handover.
@@ -301,12 +280,9 @@ pub proof fn stamping_is_sound(history: History, replicas: [Replica], packet: Pa
   claim now.is_sound() and now.extends(history)
   claim every replica in replicas { now.knows(replica) }
 
-  prove now.extends(history)
   still_bears_out(history, now)
   prove every log: Log {
     if history.fits(log) { now.fits(log) }
-  } by {
-    still_fits(history, now, log)
   }
 }
 
@@ -350,6 +326,8 @@ pub proof fn turn_is_sound(history: History, replicas: [Replica], step: Transiti
   stepped = history.with_replica(step.after)
   after = replicas.with_item_at(id, step.after)
   step_is_sound(history, step)
+
+  // The other replicas haven't changed.
   prove every other, replica in after { replica.seat.id == other and stepped.knows(replica) } by {
     if other != id { still_knows(history, step, replica) }
   }

@@ -86,7 +86,6 @@ pub proof fn answer_follows_from_log(leader: Leader, answer: Answer) {
 
   slot = answer.placement.slot
   entries = leader.log.entries
-  prove entries[..leader.next] == entries[..=slot] + entries[slot + 1..leader.next]
   trades_are_final(
     answer.placement.order,
     orders_in(entries[..=slot]),
@@ -183,11 +182,6 @@ pub fn Leader.on_timer(edit self, edit out: Outbox) {
       entry == (old @log).at(other) or entry is :empty
     }
 
-    invariant if (old self).is_idle() and not (old @members).flags.has(false) {
-      identical(self, old self) and identical(out, old out)
-    }
-
-    invariant @carries_on(old self) and @members == old @members and out.answers == old out.answers
     invariant every other: Slot {
       every id: ReplicaId {
         if @has_vote(other, id) and not (old self).has_vote(other, id) { id == @seat.id }

@@ -161,5 +161,6 @@ pub proof fn logged_order_survives(
   require is_uncontested(reports, view, slot, :order(order))
   claim merged.entries.get(slot) == :order(order)
 
+  // At least one holder is among those who reported.
   majorities_overlap(holders, reporters(reports))
 }

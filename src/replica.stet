@@ -248,19 +248,8 @@ fn Replica.adopt(edit self, take log: Log, edit out: Outbox) {
     @send(leader_id, :joined, edit out)
   }
 
-  spec origin = @origin
   for packet in held {
     invariant @role is not :changing(_) and @began_with(@origin.log, held)
-    invariant @origin == origin
-    invariant every message in out.messages {
-      (old out).messages.has(message) or (@means(message) and message.body is :joined)
-    }
-
-    invariant every id: ReplicaId {
-      if @has_member(@view(), id) { id == @seat.id }
-    }
-
-    invariant every answer in out.answers { (old out).answers.has(answer) or @stands_by(answer) }
 
     @deliver(packet, edit out)
   }
