@@ -86,6 +86,7 @@ pub fn Cluster.beacon(edit self) -> Packet {
 
 pub fn Cluster.restart_switch(edit self) { @sequencer.restart() }
 
+// This and the next two have one replica take a step, and return what it sends.
 pub fn Cluster.receive_packet(edit self, id: ReplicaId, packet: Packet) -> Outbox {
   proved require @history.packets.has(packet)
   claim @history.has_sent(result)
@@ -188,15 +189,11 @@ pub proof fn confirmed_order_is_kept(cluster: Cluster, order: OrderId, id: Repli
 
 // A slot that a majority recorded as empty stays empty, whatever turns up and whoever leads.
 pub proof fn agreed_slot_stays_empty(cluster: Cluster, view: View, slot: Slot, id: ReplicaId) {
-  require id < cluster.replicas.size
+  require cluster.history.is_agreed_empty(view, slot)
+  require id < cluster.replicas.size and is_successor(cluster.replicas[id], view)
+  claim cluster.replicas[id].log().at(slot) is :empty
 
-  spec replica = cluster.replicas[id]
-
-  require cluster.history.is_agreed_empty(view, slot), is_successor(replica, view)
-
-  claim replica.log().at(slot) is :empty
-
-  empty_stays_empty(cluster.history, view, slot, replica.log())
+  empty_stays_empty(cluster.history, view, slot, cluster.replicas[id].log())
 }
 
 // Each slot that a leader has passed holds an order, or a majority really recorded it as empty.

@@ -18,6 +18,7 @@ pub type Follower {
   claim every method { keeps_empties((old self).log.entries, @log.entries) }
   claim every method { @seat == old @seat and @log.grew_from(old @log) }
 
+// A follower's answer is true of its own log, and has no trades.
 pub spec fn Follower.stands_by(self, answer: Answer) -> Bool {
   answer.from == @seat.id and answer.is_true_of(@log) and answer.fills is none
 }

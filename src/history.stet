@@ -1,5 +1,8 @@
 // What a proof remembers about a whole group: all that was sent, and each replica's last log in
 // each view. None of this is built into the program.
+//
+// This file has the invariant. history_steps shows that each step keeps it, and history_rules that
+// the group's rules follow from it.
 part history_rules, history_steps
 
 import ./gateway { Confirmation }

@@ -2,7 +2,7 @@
 part of history
 
 // Nothing that `earlier` recorded has been taken back.
-pub spec fn History.extends(self, earlier: History) -> Bool {
+spec fn History.extends(self, earlier: History) -> Bool {
   @group_size == earlier.group_size
     and @views.size == earlier.views.size
     and (every id, view in earlier.views { @views[id] >= view })
@@ -28,6 +28,7 @@ spec fn History.has_extended_logs(self, earlier: History) -> Bool {
   }
 }
 
+// Each `still_` lemma says that a part of the invariant stays true as the history is extended.
 proof fn still_allows(earlier: History, now: History) {
   require now.extends(earlier)
   claim every view: View {
@@ -74,7 +75,7 @@ proof fn still_bears_out(earlier: History, now: History) {
 }
 
 // Records a replica's new state.
-pub spec fn History.with_replica(self, replica: Replica) -> History {
+spec fn History.with_replica(self, replica: Replica) -> History {
   id = replica.seat.id
   log = replica.log()
   History {
@@ -131,6 +132,7 @@ proof fn adopts_soundly(history: History, step: Transition) {
   }
 }
 
+// The reports that a replica holds after its step are real ones.
 proof fn gathers_soundly(history: History, step: Transition, reports: [Log?]) {
   require history.permits(step), history.with_replica(step.after).extends(history)
   require step.has_gathered(reports), step.after.view() > step.before.log().view
@@ -189,7 +191,7 @@ proof fn counts_fairly(history: History, step: Transition, leader: Leader) {
   }
 }
 
-pub proof fn step_is_sound(history: History, step: Transition) {
+proof fn step_is_sound(history: History, step: Transition) {
   require history.permits(step)
 
   spec now = history.with_replica(step.after)
@@ -229,7 +231,7 @@ pub proof fn step_is_sound(history: History, step: Transition) {
 }
 
 // A step of one replica leaves what's known of the others true.
-pub proof fn still_knows(history: History, step: Transition, other: Replica) {
+proof fn still_knows(history: History, step: Transition, other: Replica) {
   require history.permits(step), history.knows(other), other.seat.id != step.after.seat.id
   claim history.with_replica(step.after).knows(other)
 }
@@ -287,11 +289,11 @@ pub proof fn stamping_is_sound(history: History, replicas: [Replica], packet: Pa
 }
 
 // Records what a replica has sent.
-pub spec fn History.with_sent(self, out: Outbox) -> History {
+spec fn History.with_sent(self, out: Outbox) -> History {
   History { ..self, messages: @messages + out.messages, answers: @answers + out.answers }
 }
 
-pub proof fn sending_is_sound(history: History, replicas: [Replica], sender: Replica, out: Outbox) {
+proof fn sending_is_sound(history: History, replicas: [Replica], sender: Replica, out: Outbox) {
   require history.is_sound(),
     history.knows(sender),
     every replica in replicas { history.knows(replica) }
@@ -312,6 +314,7 @@ pub spec fn History.with_turn(self, replica: Replica, out: Outbox) -> History {
   @with_replica(replica).with_sent(out)
 }
 
+// This is the induction step that the cluster uses.
 pub proof fn turn_is_sound(history: History, replicas: [Replica], step: Transition, out: Outbox) {
   spec id = step.before.seat.id
 

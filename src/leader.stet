@@ -43,9 +43,9 @@ pub type Leader {
   // The leader never changes its mind about a slot, whether that's empty or holds an order.
   claim every method { only_fills_gaps((old self).log.entries, @log.entries) }
   claim every method { @carries_on(old self) }
-  // Only a replica's own `joined` makes it a member.
   claim every pub method except [receive] { @members == old @members }
 
+// Nothing that `before` had logged or answered has changed.
 pub spec fn Leader.carries_on(self, before: Leader) -> Bool {
   @seat == before.seat
     and @log.grew_from(before.log)
@@ -131,6 +131,7 @@ pub fn Leader.receive(edit self, from: ReplicaId, body: Body, edit out: Outbox) 
   claim every message in out.messages { (old out).messages.has(message) or @means(message) }
   claim every answer in out.answers { (old out).answers.has(answer) or @stands_by(answer) }
 
+  // Only a replica's own `joined` makes it a member.
   claim every id, is_member in @members.flags {
     is_member == ((old @members).flags[id] or (id == from and body is :joined))
   }

@@ -76,6 +76,7 @@ pub spec fn Replica.stands_by(self, answer: Answer) -> Bool {
   }
 }
 
+// The message is in the replica's own name and view, and is true of its log.
 pub spec fn Replica.means(self, message: Message) -> Bool {
   message.is_true_of(@seat, @view(), @log())
 }
