@@ -51,7 +51,7 @@ Stamp 1.4 is the fourth packet of the switch's first session. examples/ also has
 - **At a gap,** a follower asks the leader for a copy, and the leader asks the followers. If the leader gets none, it records the slot as empty, and waits until a majority has too.
 - **A handover** begins a new view when the switch restarts or the leader falls silent. The new view's leader merges a majority's logs, and matches nothing until a majority has adopted the result.
 
-The nodes' rules are in src/replica.stet, which uses leader, follower and handover, and in src/gateway.stet. They use no clock or network, and src/simulation.stet drives them.
+The nodes' rules are in src/replica.stet, which uses leader, follower and handover, and in src/gateway.stet. They use no clock or network. src/cluster.stet puts them together, and src/simulation.stet drives that.
 
 ## Scripts
 The script is the named file, or else standard input. Time passes in ticks. An order takes one, as does a delivery, and only orders and `wait` move the clock. `#` begins a comment.
@@ -74,19 +74,35 @@ The script is the named file, or else standard input. Time passes in ticks. An o
 When the script ends, so do `loss` and `jitter`, and the replicas that are running finish what they can. The exit code is 0 if every order was confirmed, 1 if some weren't, 2 for a bad script or option, and 3 if output was lost.
 
 ## What's proved
-These are about one node at a time, whatever reaches it and in whatever order.
-- A confirmation rests on answers from more than half of the replicas for the same order, slot and view. One is the leader's, and the trades are those that it gave.
-- A slot that a replica has recorded as empty stays empty until it adopts a later view's log. A follower only votes for a slot that it has recorded as empty.
-- The leader matches its log's orders in turn. It passes a slot only if that holds an order, or is empty and it has counted a majority who voted for that or adopted the view's log. It counts a follower's vote on a slot only when that vote arrives.
-- The merge in a handover keeps a slot that a majority had as empty in the latest view that's reported. It keeps an order that a majority had there too, if no reporter from that view has something else in its slot.
-- A replica never returns to a view that it has left, and its log is frozen during a handover.
-- An order that the leader has already matched gets the same answer, and leaves the book alone.
-- A trade's price is within both orders' limits, and no order gains or loses a share.
+**Of the whole group,** for any number of replicas, restarts and handovers, whenever timers fire, and however deliveries are lost, delayed, repeated or reordered:
+- An order is only confirmed on answers that more than half of the replicas really sent, for the same order, slot and view. One is the leader's, and the trades are those that it gave.
+- A confirmed order is never undone. Its leader's log, and every log of a later view, has it in the same slot, and matching that log gives it the same trades.
+- A slot that a majority recorded as empty in one view is empty in that leader's log, and in every log of a later view.
+- A leader passes a slot only if that holds an order, or a majority really recorded it as empty.
+- Each order in a log is one that was given to the gateway.
+
+These are the claims at the end of src/cluster.stet. They rest on the invariant in src/history.stet, which is proved of the nodes' own code. They need a network that makes nothing up, and the simulated one is proved not to, so they cover each run of the command. The log that the report reads is proved to have every confirmed order and agreed empty slot.
+
+**Of one replica,** whatever reaches it:
+- Its answer is in its own name and view, and names the order in that slot of its own log, with no gap before it. The leader's has the trades that its matcher gave, and a follower's has none.
+- A copy, a vote or a log that it sends is true of its own log.
+- A leader counts another replica as a member only on its `joined` from this view, and as a voter only on its vote for that slot in this view.
+- It never returns to a view that it has left, and its log is frozen during a handover. A slot that it has recorded as empty stays empty until it adopts a later view's log.
 - A new replica sends the others nothing for as long as each packet is the next one for its log, none is a resend, and no replica writes to it.
 
+**Of matching:**
+- The leader matches its log's orders in turn, and the book and the trades depend only on that sequence. An order that was already matched gets the same answer, and leaves the book alone.
+- The best price trades first, and then the earliest order, at the resting order's price. What's left of an order only rests if nothing more in the book is within its limit.
+- A trade's price is within both orders' limits, and no order gains or loses a share.
+
+**Where the proofs stop.** They say what can't go wrong, and a group that confirmed nothing would meet them. They only cover calls that return, so they don't rule out a panic or a run that never ends. That's also why `stet prove` lists `placed` as assumed to return. They know an order by its id, and take it that a replica never loses its memory.
+
+## What's checked on every run
+The report matches the last leader's log afresh. It panics rather than print a confirmed order that has lost its slot or its trades, or a slot that was announced as agreed to be empty and no longer is.
+
 ## What's only tested
-- That those rules add up across the group and through many handovers, so that no confirmed order or agreed empty slot is ever undone. src/adversary.tests checks this with up to five replicas, under loss, repeats, reordering, partitions and hasty timers. The command also checks it against the last leader's log at the end of every run, and panics rather than print a report that breaks it.
-- Collecting the answers that a confirmation rests on, and counting who has adopted a view's log.
-- That every order is confirmed in the end, if a majority is running.
-- That the best price trades first, and then the earliest order.
-- Reading the script, the simulated network and the report.
+- That every order is confirmed in the end if a majority is running, and that no run panics. src/adversary.tests checks this with up to five replicas, under loss, repeats, reordering, partitions and hasty timers. Its referee also checks the group's rules, without using the proofs.
+- That the group as a whole sends no messages while nothing goes missing.
+- When timers fire, and when an order is sent again or a leader is replaced.
+- Reading the script, which gives each order its own id, and that `loss`, `jitter`, `stop` and the other faults do what they say.
+- The report: its text, the sequence of the book's rows, and the account of who missed each packet and how the gap was resolved.
