@@ -71,6 +71,31 @@ test "a dropped gap has no slot, and isn't called recovered" {
     """
 }
 
+test "a replica whose packet came in its turn during a handover didn't miss it" {
+  expect printed("Gaps", "restart; buy 1 at 1, lose r1") == """
+    Gaps
+      slot  stamp  order  missed by  resolution
+      1     2.1    #1     r1         recovered: r1 copied it from r3
+    """
+}
+
+test "a packet that all lose just before a restart is shown as dropped" {
+  expect printed("Gaps", "buy 1 at 1, lose all; restart") == """
+    Gaps
+      slot  stamp  order  missed by  resolution
+      -     1.1    #1     r1 r2 r3   dropped when the switch restarted
+    """
+}
+
+test "a loss is shown even if a handover mends it before the replica has noticed" {
+  expect printed("Gaps", "buy 1 at 1, lose r2; restart; buy 1 at 1, lose r3") == """
+    Gaps
+      slot  stamp  order  missed by  resolution
+      1     1.1    #1     r2         recovered: r2 got it in a handover
+      2     2.1    #2     r3         recovered: r3 got it in a handover
+    """
+}
+
 expect printed("Book", "buy 1 at 1; sell 1 at 1") == "Book\n  none"
 
 // Reports on one run as if it had ended with another's log, and returns the message of its panic.
