@@ -1,0 +1,102 @@
+// Checks the account of who missed each packet against what the script did to that packet.
+import random
+import ./group { ReplicaId }
+import ./journal { GapOutcome }
+import ./script as scripts
+import ./script { Script }
+import ./simulation { play }
+
+// Short waits put the orders close to the restarts, and long ones let a leader be replaced.
+fn draw_line(edit rng: random.Rng, group_size: Int) -> Text {
+  match rng.below(16) {
+    0 | 1 => "restart"
+    2 | 3 => "wait {rng.below(8)}"
+    4 => "wait {rng.below(120)}"
+    5 => "stop r{rng.between(1, group_size)}"
+    6 | 7 => "resume r{rng.between(1, group_size)}"
+    8 => "loss {if rng.chance(0.3) { 100 } else { 0 }}%"
+    else => {
+      var line = "buy 1 at 1"
+      for number in 1..=group_size {
+        if rng.chance(0.6) { continue }
+        line.add(
+          if rng.chance(0.6) {
+            ", lose r{number}"
+          } else {
+            ", delay r{number} by {rng.between(1, 40)}"
+          }
+        )
+      }
+
+      line
+    }
+  }
+}
+
+type Fate = on_time | lost | delayed(ticks: Size)
+
+// What happens to each order's first packet on its way to this replica.
+fn fates(script: Script, id: ReplicaId) -> List<Fate> {
+  var result = List<Fate>(), is_stopped = false, loses_all = false
+  for step in script.steps {
+    match step {
+      :stop(ids) => if ids.has(id) { is_stopped = true }
+      :resume(ids) => if ids.has(id) { is_stopped = false }
+      :loss(percent) => loses_all = percent == 100
+      :submit(_, faults) => result.push(match faults.get(id) {
+        some(:delayed(ticks)) if not loses_all => :delayed(ticks)
+        none if not loses_all and not is_stopped => :on_time
+        else => :lost
+      })
+      :wait(_) | :restart | :jitter(_) => {}
+    }
+  }
+
+  result
+}
+
+// Every beacon and every resend reaches this replica.
+fn is_always_reached(script: Script, id: ReplicaId) -> Bool {
+  not script.steps.any(step => step == :loss(100) or (step is :stop(ids) and ids.has(id)))
+}
+
+fn is_called_late(gap: GapOutcome, id: ReplicaId) -> Bool {
+  match gap.resolution {
+    :recovered(repairs) => repairs.has((id, :received(:switch)))
+    :empty(_, turned_up_at) => turned_up_at.has(id)
+    :dropped | :unresolved => false
+  }
+}
+
+type SmallGroup = Int where 1 <= it <= 5
+
+test "a replica is said to have missed each packet that it lost, and none that came on time" (
+  seed: u64,
+  group_size: SmallGroup,
+) {
+  var rng = random.new(seed), text = "replicas {group_size}\n"
+  for _ in 0..rng.below(30) { text.add("{draw_line(edit rng, group_size)}\n") }
+  script = scripts.parse(text)
+  run = play(script, seed: 1)
+  gaps = run.journal.outcomes(run.cluster.latest_log(), run.cluster.replicas)
+
+  for id in 0..group_size {
+    first_fates = fates(script, id)
+    is_reached = is_always_reached(script, id)
+    var sent = Set<Size>()
+    for stamp, order in run.journal.stamped {
+      is_resend = sent.has(order)
+      sent.add(order)
+      if is_resend and not is_reached { continue }
+
+      gap = gaps.first_where(candidate => candidate.stamp == stamp)
+      is_listed = gap is some(row) and row.missed_by.has(id)
+      match if is_resend { Fate.on_time } else { first_fates[order] } {
+        :on_time => expect not is_listed and not (gap is some(row) and is_called_late(row, id))
+        :lost => if run.running.flags[id] { expect is_listed }
+        // A beacon overtakes a packet that's delayed for a whole timer.
+        :delayed(ticks) => if ticks >= 4 and is_reached { expect is_listed }
+      }
+    }
+  }
+}
