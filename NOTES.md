@@ -23,6 +23,8 @@
 - The gateway sends an order again after 50 ticks without a confirmation, and at most one such order in a tick. Nothing is lost between the gateway and the switch.
 - There are no heartbeats. A follower checks on the leader only when it has a gap or sees a resend. After 10 timers of silence, or of a handover that doesn't finish, it turns to the next replica.
 - A handover leaves a slot empty if none of the merged logs has its packet. After a restart, a gap beyond those logs is dropped, and has no slot.
+- A replica has missed a packet if it hears of a later one or a restart from the switch, or has a gap there, before the packet reaches it. Each such packet is listed as a gap, even if a handover mends it first. A stopped replica is only listed for what it lost once it's resumed.
+- A replica can give up its copy of an unconfirmed order when it adopts a new leader's log. If it then has to get it again, the gap's resolution says so, but it isn't listed as having missed the packet.
 - The printed book and trades go as far as the last confirmed slot. An unconfirmed order isn't refused: it's in the book if it came before that slot, and otherwise might still trade if the group came back.
 - An order's printed slot is the one where it was matched, even if a resend in a later slot got the confirmation. "Confirmed by" and "voted empty by" name those who had been heard when it was decided.
 - If no majority is running when the script ends, the run stops 200 ticks after the deliveries that were then on their way.

@@ -1,12 +1,12 @@
 // Watches a run from outside, and works out how each gap was resolved.
 import ./events { Event, Source }
-import ./group { ReplicaId, View }
+import ./group { GroupSize, ReplicaId, View }
 import ./log { Entry, Log, Slot }
 import ./orders { OrderId }
 import ./replica { Replica }
-import ./sequencer { Stamp }
+import ./sequencer { Packet, Stamp }
 
-// How a replica that missed a packet came by it.
+// How a replica that lacked a packet came by it.
 pub type Repair = received(Source) | handed_over | still_missing
 
 pub type Resolution =
@@ -25,8 +25,11 @@ pub data GapOutcome {
 }
 
 type GapHistory {
-  // Each replica that missed the packet, and where it got it from later.
-  missed_by: Map<ReplicaId, Source?> = Map(),
+  // Each replica that knew of a later packet, or had a gap here, before this packet reached it.
+  missed_by: Set<ReplicaId> = Set(),
+  // Where each replica last got the packet from, after a gap. That may be one that didn't miss it,
+  // since a handover can take a packet out of a log.
+  sources: Map<ReplicaId, Source?> = Map(),
   voters: List<ReplicaId>? = none,
   turned_up_at: Set<ReplicaId> = Set(),
 }
@@ -38,16 +41,39 @@ pub type Journal {
   // The latest view that a majority has joined.
   established: View = View {},
   gaps: Map<Stamp, GapHistory> = Map(),
+  // For each replica, the stamp that follows all that it has heard from the switch. Its log can't
+  // show that, because a handover freezes the log and then replaces it.
+  awaited: List<Stamp>,
 }
 
-pub fn Journal.new() -> Journal { Journal {} }
+pub fn Journal.new(group_size: GroupSize) -> Journal {
+  Journal { awaited: List.filled(group_size, Stamp {}) }
+}
 
 pub fn Journal.note_stamp(edit self, stamp: Stamp, order: OrderId) { @stamped[stamp] = order }
 
+// Call this as a packet reaches a replica, before noting what the replica did with it.
+pub fn Journal.note_arrival(edit self, replica: ReplicaId, packet: Packet) {
+  var stamp = @awaited[replica]
+  while stamp < packet.stamp() {
+    if @stamped.has(stamp) {
+      @history(stamp).missed_by.add(replica)
+      stamp.number += 1
+    } else {
+      stamp = Stamp { session: stamp.session + 1 }
+    }
+  }
+
+  if packet is :stamped(arrived, _) and arrived == stamp { stamp.number += 1 }
+  @awaited[replica] = stamp
+}
+
 pub fn Journal.note(edit self, replica: ReplicaId, event: Event) {
   match event {
-    :missed(stamp) => @history(stamp).missed_by[replica] = none
-    :recovered(stamp, source) => @history(stamp).missed_by[replica] = source
+    :missed(stamp) => @note_gap(replica, stamp, none)
+    // A packet that was held during a handover is logged late, though it came on time.
+    :recovered(stamp, :switch) | :kept_empty(stamp) if @came_on_time(replica, stamp) => {}
+    :recovered(stamp, source) => @note_gap(replica, stamp, source)
     :kept_empty(stamp) => @history(stamp).turned_up_at.add(replica)
     // Every later view agrees again, but the first vote is the one that decided.
     :agreed_empty(stamp, voters) => if @history(stamp).voters is none {
@@ -58,6 +84,16 @@ pub fn Journal.note(edit self, replica: ReplicaId, event: Event) {
       if view > @established { @established = view }
     }
   }
+}
+
+fn Journal.note_gap(edit self, replica: ReplicaId, stamp: Stamp, source: Source?) {
+  if not @came_on_time(replica, stamp) { @history(stamp).missed_by.add(replica) }
+  @history(stamp).sources[replica] = source
+}
+
+fn Journal.came_on_time(self, replica: ReplicaId, stamp: Stamp) -> Bool {
+  is_missed = @gaps.get(stamp) is some(history) and history.missed_by.has(replica)
+  stamp < @awaited[replica] and not is_missed
 }
 
 fn Journal.history(edit self, stamp: Stamp) -> edit GapHistory {
@@ -83,8 +119,8 @@ fn Journal.resolution(self, stamp: Stamp, log: Log, replicas: [Replica]) -> Reso
   }
 
   if entry_for(log, stamp) is some(:order(_)) {
-    ids = history.missed_by.keys().sorted()
-    return :recovered(ids.map(id => (id, repair(history.missed_by[id], replicas[id].log(), stamp))))
+    ids = history.missed_by.union(Set.of(history.sources.keys())).keys().sorted()
+    return :recovered(ids.map(id => (id, history.repair(replicas[id], stamp))))
   }
 
   if log.slot_of(stamp) is none and stamp.session < @established.session {
@@ -94,9 +130,9 @@ fn Journal.resolution(self, stamp: Stamp, log: Log, replicas: [Replica]) -> Reso
   }
 }
 
-fn repair(source: Source?, log: Log, stamp: Stamp) -> Repair {
-  if source is some(known) { return :received(known) }
-  if entry_for(log, stamp) is some(:order(_)) { :handed_over } else { :still_missing }
+fn GapHistory.repair(self, replica: Replica, stamp: Stamp) -> Repair {
+  if @sources.get(replica.seat.id) is some(some(source)) { return :received(source) }
+  if entry_for(replica.log(), stamp) is some(:order(_)) { :handed_over } else { :still_missing }
 }
 
 fn entry_for(log: Log, stamp: Stamp) -> Entry? { log.entries.get(try log.slot_of(stamp)) }

@@ -5,7 +5,7 @@ const first = Stamp { number: 0 }
 const second = Stamp { number: 1 }
 
 fn journal_of(events: [(ReplicaId, Event)]) -> Journal {
-  var journal = Journal()
+  var journal = Journal(3)
   for number in 0..2 { journal.note_stamp(Stamp { number }, number) }
   for (replica, event) in events { journal.note(replica, event) }
   journal
@@ -37,4 +37,15 @@ test "a gap is only dropped once a majority has joined the view that closed its 
   expect journal_of([(0, :missed(first))]).resolution(first, closed, []) == :unresolved
   expect journal_of([(0, :missed(first)), (0, :established(view))]).resolution(first, closed, [])
     == :dropped
+}
+
+test "a replica that gave up a packet in a handover has a gap, but didn't miss the packet" {
+  var log = Log(), events = List<Event>(), journal = journal_of([])
+  log.receive(packet(0), edit events)
+  journal.note_arrival(1, packet(0))
+  for event in [Event.missed(first), :recovered(first, :replica(0))] { journal.note(1, event) }
+
+  replicas = List.filled_by(3, id => Replica(Seat { id, group_size: 3 }))
+  expect journal.outcomes(log, replicas).map(gap => (gap.missed_by, gap.resolution))
+    == [([], :recovered([(1, :received(:replica(0)))]))]
 }

@@ -94,8 +94,8 @@ test "a replica is said to have missed each packet that it lost, and none that c
       match if is_resend { Fate.on_time } else { first_fates[order] } {
         :on_time => expect not is_listed and not (gap is some(row) and is_called_late(row, id))
         :lost => if run.running.flags[id] { expect is_listed }
-        // A beacon overtakes a packet that's delayed for a whole timer.
-        :delayed(ticks) => if ticks >= 4 and is_reached { expect is_listed }
+        // A beacon overtakes a packet that's delayed for more than a timer's 4 ticks.
+        :delayed(ticks) => if ticks > 4 and is_reached { expect is_listed }
       }
     }
   }

@@ -90,7 +90,7 @@ fn gap_row(gap: GapOutcome) -> List<Text> {
     slot_name(gap.slot),
     "{gap.stamp.session + 1}.{gap.stamp.number + 1}",
     order_name(gap.order),
-    replica_names(gap.missed_by),
+    if gap.missed_by.is_empty() { "-" } else { replica_names(gap.missed_by) },
     describe_resolution(gap.resolution),
   ]
 }

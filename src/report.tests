@@ -2,6 +2,7 @@ import runtime
 import sim
 import tasks
 import ./script as scripts
+import ./sequencer { Stamp }
 import ./simulation { play }
 
 // Plays lines that are separated by semicolons, and returns one section of the report.
@@ -67,7 +68,8 @@ test "a dropped gap has no slot, and isn't called recovered" {
   expect printed("Gaps", "buy 1 at 1, lose all; buy 1 at 1, lose r1 r2; restart; stop r3") == """
     Gaps
       slot  stamp  order  missed by  resolution
-      -     1.1    #1     r3         dropped when the switch restarted
+      -     1.1    #1     r1 r2 r3   dropped when the switch restarted
+      -     1.2    #2     r1 r2      dropped when the switch restarted
     """
 }
 
@@ -94,6 +96,12 @@ test "a loss is shown even if a handover mends it before the replica has noticed
       1     1.1    #1     r2         recovered: r2 got it in a handover
       2     2.1    #2     r3         recovered: r3 got it in a handover
     """
+}
+
+test "a gap that nobody missed still fills its columns" {
+  resolution = Resolution.recovered([(0, :received(:replica(1)))])
+  expect gap_row(GapOutcome { stamp: Stamp {}, slot: 0, order: 0, missed_by: [], resolution })
+    == ["1", "1.1", "#1", "-", "recovered: r1 copied it from r2"]
 }
 
 expect printed("Book", "buy 1 at 1; sell 1 at 1") == "Book\n  none"

@@ -18,7 +18,7 @@ pub type Simulation {
   pub readonly now: Int = 0,
   pub readonly cluster: Cluster,
   pub readonly running: Votes,
-  pub readonly journal: Journal = Journal(),
+  pub readonly journal: Journal,
   // How many messages the replicas have sent to each other.
   pub readonly message_count: Int = 0,
   network: Network,
@@ -46,6 +46,7 @@ fn Simulation.new(group_size: GroupSize, seed: Int) -> Simulation {
   Simulation {
     cluster: Cluster(group_size),
     running: Votes.everyone(group_size),
+    journal: Journal(group_size),
     network: Network(seed),
   }
 }
@@ -121,7 +122,10 @@ fn Simulation.deliver(edit self, delivery: Delivery) {
   proved require was_sent(@cluster, delivery)
 
   match delivery {
-    :packet(id, packet) => if @running.flags[id] { @post(id, @cluster.receive_packet(id, packet)) }
+    :packet(id, packet) => if @running.flags[id] {
+      @journal.note_arrival(id, packet)
+      @post(id, @cluster.receive_packet(id, packet))
+    }
     :message(message) => if @running.flags[message.to] {
       @post(message.to, @cluster.receive(message))
     }

@@ -33,7 +33,8 @@ test "an empty slot outlasts its late packet, a restart and a change of leader" 
 }
 
 test "a gap is dropped if its session is closed by replicas that never heard of it" {
-  expect resolutions("buy 1 at 1, lose all; buy 1 at 1, lose r1 r2; restart; stop r3") == [:dropped]
+  expect resolutions("buy 1 at 1, lose all; buy 1 at 1, lose r1 r2; restart; stop r3")
+    == [:dropped, :dropped]
 }
 
 test "a gap stays unresolved without a majority" {
