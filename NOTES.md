@@ -2,6 +2,7 @@
 
 ## Open questions
 - **Can the leader fail?** SPEC.md names only packet losses and switch restarts. But a majority is only worth waiting for if it can outlive the leader, so a replica can be stopped, and the next one takes over from a silent leader. A stopped replica keeps its log. One that loses its memory isn't modeled.
+- **Must every replica learn that a slot is empty?** Here the leader stops asking once a majority has voted. A follower that missed the vote keeps the packet in that slot, or logs it when it turns up, until the next handover. Nothing is matched or confirmed from it, but that follower's log differs from the leader's. The leader could instead keep asking until all have answered, at the cost of more messages.
 - **What kinds of order are there?** SPEC.md doesn't say. There are limit orders for one instrument, with no cancels and no accounts. Prices are above 0, with at most two decimal places.
 - **Must orders keep the sequence in which they were sent?** Here they don't. An order whose slot is voted empty is sent again, and takes its place in time from the new slot, so later orders may trade first.
 - **How large may a script's numbers be?** SPEC.md gives no ranges. A group has 1 to 999 replicas, and one wait, delay or jitter is at most 1,000,000 ticks, since each replica and tick is really simulated. A script may be any length.

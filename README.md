@@ -77,7 +77,7 @@ When the script ends, so do `loss` and `jitter`, and the replicas that are runni
 **Of the whole group,** for any number of replicas, restarts and handovers, whenever timers fire, and however deliveries are lost, delayed, repeated or reordered:
 - An order is only confirmed on answers that more than half of the replicas really sent, for the same order, slot and view. One is the leader's, and the trades are those that it gave.
 - A confirmed order is never undone. Its leader's log, and every log of a later view, has it in the same slot, and matching that log gives it the same trades.
-- A slot that a majority recorded as empty in one view is empty in that leader's log, and in every log of a later view.
+- A slot that a majority recorded as empty in one view is empty in that leader's log, and in every log of a later view. A follower that missed the vote may have the order there until the next handover, but it can't be confirmed in that slot.
 - A leader passes a slot only if that holds an order, or a majority really recorded it as empty.
 - Each order in a log is one that was given to the gateway.
 

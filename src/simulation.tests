@@ -50,8 +50,22 @@ fn midway(lines: Str) -> Simulation {
   run
 }
 
+fn Simulation.first_slot_is_empty(self) -> List<Bool> {
+  @cluster.replicas.map(replica => replica.log().entries[0] is :empty)
+}
+
 fn Simulation.log_sizes(self) -> List<Size> {
   @cluster.replicas.map(replica => replica.log().entries.size)
+}
+
+test "a follower that missed the vote logs the late packet, but can't bring the slot back" {
+  lines = "buy 1 at 1, lose r1 r2, delay r3 by 40; stop r3; wait 39; resume r3; wait 500"
+  run = midway(lines)
+  expect run.first_slot_is_empty() == [true, true, false]
+  expect run.cluster.confirmations[0].placement.slot == 1
+
+  later = midway("{lines}; stop {each("r1", "r2")}; restart; wait 500")
+  expect later.first_slot_is_empty() == [true, true, true]
 }
 
 // With the longest jitter, next to nothing arrives within these tests' few ticks.
