@@ -5,7 +5,9 @@
 - **Must every replica learn that a slot is empty?** Here the leader stops asking once a majority has voted. A follower that missed the vote keeps the packet in that slot, or logs it when it turns up, until the next handover. Nothing is matched or confirmed from it, but that follower's log differs from the leader's. The leader could instead keep asking until all have answered, at the cost of more messages.
 - **What kinds of order are there?** SPEC.md doesn't say. There are limit orders for one instrument, with no cancels and no accounts. Prices are above 0, with at most two decimal places.
 - **Must orders keep the sequence in which they were sent?** Here they don't. An order whose slot is voted empty is sent again, and takes its place in time from the new slot, so later orders may trade first.
-- **How large may a script's numbers be?** SPEC.md gives no ranges. A group has 1 to 999 replicas, and one wait, delay or jitter is at most 1,000,000 ticks, since each replica and tick is really simulated. A script may be any length.
+- **How large may a script's numbers be?** SPEC.md gives no ranges. A group has 1 to 999 replicas, and one wait, delay or jitter is at most 1,000,000 ticks, since each replica and tick is really simulated. A script may be any length. Those limits don't bound a run: `replicas 999`, `jitter 1000000` and `wait 1000000` together need more than 6 GB. Refusing such scripts would need a limit on the whole run.
+- **Must handovers stay cheap as the log grows?** Each attempt at one copies whole logs, and a new leader matches its log from the start, so time grows with attempts times slots. 100,000 orders with 1,000 restarts take about 12 s, and `loss 90%`, 100 orders and `wait 1000000` take about 150 s. Checkpoints would mend that, but replicas would have to agree on them while nothing is missing.
+- **Must the group work on a very slow network?** A replica always waits 10 timers for a handover. With `jitter 200` and a restart, none finishes until the jitter ends, and the report only hints at that by how often orders were sent. Waiting longer after each failure would mend it, but would be slower to pass over stopped replicas.
 
 ## Rules that must always hold
 1. My order is confirmed only when a majority of the replicas, with the leader among them, give matching answers.
@@ -23,6 +25,7 @@
 - The leader seeks a copy on two timers, and calls a vote on the third. From then on it ignores the packet, even before the vote has passed.
 - The gateway sends an order again after 50 ticks without a confirmation, and at most one such order in a tick. Nothing is lost between the gateway and the switch.
 - There are no heartbeats. A follower checks on the leader only when it has a gap or sees a resend. After 10 timers of silence, or of a handover that doesn't finish, it turns to the next replica.
+- After a handover, the leader invites each replica that hasn't joined on every timer, so a stopped one adds to the count of messages.
 - A handover leaves a slot empty if none of the merged logs has its packet. After a restart, a gap beyond those logs is dropped, and has no slot.
 - A replica has missed a packet if it hears of a later one or a restart from the switch, or has a gap there, before the packet reaches it. Each such packet is listed as a gap, even if a handover mends it first. A stopped replica is only listed for what it lost once it's resumed.
 - A replica can give up its copy of an unconfirmed order when it adopts a new leader's log. If it then has to get it again, the gap's resolution says so, but it isn't listed as having missed the packet.

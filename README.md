@@ -101,8 +101,9 @@ These are the claims at the end of src/cluster.stet. They rest on the invariant 
 The report matches the last leader's log afresh. It panics rather than print a confirmed order that has lost its slot or its trades, or a slot that was announced as agreed to be empty and no longer is.
 
 ## What's only tested
-- That every order is confirmed in the end if a majority is running, and that no run panics. src/adversary.tests checks this with up to five replicas, under loss, repeats, reordering, partitions and hasty timers. Its referee also checks the group's rules, without using the proofs.
+- That every order is confirmed in the end if a majority is running and the network mends, and that no run panics. src/adversary.tests checks this with up to five replicas, under loss, repeats, reordering, partitions and hasty timers. Its referee also checks the group's rules, without using the proofs.
 - That the group as a whole sends no messages while nothing goes missing.
+- That a replica with a gap seeks a copy, and that the leader does so before it calls a vote.
 - When timers fire, and when an order is sent again or a leader is replaced.
 - Reading the script, which gives each order its own id, and that `loss`, `jitter`, `stop` and the other faults do what they say.
-- The report: its text, the sequence of the book's rows, and the account of who missed each packet and how the gap was resolved.
+- The report: its text, the sequence of the book's rows, and the account of who missed each packet and how the gap was resolved. src/missed.tests compares who missed each packet with the faults in random scripts.

@@ -3,7 +3,7 @@ import ./group { GroupSize, ReplicaId }
 import ./network { Percent }
 import ./orders { Money, Order, Price, Quantity, Side }
 
-// These keep a slip of the finger from taking hours, or all of the memory. See NOTES.md.
+// These catch a slip of the finger. They don't bound a run's time or memory. See NOTES.md.
 const max_replicas = 999
 const max_ticks = 1_000_000
 
