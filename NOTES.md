@@ -6,7 +6,7 @@
 - **What kinds of order are there?** SPEC.md doesn't say. There are limit orders for one instrument, with no cancels and no accounts. Prices are above 0, with at most two decimal places.
 - **Must orders keep the sequence in which they were sent?** Here they don't. An order whose slot is voted empty is sent again, and takes its place in time from the new slot, so later orders may trade first.
 - **How large may a script's numbers be?** SPEC.md gives no ranges. A group has 1 to 999 replicas, and one wait, delay or jitter is at most 1,000,000 ticks, since each replica and tick is really simulated. A script may be any length. Those limits don't bound a run: `replicas 999`, `jitter 1000000` and `wait 1000000` together need more than 6 GB. Refusing such scripts would need a limit on the whole run.
-- **Must handovers stay cheap as the log grows?** Each attempt at one copies whole logs, and a new leader matches its log from the start, so time grows with attempts times slots. 100,000 orders with 1,000 restarts take about 12 s, and `loss 90%`, 100 orders and `wait 1000000` take about 150 s. Checkpoints would mend that, but replicas would have to agree on them while nothing is missing.
+- **Must handovers stay cheap as the log grows?** Each attempt at one copies whole logs, and a new leader matches its log from the start, so time grows with attempts times slots. 100,000 orders with 1,000 restarts take about 12 s, and `loss 90%`, 100 orders and `wait 1000000` take about 150 s. Checkpoints of the log and the book would mend that, but would change the handover and its proof.
 - **Must the group work on a very slow network?** A replica always waits 10 timers for a handover. With `jitter 200` and a restart, none finishes until the jitter ends, and the report only hints at that by how often orders were sent. Waiting longer after each failure would mend it, but would be slower to pass over stopped replicas.
 
 ## Rules that must always hold
