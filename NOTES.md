@@ -1,12 +1,7 @@
 # Notes
 
 ## Open questions
-- **Can the leader fail?** SPEC.md names only packet losses and switch restarts. But a majority is only worth waiting for if it can outlive the leader, so a replica can be stopped, and the next one takes over from a silent leader. A stopped replica keeps its log. One that loses its memory isn't modeled.
 - **Must every replica learn that a slot is empty?** Here the leader stops asking once a majority has voted. A follower that missed the vote keeps the packet in that slot, or logs it when it turns up, until the next handover. Nothing is matched or confirmed from it, but that follower's log differs from the leader's. The leader could instead keep asking until all have answered, at the cost of more messages.
-- **What kinds of order are there?** SPEC.md doesn't say. There are limit orders for one instrument, with no cancels and no accounts. Prices are above 0, with at most two decimal places.
-- **Must orders keep the sequence in which they were sent?** Here they don't. An order whose slot is voted empty is sent again, and takes its place in time from the new slot, so later orders may trade first.
-- **How large may a script's numbers be?** SPEC.md gives no ranges. A group has 1 to 999 replicas, and one wait, delay or jitter is at most 1,000,000 ticks, since each replica and tick is really simulated. A script may be any length. Those limits don't bound a run: `replicas 999`, `jitter 1000000` and `wait 1000000` together need more than 6 GB. Refusing such scripts would need a limit on the whole run.
-- **Must handovers stay cheap as the log grows?** Each attempt at one copies whole logs, and a new leader matches its log from the start, so time grows with attempts times slots. 100,000 orders with 1,000 restarts take about 12 s, and `loss 90%`, 100 orders and `wait 1000000` take about 150 s. Checkpoints of the log and the book would mend that, but would change the handover and its proof.
 - **Must the group work on a very slow network?** A replica always waits 10 timers for a handover. With `jitter 200` and a restart, none finishes until the jitter ends, and the report only hints at that by how often orders were sent. Waiting longer after each failure would mend it, but would be slower to pass over stopped replicas.
 
 ## Rules that must always hold
@@ -19,6 +14,11 @@
 7. Replicas don't talk to each other while nothing goes missing.
 
 ## Other rules
+- The leader can fail, and the next replica then takes over. A stopped replica keeps its memory, whether it led or followed.
+- Orders are limit orders for one instrument, with no cancels and no accounts. Prices are above 0, with at most two decimal places.
+- A resent order can be overtaken. If its slot is voted empty, it takes its place in time from the new slot, so later orders may trade first.
+- A group has 1 to 999 replicas, and one wait, delay or jitter is at most 1,000,000 ticks. A script may be any length, and these limits needn't bound a run's time or memory.
+- A handover may cost time in proportion to the log.
 - A majority is more than half, so a group of four needs three.
 - A trade is at the resting order's price.
 - The replicas' timers fire every 4 ticks. The switch then announces its next stamp, so a lost last packet or a restart is noticed even if no order follows.

@@ -73,6 +73,10 @@ The script is the named file, or else standard input. Time passes in ticks. An o
 
 When the script ends, so do `loss` and `jitter`, and the replicas that are running finish what they can. The exit code is 0 if every order was confirmed, 1 if some weren't, 2 for a bad script or option, and 3 if output was lost.
 
+A group has 1 to 999 replicas, one wait, delay or jitter is at most 1,000,000 ticks, and a script may be any length. Those limits don't bound a run's time or memory, since each replica and tick is really simulated: `replicas 999`, `jitter 1000000` and `wait 1000000` together need more than 6 GB.
+
+Each attempt at a handover copies whole logs, so it takes time in proportion to the log. 100,000 orders with 1,000 restarts take about 12 s.
+
 ## What's proved
 **Of the whole group,** for any number of replicas, restarts and handovers, whenever timers fire, and however deliveries are lost, delayed, repeated or reordered:
 - An order is only confirmed on answers that more than half of the replicas really sent, for the same order, slot and view. One is the leader's, and the trades are those that it gave.
