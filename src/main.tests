@@ -64,3 +64,40 @@ test "the seed decides the random faults" with scenarios {
     expect run_command("--seed 7", input: input) != run_command("--seed 8", input: input)
   })
 }
+
+test "the fourth restart begins the fifth session" with scenarios {
+  input = """
+    sell 5 at 9
+    wait 20
+    restart
+    wait 20
+    restart
+    wait 20
+    restart
+    wait 20
+    restart
+    wait 20
+    buy 3 at 9, lose r3
+    """
+  expected = """
+    Orders
+      id  order           sent  slot  confirmed by  trades
+      #1  sell 5 at 9.00  1     1     r1 r2         -
+      #2  buy 3 at 9.00   1     2     r1 r2         3 at 9.00 with #1
+
+    Book
+      side  price  shares  order
+      sell  9.00   2       #1
+
+    Gaps
+      slot  stamp  order  missed by  resolution
+      2     5.1    #2     r3         recovered: r3 copied it from r1
+
+    2 of 2 orders confirmed. 1 gap, 4 handovers, 58 messages between replicas.
+    Last leader: r1.
+
+    """
+  with_tool(() => {
+    expect run_command("", input: input) == CommandResult { stdout: expected }
+  })
+}

@@ -52,6 +52,14 @@ fn Simulation.new(group_size: GroupSize, seed: Int) -> Simulation {
 }
 
 fn Simulation.perform(edit self, step: Step) {
+  // Every restart begins a new session, and nothing else does.
+  claim if step is :restart {
+    @cluster.sequencer.next.session == old @cluster.sequencer.next.session + 1
+      and @cluster.sequencer.next.number == 0
+  } else {
+    @cluster.sequencer.next.session == old @cluster.sequencer.next.session
+  }
+
   match step {
     :submit(order, faults) => {
       packet = @cluster.submit(order, @now)

@@ -155,6 +155,7 @@ test "any script ends, with every order confirmed if a majority is running" (
   // This panics if a confirmation or an agreed slot was undone.
   _ = report.describe(run, script.orders)
   if run.running.is_majority() { expect run.cluster.confirmations.size == script.orders.size }
+  expect run.cluster.sequencer.next.session == actions.count(action => action is :restart)
 }
 
 test "with no fault, each order is confirmed in its turn, and the replicas send no message" (
