@@ -101,3 +101,38 @@ test "the fourth restart begins the fifth session" with scenarios {
     expect run_command("", input: input) == CommandResult { stdout: expected }
   })
 }
+
+test "a follower that missed a vote is reminded until it answers" with scenarios {
+  input = """
+    sell 5 at 9
+    buy 5 at 9, lose r1 r2
+    stop r3
+    buy 5 at 9
+    wait 30
+    resume r3
+    wait 500
+    """
+  expected = """
+    Orders
+      id  order           sent  slot  confirmed by  trades
+      #1  sell 5 at 9.00  1     1     r1 r2         -
+      #2  buy 5 at 9.00   2     4     r1 r2         -
+      #3  buy 5 at 9.00   1     3     r1 r2         5 at 9.00 with #1
+
+    Book
+      side  price  shares  order
+      buy   9.00   5       #2
+
+    Gaps
+      slot  stamp  order  missed by  resolution
+      2     1.2    #2     r1 r2      voted empty by r1 r2
+      3     1.3    #3     r3         recovered: r3 copied it from r1
+
+    3 of 3 orders confirmed. 2 gaps, 0 handovers, 27 messages between replicas.
+    Last leader: r1.
+
+    """
+  with_tool(() => {
+    expect run_command("", input: input) == CommandResult { stdout: expected }
+  })
+}

@@ -68,6 +68,11 @@ test "a follower that missed the vote logs the late packet, but can't bring the 
   expect later.first_slot_is_empty() == [true, true, true]
 }
 
+test "a follower that was stopped during a vote gives up its packet once it's resumed" {
+  run = midway("buy 1 at 1, lose r1 r2; stop r3; wait 30; resume r3; wait 500")
+  expect run.first_slot_is_empty() == [true, true, true]
+}
+
 // With the longest jitter, next to nothing arrives within these tests' few ticks.
 test "loss and jitter hold back the switch's packets" {
   (fault, size) = each(("loss 0%", 1), ("loss 100%", 0), ("jitter 1000000", 0))
