@@ -53,6 +53,12 @@ fn Referee.check_nothing_is_undone(self, replica: Replica) {
   }
 }
 
+fn Referee.check_knows_empty_slots(self, replica: Replica) {
+  for (view, slot), _ in @emptied {
+    if @is_agreed_empty(view, slot) { expect replica.log().entries.get(slot) == :empty }
+  }
+}
+
 fn Referee.history(self, confirmation: Confirmation) -> [Entry] {
   @matched[confirmation.placement.view][..confirmation.placement.slot + 1]
 }
@@ -185,6 +191,10 @@ test "no schedule breaks a rule, and every order is confirmed once the network m
   for _ in 0..60 { world.behave() }
 
   expect world.referee.confirmations.size == world.order_count
-  for replica in world.replicas { world.referee.check_nothing_is_undone(replica) }
+  for replica in world.replicas {
+    world.referee.check_nothing_is_undone(replica)
+    world.referee.check_knows_empty_slots(replica)
+  }
+
   world.referee.check_one_history()
 }
