@@ -1,7 +1,6 @@
 # Notes
 
 ## Open questions
-- **Must every replica learn that a slot is empty?** Here the leader stops asking once a majority has voted. A follower that missed the vote keeps the packet in that slot, or logs it when it turns up, until the next handover. Nothing is matched or confirmed from it, but that follower's log differs from the leader's. The leader could instead keep asking until all have answered, at the cost of more messages.
 - **Must the group work on a very slow network?** A replica always waits 10 timers for a handover. With `jitter 200` and a restart, none finishes until the jitter ends, and the report only hints at that by how often orders were sent. Waiting longer after each failure would mend it, but would be slower to pass over stopped replicas.
 
 ## Rules that must always hold
@@ -12,6 +11,8 @@
 5. My order is matched once, however often it's sent.
 6. I never trade at a worse price than my limit, or more shares than I offered.
 7. Replicas don't talk to each other while nothing goes missing.
+8. While the leader and a majority run and the network has mended, every running replica comes to record each agreed empty slot as empty.
+9. A stopped follower holds up no order, so long as a majority that includes the leader answers.
 
 ## Other rules
 - The leader can fail, and the next replica then takes over. A stopped replica keeps its memory, whether it led or followed.
@@ -23,9 +24,10 @@
 - A trade is at the resting order's price.
 - The replicas' timers fire every 4 ticks. The switch then announces its next stamp, so a lost last packet or a restart is noticed even if no order follows.
 - The leader seeks a copy on two timers, and calls a vote on the third. From then on it ignores the packet, even before the vote has passed.
+- A reminder names up to 256 of the slots that its replica hasn't answered, and one message answers them all.
 - The gateway sends an order again after 50 ticks without a confirmation, and at most one such order in a tick. Nothing is lost between the gateway and the switch.
 - There are no heartbeats. A follower checks on the leader only when it has a gap or sees a resend. After 10 timers of silence, or of a handover that doesn't finish, it turns to the next replica.
-- After a handover, the leader invites each replica that hasn't joined on every timer, so a stopped one adds to the count of messages.
+- After a handover, the leader invites each replica that hasn't joined on every timer, so a stopped one adds to the count of messages. Joining answers for the empty slots that the view began with. Reminders are for the view's own votes, and are sent as well as the invitation.
 - A handover leaves a slot empty if none of the merged logs has its packet. After a restart, a gap beyond those logs is dropped, and has no slot.
 - A replica has missed a packet if it hears of a later one or a restart from the switch, or has a gap there, before the packet reaches it. Each such packet is listed as a gap, even if a handover mends it first. A stopped replica is only listed for what it lost once it's resumed.
 - A replica can give up its copy of an unconfirmed order when it adopts a new leader's log. If it then has to get it again, the gap's resolution says so, but it isn't listed as having missed the packet.

@@ -48,7 +48,8 @@ Stamp 1.4 is the fourth packet of the switch's first session. examples/ also has
 ## How it works
 - **The switch** stamps each order with a number, and sends it to every replica. Each logs it in that slot and answers the traders' gateway. The leader also matches it, by price and then time.
 - **The gateway** confirms an order when a majority that includes the leader name the same slot and view. Until then it keeps sending it.
-- **At a gap,** a follower asks the leader for a copy, and the leader asks the followers. If the leader gets none, it records the slot as empty, and waits until a majority has too.
+- **At a gap,** a follower asks the leader for a copy, and the leader asks the followers. If the leader gets none, it records the slot as empty, and waits until a majority has too. Then it matches on.
+- **A reminder** goes from the leader on each timer to every replica that hasn't answered a vote that has passed. A silent replica gets one a timer, however many slots it has missed.
 - **A handover** begins a new view when the switch restarts or the leader falls silent. The new view's leader merges a majority's logs, and matches nothing until a majority has adopted the result.
 
 The nodes' rules are in src/replica.stet, which uses leader, follower and handover, and in src/gateway.stet. They use no clock or network. src/cluster.stet puts them together, and src/simulation.stet drives that.
@@ -71,7 +72,7 @@ The script is the named file, or else standard input. Time passes in ticks. An o
 
     printf 'loss 40%%\nsell 5 at 9\nbuy 3 at 9\nwait 100\n' | tmp/main --seed 7
 
-When the script ends, so do `loss` and `jitter`, and the replicas that are running finish what they can. The exit code is 0 if every order was confirmed, 1 if some weren't, 2 for a bad script or option, and 3 if output was lost.
+When the script ends, so do `loss` and `jitter`, and the replicas that are running finish what they can. If the leader and a majority are running, that includes every running replica recording every agreed empty slot. The exit code is 0 if every order was confirmed, 1 if some weren't, 2 for a bad script or option, and 3 if output was lost.
 
 A group has 1 to 999 replicas, one wait, delay or jitter is at most 1,000,000 ticks, and a script may be any length. Those limits don't bound a run's time or memory, since each replica and tick is really simulated: `replicas 999`, `jitter 1000000` and `wait 1000000` together need more than 6 GB.
 
@@ -81,7 +82,7 @@ Each attempt at a handover copies whole logs, so it takes time in proportion to 
 **Of the whole group,** for any number of replicas, restarts and handovers, whenever timers fire, and however deliveries are lost, delayed, repeated or reordered:
 - An order is only confirmed on answers that more than half of the replicas really sent, for the same order, slot and view. One is the leader's, and the trades are those that it gave.
 - A confirmed order is never undone. Its leader's log, and every log of a later view, has it in the same slot, and matching that log gives it the same trades.
-- A slot that a majority recorded as empty in one view is empty in that leader's log, and in every log of a later view. A follower that missed the vote may have the order there until the next handover, but it can't be confirmed in that slot.
+- A slot that a majority recorded as empty in one view is empty in that leader's log, and in every log of a later view. A follower that missed the vote may have the order there until a reminder or a handover reaches it, but it can't be confirmed in that slot.
 - A leader passes a slot only if that holds an order, or a majority really recorded it as empty.
 - Each order in a log is one that was given to the gateway.
 
@@ -106,6 +107,7 @@ The report matches the last leader's log afresh. It panics rather than print a c
 
 ## What's only tested
 - That every order is confirmed in the end if a majority is running and the network mends, and that no run panics. src/adversary.tests checks this with up to five replicas, under loss, repeats, reordering, partitions and hasty timers. Its referee also checks the group's rules, without using the proofs.
+- That every running replica comes to record each agreed empty slot, and that the run goes on until then. The adversary checks the first, and src/empties.tests both.
 - That the group as a whole sends no messages while nothing goes missing.
 - That a replica with a gap seeks a copy, and that the leader does so before it calls a vote.
 - When timers fire, and when an order is sent again or a leader is replaced.

@@ -13,5 +13,5 @@ Gaps
   2     1.2    #2     r1 r3 r4 r5  voted empty by r1 r3 r4
   3     1.3    #3     r2           recovered: r2 got it in a handover
 
-3 of 3 orders confirmed. 2 gaps, 1 handover, 101 messages between replicas.
+3 of 3 orders confirmed. 2 gaps, 1 handover, 103 messages between replicas.
 Last leader: r2. Stopped: r1.

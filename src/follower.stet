@@ -55,7 +55,7 @@ pub fn Follower.receive(edit self, body: Body, edit out: Outbox) {
       or (entry is :order(order)
         and body == :found(slot, order)
         and (old @log).at(slot) is :missing)
-      or (entry is :empty and body == :record_empty(slot))
+      or (entry is :empty and body.asks_to_empty(slot))
   }
 
   claim every message in out.messages { (old out).messages.has(message) or @means(message) }
@@ -71,10 +71,19 @@ pub fn Follower.receive(edit self, body: Body, edit out: Outbox) {
       @log.record_empty(slot, edit out.events)
       @send(:recorded_empty(slot), edit out)
     }
+    :remind(slots) => {
+      for at, slot in slots {
+        invariant every done in slots[..at] { @log.at(done) is :empty }
+
+        @log.record_empty(slot, edit out.events)
+      }
+
+      @send(:reminded(slots), edit out)
+    }
     :alive | :outdated => {}
     // Adopting a repeated log would erase the votes that were cast since the first.
     :invite | :start(_) => @send(:joined, edit out)
-    :recorded_empty(_) | :probe | :report(_) | :joined =>
+    :recorded_empty(_) | :reminded(_) | :probe | :report(_) | :joined =>
       panic("this is only sent to a view's leader")
   }
 
@@ -111,7 +120,9 @@ fn Follower.leader(self) -> Size { @log.view.leader(@seat.group_size) }
 
 fn Follower.send(self, take body: Body, edit out: Outbox) {
   // A follower only votes for what it has already recorded.
-  proved require if body is :recorded_empty(slot) { @log.entries.get(slot) == :empty }
+  proved require every slot: Slot {
+    if body.is_vote_on(slot) { @log.entries.get(slot) == :empty }
+  }
 
   out.messages.push(Message { from: @seat.id, to: @leader(), view: @log.view, body })
 }

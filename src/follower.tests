@@ -28,3 +28,10 @@ test "a follower offers its copy, until the leader calls a vote on that slot" {
   expect sent(out) == [(0, :found(0, order(0))), (0, :recorded_empty(0))]
   expect follower.log.entries == [:empty]
 }
+
+test "a reminder empties each slot that it names, and gets one answer" {
+  var out = Outbox {}, follower = follower_with([0, 2], edit out)
+  follower.receive(:remind([3, 0, 1]), edit out)
+  expect follower.log.entries.map(entry => entry is :empty) == [true, true, false, true]
+  expect sent(out) == [(0, :reminded([3, 0, 1]))] and answered_slots(out) == [0, 2]
+}

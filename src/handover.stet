@@ -62,6 +62,7 @@ pub fn Handover.receive(edit self, from: ReplicaId, body: Body, edit out: Outbox
     :probe | :outdated => {}
     // The view has begun without this replica. Its leader will ask again if it needs to.
     :seek(_) | :found(_, _) | :record_empty(_) | :recorded_empty(_) | :alive | :joined => {}
+    :remind(_) | :reminded(_) => {}
   }
 
   none

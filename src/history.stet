@@ -140,6 +140,8 @@ spec fn History.bears_out_message(self, message: Message) -> Bool {
     :found(slot, order) => @allows(view, slot, :order(order))
     :record_empty(slot) => @allows(view, slot, :empty)
     :recorded_empty(slot) => @has_logged(message.from, view, slot, :empty)
+    :remind(slots) => every slot in slots { @allows(view, slot, :empty) }
+    :reminded(slots) => every slot in slots { @has_logged(message.from, view, slot, :empty) }
     :report(log) => message.to == view.leader(@group_size) and @is_report(message.from, view, log)
     :start(log) => log.view == view and @fits(log)
     :joined => @logs.has((view, message.from))

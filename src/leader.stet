@@ -1,6 +1,6 @@
 // The leader matches orders, and is the only replica that may give up on a slot.
 import ./group { ReplicaId, Seat, Votes }
-import ./log { Entry, Log, Slot, only_fills_gaps }
+import ./log { Entry, Log, Slot, only_fills_gaps, repair_window }
 import ./matcher { Matcher, trades_are_final, trades_of }
 import ./messages { Answer, Body, Message, Outbox, Placement }
 import ./orders { Order }
@@ -18,6 +18,8 @@ pub type Leader {
   searches: Map<Slot, Int> = Map(),
   // Who has recorded each slot that was emptied in this view.
   ballots: Map<Slot, Votes> = Map(),
+  // For each replica, the slots whose votes have passed and that it has yet to answer.
+  unanswered: List<Set<Slot>>,
   // The first slot that hasn't been matched.
   pub readonly next: Slot = 0,
   pub readonly matcher: Matcher = Matcher(),
@@ -26,6 +28,13 @@ pub type Leader {
   claim @members.flags.size == @seat.group_size
   claim every slot, ballot in @ballots {
     ballot.flags.size == @seat.group_size and @log.at(slot) is :empty
+  }
+  claim @unanswered.size == @seat.group_size
+  claim every id, slots in @unanswered {
+    every slot: Slot {
+      slots.has(slot)
+        == (@ballots.get(slot) is some(ballot) and ballot.is_majority() and not ballot.flags[id])
+    }
   }
   // The book has been offered the orders before `next`, in their slots' order, and no others.
   claim @matcher.offered == orders_in(@log.entries[..@next])
@@ -73,6 +82,11 @@ pub spec fn Leader.has_vote(self, slot: Slot, id: ReplicaId) -> Bool {
   @ballots.get(slot) is some(ballot) and ballot.flags.get(id) == true
 }
 
+// Every replica has joined, and has answered every vote that has passed.
+pub spec fn Leader.has_heard_from_all(self) -> Bool {
+  not @members.flags.has(false) and every slots in @unanswered { slots.is_empty() }
+}
+
 // Who has agreed that the slot is empty, if it is.
 pub spec fn Leader.voters(self, slot: Slot) -> Votes {
   if slot < @log.inherited { @members } else { @ballots.get(slot) else @members }
@@ -103,7 +117,7 @@ pub spec fn Leader.is_alone(self) -> Bool {
 pub fn Leader.new(seat: Seat, take log: Log, take members: Votes) -> Leader {
   require members.flags.size == seat.group_size
 
-  Leader { seat, log, members }
+  Leader { seat, log, members, unanswered: List.filled(seat.group_size, Set()) }
 }
 
 pub fn Leader.is_idle(self) -> Bool { @members.is_majority() and @next == @log.entries.size }
@@ -140,7 +154,7 @@ pub fn Leader.receive(edit self, from: ReplicaId, body: Body, edit out: Outbox) 
   claim every slot: Slot {
     every id: ReplicaId {
       if @has_vote(slot, id) and not (old self).has_vote(slot, id) {
-        id == from and body == :recorded_empty(slot)
+        id == from and body.is_vote_on(slot)
       }
     }
   }
@@ -149,11 +163,13 @@ pub fn Leader.receive(edit self, from: ReplicaId, body: Body, edit out: Outbox) 
     :seek(slot) => @answer_search(from, slot, edit out)
     :found(slot, order) => @log.fill(slot, order, :replica(from), edit out.events)
     :recorded_empty(slot) => @count_vote(from, slot, edit out)
+    :reminded(slots) => for slot in slots { @count_vote(from, slot, edit out) }
     :probe => @send(from, :alive, edit out)
     :report(_) => @send(from, :start(@log), edit out)
     :joined => @admit(from, edit out)
     :outdated => {}
-    :record_empty(_) | :alive | :invite | :start(_) => panic("only a view's leader sends this")
+    :record_empty(_) | :remind(_) | :alive | :invite | :start(_) =>
+      panic("only a view's leader sends this")
   }
 
   @match_orders(edit out)
@@ -164,7 +180,7 @@ pub fn Leader.on_timer(edit self, edit out: Outbox) {
   claim every message in out.messages { (old out).messages.has(message) or @means(message) }
   claim every answer in out.answers { (old out).answers.has(answer) or @stands_by(answer) }
 
-  claim if (old self).is_idle() and not (old @members).flags.has(false) {
+  claim if (old self).is_idle() and (old self).has_heard_from_all() {
     identical(self, old self) and identical(out, old out)
   }
 
@@ -196,7 +212,20 @@ pub fn Leader.on_timer(edit self, edit out: Outbox) {
     @work_on(slot, edit out)
   }
 
+  @send_reminders(edit out)
   @match_orders(edit out)
+}
+
+// A follower that holds a slot's packet has no gap there, so it would never ask about the slot.
+fn Leader.send_reminders(self, edit out: Outbox) {
+  for id, slots in @unanswered {
+    if slots.is_empty() { continue }
+    @send(
+      id,
+      :remind(List.filled_by(min(slots.size, repair_window), at => slots.key_at(at))),
+      edit out,
+    )
+  }
 }
 
 fn Leader.work_on(edit self, slot: Slot, edit out: Outbox) {
@@ -244,9 +273,23 @@ fn Leader.answer_search(edit self, from: ReplicaId, slot: Slot, edit out: Outbox
 
 fn Leader.count_vote(edit self, voter: ReplicaId, slot: Slot, edit out: Outbox) {
   edit ballot = @ballots.get(slot) else panic("nobody votes until the leader asks")
-  if ballot.is_majority() { return }
+  had_passed = ballot.is_majority()
   ballot.add(voter)
-  if ballot.is_majority() {
+  if had_passed {
+    @unanswered[voter].swap_remove(slot)
+  } else if ballot.is_majority() {
+    for id, has_voted in ballot.flags {
+      invariant every other, slots in @unanswered {
+        every each: Slot {
+          slots.has(each)
+            == ((old @unanswered)[other].has(each)
+              or (each == slot and other < id and not ballot.flags[other]))
+        }
+      }
+
+      if not has_voted { @unanswered[id].add(slot) }
+    }
+
     out.events.push(:agreed_empty(@log.stamp_of(slot), ballot.voters()))
   }
 }

@@ -95,3 +95,45 @@ test "a vote that comes after the decision isn't reported" {
   expect out.events.filter(event => event is :agreed_empty(_, _))
     == [:agreed_empty(leader.log.stamp_of(1), [0, 2, 4])]
 }
+
+fn Leader.sent_on_timer(edit self) -> List<(ReplicaId, Body)> {
+  var out = Outbox {}
+  @on_timer(edit out)
+  sent(out)
+}
+
+test "once a vote has passed, each replica is reminded on every timer until it answers" {
+  var out = Outbox {}, leader = leader_calling_vote(edit out)
+  for voter in [2, 4] { leader.receive(voter, :recorded_empty(1), edit out) }
+  for _ in 0..2 {
+    expect leader.sent_on_timer() == [(1, :remind([1])), (3, :remind([1]))]
+  }
+
+  leader.receive(1, :recorded_empty(1), edit out)
+  expect leader.sent_on_timer() == [(3, :remind([1]))]
+
+  for _ in 0..2 { leader.receive(3, :reminded([1]), edit out) }
+  expect leader.sent_on_timer().is_empty()
+}
+
+test "a replica that has missed many votes gets one reminder a timer, of up to 256 slots" {
+  var out = Outbox {}, leader = Leader(Seat { id: 0, group_size: 3 }, Log(), Votes.everyone(3))
+  leader.receive_packet(packet(300), edit out)
+  while not leader.is_idle() {
+    for (to, body) in leader.sent_on_timer() {
+      if to == 1 and body is :record_empty(slot) {
+        leader.receive(1, :recorded_empty(slot), edit out)
+      }
+    }
+  }
+
+  var told = List<Slot>()
+  for size in [256, 44] {
+    [(2, :remind(slots))] = leader.sent_on_timer() else panic("expected one reminder")
+    expect slots.size == size
+    told.extend(slots)
+    leader.receive(2, :reminded(slots), edit out)
+  }
+
+  expect told.sorted() == List.filled_by(300, slot => slot) and leader.sent_on_timer().is_empty()
+}

@@ -7,7 +7,7 @@ import ./orders { Order }
 import ./sequencer { Packet, Stamp }
 
 // How many slots a replica works on at once, so that a long outage doesn't flood the network.
-const repair_window = 256
+pub const repair_window = 256
 
 // Slots are numbered from 0, and run on from one session to the next.
 pub type Slot = Size
@@ -121,6 +121,14 @@ pub fn Log.record_empty(edit self, slot: Slot, edit events: List<Event>) {
 
   @extend_to(slot + 1, edit events)
   @entries[slot] = :empty
+}
+
+pub fn Log.lacks_empty_slot_of(self, other: Log) -> Bool {
+  for slot, entry in other.entries {
+    if entry is :empty and @entries.get(slot) != :empty { return true }
+  }
+
+  false
 }
 
 // Returns none if the stamp's session hasn't begun in this log, or was closed without it.

@@ -23,6 +23,8 @@ pub type Body =
   | found(Slot, Order)    // The copy.
   | record_empty(Slot)    // The leader has given up on this slot.
   | recorded_empty(Slot)  // A follower's vote.
+  | remind(List<Slot>)    // These slots were voted empty, and the follower hasn't answered.
+  | reminded(List<Slot>)  // Its late vote on each of them.
   | probe                 // Asks whether the leader is there.
   | alive                 // The leader is there, but has nothing to tell yet.
   | invite                // A new leader asks for a replica's log.
@@ -31,6 +33,14 @@ pub type Body =
   | joined                // A follower has adopted it.
   | outdated              // Answers a message from a view that the sender has left.
 
+pub spec fn Body.asks_to_empty(self, slot: Slot) -> Bool {
+  self == :record_empty(slot) or (self is :remind(slots) and slots.has(slot))
+}
+
+pub spec fn Body.is_vote_on(self, slot: Slot) -> Bool {
+  self == :recorded_empty(slot) or (self is :reminded(slots) and slots.has(slot))
+}
+
 pub data Message { from: ReplicaId, to: ReplicaId, view: View, body: Body }
 
 // The message is from a replica with this seat, view and log, and says nothing that isn't so.
@@ -38,6 +48,8 @@ pub spec fn Message.is_true_of(self, seat: Seat, view: View, log: Log) -> Bool {
   @from == seat.id and @view == view and match @body {
     :found(slot, order) => log.view == view and log.at(slot) == :order(order)
     :record_empty(slot) | :recorded_empty(slot) => log.view == view and log.at(slot) is :empty
+    :remind(slots) | :reminded(slots) => log.view == view
+      and every slot in slots { log.at(slot) is :empty }
     :report(sent) => log.view < view and sent == log and @to == view.leader(seat.group_size)
     :start(sent) => log.view == view and sent == log
     :joined => log.view == view

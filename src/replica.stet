@@ -86,7 +86,7 @@ spec fn Replica.has_member(self, view: View, id: ReplicaId) -> Bool {
 }
 
 spec fn Replica.is_undisturbed(self) -> Bool {
-  @is_idle() and if @role is :leading(leader) { not leader.members.flags.has(false) }
+  @is_idle() and if @role is :leading(leader) { leader.has_heard_from_all() }
 }
 
 // The packet has the stamp that follows the log's last, and isn't a resend.

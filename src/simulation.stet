@@ -92,6 +92,14 @@ fn Simulation.is_quiet(self) -> Bool {
     and @cluster.replicas.all(
       replica => not @running.flags[replica.seat.id] or @is_caught_up(replica)
     )
+    and not @has_empty_slot_to_tell()
+}
+
+// A stopped leader can't tell anyone, and isn't replaced while the others are idle.
+fn Simulation.has_empty_slot_to_tell(self) -> Bool {
+  log = @cluster.latest_log()
+  @running.flags[log.view.leader(@cluster.replicas.size)]
+    and @running.voters().any(id => @cluster.replicas[id].log().lacks_empty_slot_of(log))
 }
 
 fn Simulation.is_caught_up(self, replica: Replica) -> Bool {

@@ -59,9 +59,11 @@ fn Simulation.log_sizes(self) -> List<Size> {
 }
 
 test "a follower that missed the vote logs the late packet, but can't bring the slot back" {
-  lines = "buy 1 at 1, lose r1 r2, delay r3 by 40; stop r3; wait 39; resume r3; wait 500"
-  run = midway(lines)
-  expect run.first_slot_is_empty() == [true, true, false]
+  lines = "buy 1 at 1, lose r1 r2, delay r3 by 41; stop r3; wait 40; resume r3; wait 1"
+  expect midway(lines).cluster.replicas[2].log().entries[0] is :order(_)
+
+  run = midway("{lines}; wait 500")
+  expect run.first_slot_is_empty() == [true, true, true]
   expect run.cluster.confirmations[0].placement.slot == 1
 
   later = midway("{lines}; stop {each("r1", "r2")}; restart; wait 500")
@@ -71,6 +73,19 @@ test "a follower that missed the vote logs the late packet, but can't bring the 
 test "a follower that was stopped during a vote gives up its packet once it's resumed" {
   run = midway("buy 1 at 1, lose r1 r2; stop r3; wait 30; resume r3; wait 500")
   expect run.first_slot_is_empty() == [true, true, true]
+}
+
+test "the run goes on until a running follower has recorded an empty slot, if the leader is running" {
+  (stopped, is_told) = each(("r2", true), ("r1", false), ("r3", false))
+
+  // r3 gets the resend and the leader's reply to its probe, but not the reminder between them.
+  lines = "buy 1 at 1, lose r1 r2; stop r3; wait 49; resume r3; wait 2; stop r3; wait 1"
+  var run = midway("{lines}; resume r3; wait 1; stop {stopped}")
+  expect run.network.is_empty() and run.cluster.replicas.all(replica => run.is_caught_up(replica))
+  expect run.cluster.gateway.is_idle() and run.first_slot_is_empty() == [true, true, false]
+
+  run.settle()
+  expect run.first_slot_is_empty() == [true, true, is_told]
 }
 
 // With the longest jitter, next to nothing arrives within these tests' few ticks.

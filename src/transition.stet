@@ -37,6 +37,14 @@ pub spec fn Transition.is_told_by(self, id: Int, body: Body) -> Bool {
   @is_told(body) and @message is some(message) and message.from == id
 }
 
+pub spec fn Transition.is_told_to_empty(self, slot: Slot) -> Bool {
+  @message is some(message) and message.view == @after.view() and message.body.asks_to_empty(slot)
+}
+
+pub spec fn Transition.gets_vote(self, id: Int, slot: Slot) -> Bool {
+  @message is some(message) and @is_told_by(id, message.body) and message.body.is_vote_on(slot)
+}
+
 // The packets that the replica has yet to log.
 pub spec fn Transition.packets(self) -> [Packet] {
   @before.held() + if @packet is some(packet) { [packet] } else { [] }
@@ -87,8 +95,8 @@ pub spec fn Transition.logs_only_what_came(self) -> Bool {
       :order(order) => @base().at(slot) is :missing
         and (@is_told(:found(slot, order))
           or any packet in @packets() { log.may_take(packet, slot, entry) })
-      :empty => @is_told(:record_empty(slot))
-        or (@after.role is :leading(_) and @base().at(slot) is :missing)
+      :empty =>
+        @is_told_to_empty(slot) or (@after.role is :leading(_) and @base().at(slot) is :missing)
       :missing => false
     }
   }
@@ -110,7 +118,7 @@ pub spec fn Transition.counts_only_what_came(self, leader: Leader) -> Bool {
     and every slot: Slot {
       every id: ReplicaId {
         if leader.has_vote(slot, id) and not earlier.has_vote(slot, id) {
-          id == leader.seat.id or @is_told_by(id, :recorded_empty(slot))
+          id == leader.seat.id or @gets_vote(id, slot)
         }
       }
     }
