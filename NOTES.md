@@ -33,4 +33,6 @@
 - A replica can give up its copy of an unconfirmed order when it adopts a new leader's log. If it then has to get it again, the gap's resolution says so, but it isn't listed as having missed the packet.
 - The printed book and trades go as far as the last confirmed slot. An unconfirmed order isn't refused: it's in the book if it came before that slot, and otherwise might still trade if the group came back.
 - An order's printed slot is the one where it was matched, even if a resend in a later slot got the confirmation. "Confirmed by" and "voted empty by" name those who had been heard when it was decided.
+- "Still held by" is about the slot's own packet. A stopped replica that has an earlier session's dropped packet in that slot isn't named.
+- A stopped leader reminds nobody, and isn't replaced while the others are idle. So if it's stopped when the script ends, a running replica may still hold a packet.
 - If no majority is running when the script ends, the run stops 200 ticks after the deliveries that were then on their way.

@@ -43,7 +43,7 @@ Gaps
 Last leader: r1.
 ```
 
-Stamp 1.4 is the fourth packet of the switch's first session. examples/ also has a restart and a change of leader.
+Stamp 1.4 is the fourth packet of the switch's first session. If some logs still have the packet in an empty slot when the run ends, its resolution ends with those replicas, as in `; still held by r4 r5`. examples/ also has a restart and a change of leader.
 
 ## How it works
 - **The switch** stamps each order with a number, and sends it to every replica. Each logs it in that slot and answers the traders' gateway. The leader also matches it, by price and then time.
@@ -112,4 +112,4 @@ The report matches the last leader's log afresh. It panics rather than print a c
 - That a replica with a gap seeks a copy, and that the leader does so before it calls a vote.
 - When timers fire, and when an order is sent again or a leader is replaced.
 - Reading the script, which gives each order its own id, and that `loss`, `jitter`, `stop` and the other faults do what they say.
-- The report: its text, the sequence of the book's rows, and the account of who missed each packet and how the gap was resolved. src/missed.tests compares who missed each packet with the faults in random scripts.
+- The report: its text, the sequence of the book's rows, and the account of who missed each packet, how the gap was resolved and who still holds the packet. src/missed.tests compares who missed each packet with the faults in random scripts.

@@ -11,7 +11,7 @@ pub type Repair = received(Source) | handed_over | still_missing
 
 pub type Resolution =
   | recovered(List<(ReplicaId, Repair)>)
-  | empty(voters: List<ReplicaId>, turned_up_at: List<ReplicaId>)
+  | empty(voters: List<ReplicaId>, turned_up_at: List<ReplicaId>, held_by: List<ReplicaId>)
   // Its session was closed before it, so the stamp has no slot.
   | dropped
   | unresolved
@@ -115,7 +115,7 @@ fn Journal.resolution(self, stamp: Stamp, log: Log, replicas: [Replica]) -> Reso
   history = @gaps[stamp]
   if history.voters is some(voters) {
     if entry_for(log, stamp) != :empty { panic("a slot that was agreed to be empty no longer is") }
-    return :empty(voters, history.turned_up_at.keys().sorted())
+    return :empty(voters, history.turned_up_at.keys().sorted(), holders(stamp, log, replicas))
   }
 
   if entry_for(log, stamp) is some(:order(_)) {
@@ -128,6 +128,19 @@ fn Journal.resolution(self, stamp: Stamp, log: Log, replicas: [Replica]) -> Reso
   } else {
     :unresolved
   }
+}
+
+// Who has the packet in the slot that `log` gives it. An outdated log may use that for another.
+fn holders(stamp: Stamp, log: Log, replicas: [Replica]) -> List<ReplicaId> {
+  var ids = List<ReplicaId>()
+  for id, replica in replicas {
+    own = replica.log()
+    if own.slot_of(stamp) == log.slot_of(stamp) and entry_for(own, stamp) is some(:order(_)) {
+      ids.push(id)
+    }
+  }
+
+  ids
 }
 
 fn GapHistory.repair(self, replica: Replica, stamp: Stamp) -> Repair {

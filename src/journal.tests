@@ -27,7 +27,7 @@ test "gaps and replicas are listed in order, whichever was heard of first" {
   replicas = List.filled_by(3, id => Replica(Seat { id, group_size: 3 }))
   gaps = journal_of(heard).outcomes(log, replicas)
   expect gaps.map(gap => (gap.stamp, gap.missed_by)) == [(first, [1, 2]), (second, [1, 2])]
-  expect gaps[0].resolution == :empty([0, 2], [1, 2])
+  expect gaps[0].resolution == :empty([0, 2], [1, 2], [])
   expect gaps[1].resolution == :recovered([(1, repair), (2, repair)])
 }
 

@@ -136,3 +136,68 @@ test "a follower that missed a vote is reminded until it answers" with scenarios
     expect run_command("", input: input) == CommandResult { stdout: expected }
   })
 }
+
+test "a stopped follower is shown to still hold an empty slot's packet" with scenarios {
+  input = """
+    sell 5 at 9
+    buy 5 at 9, lose r1 r2
+    stop r3
+    buy 5 at 9
+    wait 99
+    """
+  expected = """
+    Orders
+      id  order           sent  slot  confirmed by  trades
+      #1  sell 5 at 9.00  1     1     r1 r2         -
+      #2  buy 5 at 9.00   2     4     r1 r2         -
+      #3  buy 5 at 9.00   1     3     r1 r2         5 at 9.00 with #1
+
+    Book
+      side  price  shares  order
+      buy   9.00   5       #2
+
+    Gaps
+      slot  stamp  order  missed by  resolution
+      2     1.2    #2     r1 r2      voted empty by r1 r2; still held by r3
+
+    3 of 3 orders confirmed. 1 gap, 0 handovers, 38 messages between replicas.
+    Last leader: r1. Stopped: r3.
+
+    """
+  with_tool(() => {
+    expect run_command("", input: input) == CommandResult { stdout: expected }
+  })
+}
+
+test "silent replicas get one reminder a timer, and are named for each packet they hold"
+    with scenarios {
+  input = """
+    replicas 5
+    sell 5 at 9, delay r1 by 30, lose r2 r3
+    buy 2 at 9, lose r1 r2 r3 r4
+    stop r4 r5
+    wait 100
+    """
+  expected = """
+    Orders
+      id  order           sent  slot  confirmed by  trades
+      #1  sell 5 at 9.00  2     3     r1 r2 r3      -
+      #2  buy 2 at 9.00   2     4     r1 r2 r3      2 at 9.00 with #1
+
+    Book
+      side  price  shares  order
+      sell  9.00   3       #1
+
+    Gaps
+      slot  stamp  order  missed by  resolution
+      1     1.1    #1     r1 r2 r3   voted empty by r1 r2 r3; r1 ignored the late packet; still held by r4 r5
+      2     1.2    #2     r1 r2 r3   voted empty by r1 r2 r3; still held by r5
+
+    2 of 2 orders confirmed. 2 gaps, 0 handovers, 102 messages between replicas.
+    Last leader: r1. Stopped: r4 r5.
+
+    """
+  with_tool(() => {
+    expect run_command("", input: input) == CommandResult { stdout: expected }
+  })
+}

@@ -63,7 +63,7 @@ fn is_always_reached(script: Script, id: ReplicaId) -> Bool {
 fn is_called_late(gap: GapOutcome, id: ReplicaId) -> Bool {
   match gap.resolution {
     :recovered(repairs) => repairs.has((id, :received(:switch)))
-    :empty(_, turned_up_at) => turned_up_at.has(id)
+    :empty(_, turned_up_at, _) => turned_up_at.has(id)
     :dropped | :unresolved => false
   }
 }

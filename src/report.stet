@@ -99,12 +99,13 @@ fn describe_resolution(resolution: Resolution) -> Text {
   match resolution {
     :recovered(repairs) => "recovered: "
       + repairs.map(((id, repair)) => "{replica_name(id)} {describe_repair(repair)}").join(", ")
-    :empty(voters, turned_up_at) => {
+    :empty(voters, turned_up_at, held_by) => {
       var text = "voted empty by {replica_names(voters)}"
       if not turned_up_at.is_empty() {
         text.add("; {replica_names(turned_up_at)} ignored the late packet")
       }
 
+      if not held_by.is_empty() { text.add("; still held by {replica_names(held_by)}") }
       text
     }
     :dropped => "dropped when the switch restarted"

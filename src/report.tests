@@ -98,6 +98,24 @@ test "a loss is shown even if a handover mends it before the replica has noticed
     """
 }
 
+test "a replica that has an earlier session's packet in an empty slot doesn't hold that slot's" {
+  expect printed("Gaps", "buy 1 at 1, lose r1 r2; stop r3; restart; wait 20; buy 1 at 1, lose all")
+    == """
+      Gaps
+        slot  stamp  order  missed by  resolution
+        -     1.1    #1     r1 r2      dropped when the switch restarted
+        1     2.1    #2     r1 r2      voted empty by r1 r2
+      """
+}
+
+test "a stopped leader still holds a packet whose slot a handover left empty" {
+  expect printed("Gaps", "buy 1 at 1, lose r2 r3; stop r1") == """
+    Gaps
+      slot  stamp  order  missed by  resolution
+      1     1.1    #1     r2 r3      voted empty by r2 r3; still held by r1
+    """
+}
+
 test "a gap that nobody missed still fills its columns" {
   resolution = Resolution.recovered([(0, :received(:replica(1)))])
   expect gap_row(GapOutcome { stamp: Stamp {}, slot: 0, order: 0, missed_by: [], resolution })

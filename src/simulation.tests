@@ -21,15 +21,15 @@ test "a gap is recovered if any replica that's asked has the packet" {
 }
 
 test "a gap is voted empty if no copy is found" {
-  expect resolutions("buy 1 at 1, lose all") == [:empty([0, 1], [])]
-  expect resolutions("replicas 1; buy 1 at 1, lose all") == [:empty([0], [])]
-  expect resolutions("buy 1 at 1, lose r1 r3; stop r2") == [:empty([0, 2], [])]
+  expect resolutions("buy 1 at 1, lose all") == [:empty([0, 1], [], [])]
+  expect resolutions("replicas 1; buy 1 at 1, lose all") == [:empty([0], [], [])]
+  expect resolutions("buy 1 at 1, lose r1 r3; stop r2") == [:empty([0, 2], [], [1])]
 }
 
 test "an empty slot outlasts its late packet, a restart and a change of leader" {
-  expect resolutions("buy 1 at 1, delay all by 30") == [:empty([0, 1], [0, 1, 2])]
+  expect resolutions("buy 1 at 1, delay all by 30") == [:empty([0, 1], [0, 1, 2], [])]
   expect resolutions("buy 1 at 1, delay all by 500; wait 30; restart; stop r1")
-    == [:empty([0, 1], [1, 2])]
+    == [:empty([0, 1], [1, 2], [])]
 }
 
 test "a gap is dropped if its session is closed by replicas that never heard of it" {
