@@ -92,6 +92,7 @@ These are the claims at the end of src/cluster.stet. They rest on the invariant 
 - Its answer is in its own name and view, and names the order in that slot of its own log, with no gap before it. The leader's has the trades that its matcher gave, and a follower's has none.
 - A copy, a vote or a log that it sends is true of its own log.
 - A leader counts another replica as a member only on its `joined` from this view, and only counts its vote on a slot when that comes in this view. Joining is a vote for each empty slot that the view began with.
+- On each timer, a leader that a majority have joined reminds every replica that hasn't answered one of the view's passed votes. A follower empties each slot that its leader's reminder names.
 - It never returns to a view that it has left, and its log is frozen during a handover. A slot that it has recorded as empty stays empty until it adopts a later view's log.
 - A new replica sends the others nothing for as long as each packet is the next one for its log, none is a resend, and no replica writes to it.
 

@@ -49,6 +49,11 @@ pub fn Follower.receive_packet(edit self, packet: Packet, edit out: Outbox) {
 
 // Handles a message from the leader.
 pub fn Follower.receive(edit self, body: Body, edit out: Outbox) {
+  // A call for a vote, or a reminder, empties each slot that it names.
+  claim every slot: Slot {
+    if body.asks_to_empty(slot) { @log.at(slot) is :empty }
+  }
+
   // The log only changes as the leader says.
   claim every slot, entry in @log.entries {
     entry == (old @log).at(slot)

@@ -82,6 +82,21 @@ pub spec fn Leader.has_vote(self, slot: Slot, id: ReplicaId) -> Bool {
   @ballots.get(slot) is some(ballot) and ballot.flags.get(id) == true
 }
 
+// The vote on this slot has passed without the replica's answer.
+spec fn Leader.awaits(self, id: ReplicaId, slot: Slot) -> Bool {
+  @ballots.get(slot) is some(ballot) and ballot.is_majority() and not @has_vote(slot, id)
+}
+
+// One of the messages reminds the replica of some votes that it hasn't answered.
+spec fn Leader.reminds(self, id: ReplicaId, messages: [Message]) -> Bool {
+  any message in messages {
+    message.to == id
+      and message.body is :remind(slots)
+      and not slots.is_empty()
+      and every slot in slots { @awaits(id, slot) }
+  }
+}
+
 // Every replica has joined, and has answered every vote that has passed.
 pub spec fn Leader.has_heard_from_all(self) -> Bool {
   not @members.flags.has(false) and every slots in @unanswered { slots.is_empty() }
@@ -184,6 +199,13 @@ pub fn Leader.on_timer(edit self, edit out: Outbox) {
     identical(self, old self) and identical(out, old out)
   }
 
+  // No replica is left out of the reminders until it has answered every vote that has passed.
+  claim every id in 0..@seat.group_size {
+    every slot: Slot {
+      if @members.is_majority() and @awaits(id, slot) { @reminds(id, out.messages) }
+    }
+  }
+
   // The leader casts no vote but its own.
   claim every slot: Slot {
     every id: ReplicaId {
@@ -219,6 +241,10 @@ pub fn Leader.on_timer(edit self, edit out: Outbox) {
 // A follower that holds a slot's packet has no gap there, so it would never ask about the slot.
 fn Leader.send_reminders(self, edit out: Outbox) {
   for id, slots in @unanswered {
+    invariant every other in 0..id {
+      @unanswered[other].is_empty() or @reminds(other, out.messages)
+    }
+
     if slots.is_empty() { continue }
     @send(
       id,
