@@ -201,3 +201,8 @@ test "silent replicas get one reminder a timer, and are named for each packet th
     expect run_command("", input: input) == CommandResult { stdout: expected }
   })
 }
+
+test "orders are confirmed across a restart while the network is slow" with scenarios {
+  input = "jitter 200\nsell 5 at 9\nrestart\nbuy 3 at 9\nwait 100000\nstop all"
+  with_tool(() => { expect run_command("--seed 2", input: input).exit_code == 0 })
+}
