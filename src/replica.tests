@@ -129,3 +129,28 @@ test "the timers spent in a handover don't count against the new leader" {
   for _ in 0..10 { replica.on_timer(edit out) }
   expect replica.view() == view and replica.role is :following(_)
 }
+
+type Lag = Int where 1 <= it <= 100
+
+// Unlike jitter, a fixed lag lets no lucky message through early.
+test "a handover finishes, however many timers each message takes" (lag: Lag) {
+  (group_size, stopped) = each((2, 0), (3, 0), (3, 1), (5, 0), (5, 2))
+  var replicas = List.filled_by(group_size, id => Replica(Seat { id, group_size }))
+  var on_the_way = List.filled(lag, List<Message>())
+  for now in 0..100 * lag {
+    var out = Outbox {}
+    for message in on_the_way[now % lag] {
+      if message.to >= stopped { replicas[message.to].receive(message, edit out) }
+    }
+
+    for id in stopped..group_size {
+      replicas[id].receive_packet(:beacon(Stamp { session: 1 }), edit out)
+      replicas[id].on_timer(edit out)
+    }
+
+    on_the_way[now % lag] = out.messages
+    if replicas.all(replica => replica.is_idle()) { break }
+  }
+
+  expect replicas[stopped..].all(replica => replica.is_idle() and replica.log().view.session == 1)
+}

@@ -1,3 +1,4 @@
+import random
 import ./journal { Resolution }
 import ./report
 import ./script as scripts
@@ -176,6 +177,24 @@ test "any script ends, with every order confirmed if a majority is running" (
   _ = report.describe(run, script.orders)
   if run.running.is_majority() { expect run.cluster.confirmations.size == script.orders.size }
   expect run.cluster.sequencer.next.session == actions.count(action => action is :restart)
+}
+
+test "a majority confirms every order without waiting for a slow network to mend" (seed: u32) {
+  var rng = random.new(seed)
+  group_size = rng.between(3, 7)
+  faults = ["restart", "stop r1", "restart\nstop r{rng.between(1, group_size)}", ""]
+  script = scripts.parse("""
+    replicas {group_size}
+    jitter {rng.between(0, 600)}
+    sell 1 at 1
+    wait {rng.below(100)}
+    {faults[rng.below(faults.size)]}
+    buy 1 at 1
+    """)
+  var run = Simulation(group_size, seed)
+  for step in script.steps { run.perform(step) }
+  while run.now < 100_000 and not run.cluster.gateway.is_idle() { run.tick() }
+  expect run.cluster.confirmations.size == 2
 }
 
 test "with no fault, each order is confirmed in its turn, and the replicas send no message" (
