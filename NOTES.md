@@ -1,7 +1,7 @@
 # Notes
 
 ## Open questions
-- **Must the group work on a very slow network?** A replica always waits 10 timers for a handover. With `jitter 200` and a restart, none finishes until the jitter ends, and the report only hints at that by how often orders were sent. Waiting longer after each failure would mend it, but would be slower to pass over stopped replicas.
+- **Should a follower wait longer for its leader on a slow network?** The owner has fixed that wait at 10 timers. So when a round trip takes longer, any one follower can unseat a healthy leader, and trading pauses for another handover. That's what limits large groups and very long jitter, as README.md says.
 
 ## Rules that must always hold
 1. My order is confirmed only when a majority of the replicas, with the leader among them, give matching answers.
@@ -26,7 +26,8 @@
 - The leader seeks a copy on two timers, and calls a vote on the third. From then on it ignores the packet, even before the vote has passed.
 - A reminder names up to 256 of the slots that its replica hasn't answered, and one message answers them all.
 - The gateway sends an order again after 50 ticks without a confirmation, and at most one such order in a tick. Nothing is lost between the gateway and the switch.
-- There are no heartbeats. A follower checks on the leader only when it has a gap or sees a resend. After 10 timers of silence, or of a handover that doesn't finish, it turns to the next replica.
+- There are no heartbeats. A follower checks on the leader only when it has a gap or sees a resend.
+- For the waits, a handover has succeeded for the leader once a majority has joined, and for a follower once it has adopted the new log. But if another replica calls that follower to a later view of the same session within one wait, it takes the attempt to have failed. An attempt that a restart cuts short has failed too.
 - After a handover, the leader invites each replica that hasn't joined on every timer, so a stopped one adds to the count of messages. Joining answers for the empty slots that the view began with. Reminders are for the view's own votes, and are sent as well as the invitation.
 - A handover leaves a slot empty if none of the merged logs has its packet. After a restart, a gap beyond those logs is dropped, and has no slot.
 - A replica has missed a packet if it hears of a later one or a restart from the switch, or has a gap there, before the packet reaches it. Each such packet is listed as a gap, even if a handover mends it first. A stopped replica is only listed for what it lost once it's resumed.

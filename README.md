@@ -52,7 +52,21 @@ Stamp 1.4 is the fourth packet of the switch's first session. If some logs still
 - **A reminder** goes from the leader on each timer to every replica that hasn't answered a vote that has passed. A silent replica gets one a timer, however many slots it has missed.
 - **A handover** begins a new view when the switch restarts or the leader falls silent. The new view's leader merges a majority's logs, and matches nothing until a majority has adopted the result.
 
-The nodes' rules are in src/replica.stet, which uses leader, follower and handover, and in src/gateway.stet. They use no clock or network. src/cluster.stet puts them together, and src/simulation.stet drives that.
+The nodes' rules are in src/replica.stet, which uses leader, follower, handover and patience, and in src/gateway.stet. They use no clock or network. src/cluster.stet puts them together, and src/simulation.stet drives that.
+
+## How long replicas wait
+A timer fires every 4 ticks. A replica waits 10 timers for a silent leader, and 10 for the first attempt at a handover. On the 11th, it turns to the next replica.
+
+If it hears from an attempt's leader after it has left that attempt, the wait was too short. It then allows each attempt twice as long as its last one ran, unless it already allows more. Silence never makes the wait grow, so a row of stopped leaders costs one wait each. Once a handover succeeds, the wait is 10 timers again.
+
+The wait for a handover has no ceiling. But the wait for a silent leader and the search for a copy don't grow, so a slow network still unseats healthy leaders and gets most slots voted empty, and more so in a large group. These are the limits that were measured, for two orders to be confirmed within 100,000 ticks, across a restart or a stopped leader:
+
+| Replicas | Confirmed at each seed from 1 to 20 | Not at some seeds |
+|-|-|-|
+| 3 or 5 | `jitter 5000` | `jitter 20000` |
+| 9 | `jitter 2000` | `jitter 5000` |
+| 25 | `jitter 1000` | `jitter 5000` |
+| 99 | `jitter 500` | `jitter 2000` |
 
 ## Scripts
 The script is the named file, or else standard input. Time passes in ticks. An order takes one, as does a delivery, and only orders and `wait` move the clock. `#` begins a comment.
@@ -76,7 +90,7 @@ When the script ends, so do `loss` and `jitter`, and the replicas that are runni
 
 A group has 1 to 999 replicas, one wait, delay or jitter is at most 1,000,000 ticks, and a script may be any length. Those limits don't bound a run's time or memory, since each replica and tick is really simulated: `replicas 999`, `jitter 1000000` and `wait 1000000` together need more than 6 GB.
 
-Each attempt at a handover copies whole logs, so it takes time in proportion to the log. 100,000 orders with 1,000 restarts take about 12 s.
+Each attempt at a handover copies whole logs, so it takes time in proportion to the log. 100,000 orders with 1,000 restarts take 10 to 20 s. On a slow network many copies are on their way at once, so a handover under `jitter 1000000` can take over 1 GB.
 
 ## What's proved
 **Of the whole group,** for any number of replicas, restarts and handovers, whenever timers fire, and however deliveries are lost, delayed, repeated or reordered:
@@ -112,5 +126,6 @@ The report matches the last leader's log afresh. It panics rather than print a c
 - That the group as a whole sends no messages while nothing goes missing.
 - That a replica with a gap seeks a copy, and that the leader does so before it calls a vote.
 - When timers fire, and when an order is sent again or a leader is replaced.
+- How long replicas wait, and that handovers finish and orders are confirmed on a network that stays slow. The tests go up to `jitter 600` with seven replicas.
 - Reading the script, which gives each order its own id, and that `loss`, `jitter`, `stop` and the other faults do what they say.
 - The report: its text, the sequence of the book's rows, and the account of who missed each packet, how the gap was resolved and who still holds the packet. src/missed.tests compares who missed each packet with the faults in random scripts.

@@ -206,3 +206,33 @@ test "orders are confirmed across a restart while the network is slow" with scen
   input = "jitter 200\nsell 5 at 9\nrestart\nbuy 3 at 9\nwait 100000\nstop all"
   with_tool(() => { expect run_command("--seed 2", input: input).exit_code == 0 })
 }
+
+test "a silent leader and a first attempt at a handover each get 10 timers" with scenarios {
+  input = """
+    replicas 5
+    sell 5 at 9
+    wait 2
+    stop r1 r2
+    buy 3 at 9
+    """
+  expected = """
+    Orders
+      id  order           sent  slot  confirmed by  trades
+      #1  sell 5 at 9.00  1     1     r1 r2 r3      -
+      #2  buy 3 at 9.00   3     2     r3 r4 r5      3 at 9.00 with #1
+
+    Book
+      side  price  shares  order
+      sell  9.00   2       #1
+
+    Gaps
+      none
+
+    2 of 2 orders confirmed. 0 gaps, 1 handover, 91 messages between replicas.
+    Last leader: r3. Stopped: r1 r2.
+
+    """
+  with_tool(() => {
+    expect run_command("", input: input) == CommandResult { stdout: expected }
+  })
+}

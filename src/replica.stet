@@ -7,10 +7,8 @@ import ./handover { Handover }
 import ./leader { Leader }
 import ./log { Log, Slot, keeps_empties, only_fills_gaps }
 import ./messages { Answer, Body, Message, Outbox }
+import ./patience { Patience, first_wait }
 import ./sequencer { Packet }
-
-// How many timers a replica waits for a silent leader, or a handover, before it tries the next one.
-const patience = 10
 
 pub type Role = leading(Leader) | following(Follower) | changing(Handover)
 
@@ -18,6 +16,8 @@ pub type Replica {
   pub readonly seat: Seat,
   pub readonly role: Role,
   timers_waited: Size = 0,
+  timers_since_adoption: Size = 0,
+  patience: Patience = Patience(),
   pub readonly origin: ProofOnly<Origin> = proof_only(Origin { log: Log(), reports: [] }),
 }
   claim match @role {
@@ -124,6 +124,10 @@ pub fn Replica.receive(edit self, message: Message, edit out: Outbox) {
   }
 
   if message.view < @view() {
+    if message.view > @log().view and message.from == message.view.leader(@seat.group_size) {
+      @patience.note_late_leader()
+    }
+
     // Without this, a leader that was replaced while it was stopped could wait for votes forever.
     @send(message.from, :outdated, edit out)
     return
@@ -152,9 +156,11 @@ pub fn Replica.on_timer(edit self, edit out: Outbox) {
 
   claim if (old self).is_undisturbed() { @is_undisturbed() and out.messages == old out.messages }
 
+  @timers_since_adoption += 1
   is_waiting = @role is not :leading(_) and not @is_idle()
   @timers_waited = if is_waiting { @timers_waited + 1 } else { 0 }
-  if @timers_waited > patience { @advance_to(View { ..@view(), term: @view().term + 1 }) }
+  wait = if @role is :changing(_) { @patience.timers } else { first_wait }
+  if @timers_waited > wait { @advance_to(View { ..@view(), term: @view().term + 1 }) }
 
   match edit @role {
     :leading(leader) => leader.on_timer(edit out)
@@ -196,11 +202,31 @@ fn Replica.deliver(edit self, packet: Packet, edit out: Outbox) {
   }
 }
 
+// Whether the last handover is over, so that moving to this view begins another. A leader knows
+// when a majority has joined, but a follower is never told. If it's called away soon after it
+// joined, with no restart and no silence from the leader, some replica has given up on that
+// attempt.
+fn Replica.begins_handover(self, view: View) -> Bool {
+  match @role {
+    :leading(leader) => leader.members.is_majority()
+    :following(_) => @timers_since_adoption > @patience.timers
+      or view.session > @view().session
+      or @timers_waited > first_wait
+    :changing(_) => false
+  }
+}
+
 // Leaves the present view, if this one is later.
 fn Replica.advance_to(edit self, view: View) {
   claim if view <= (old self).view() { identical(self, old self) }
 
   if view <= @view() { return }
+  if @begins_handover(view) {
+    @patience = Patience()
+  } else {
+    @patience.note_failure(@timers_waited)
+  }
+
   @timers_waited = 0
   if edit @role is :changing(handover) {
     handover.skip_to(view)
@@ -239,7 +265,7 @@ fn Replica.adopt(edit self, take log: Log, edit out: Outbox) {
   held = handover.held
   @origin = proof_only(Origin { log, reports: handover.reports })
   leader_id = log.view.leader(@seat.group_size)
-  @timers_waited = 0
+  (@timers_waited, @timers_since_adoption) = (0, 0)
   if leader_id == @seat.id {
     var leader = Leader(@seat, log, Votes(@seat.group_size))
     leader.receive(@seat.id, :joined, edit out)

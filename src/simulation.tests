@@ -134,6 +134,22 @@ test "without a majority, the run stops 200 ticks after the last delivery that w
   expect play(script, seed: 1).now == 1200
 }
 
+test "each stopped leader is passed over as quickly as the first" {
+  stopped = List.filled_by(12, id => "r{id + 1}").join(" ")
+
+  // Each is given up on the 11th timer. It takes one resend to begin that, and one to end it.
+  run = midway("replicas 25; stop {stopped}; buy 1 at 1; wait {12 * 11 * timer_period + 2 * 50}")
+  expect run.cluster.confirmations.size == 1
+}
+
+test "after a slow handover, two stopped leaders are passed over as quickly as before any" {
+  before = each("wait 22000", "jitter 500; restart; wait 20000; jitter 0; wait 2000")
+  leader = midway("replicas 5; {before}").cluster.latest_log().view.leader(5)
+  stopped = "r{leader + 1} r{(leader + 1) % 5 + 1}"
+  run = midway("replicas 5; {before}; stop {stopped}; buy 1 at 1; wait 150")
+  expect run.cluster.confirmations.size == 1
+}
+
 type Few = Int where 1 <= it <= 5
 type Pause = Int where 0 <= it <= 60
 

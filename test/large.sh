@@ -20,3 +20,4 @@ play 100000 'replicas 5\nloss 30%\njitter 5' 'stop r1 r2'
 play 100000 'stop r2 r3\nloss 10%' 'resume all'
 play 200 'replicas 999\nloss 20%' 'restart\nstop r1'
 play 100000 'stop r3\nloss 10%' ''
+play 1 "replicas 99\nstop $(seq -s ' ' -f 'r%g' 49)" ''
