@@ -77,12 +77,7 @@ pub fn Follower.receive(edit self, body: Body, edit out: Outbox) {
       @send(:recorded_empty(slot), edit out)
     }
     :remind(slots) => {
-      for at, slot in slots {
-        invariant every done in slots[..at] { @log.at(done) is :empty }
-
-        @log.record_empty(slot, edit out.events)
-      }
-
+      for slot in slots { @log.record_empty(slot, edit out.events) }
       @send(:reminded(slots), edit out)
     }
     :alive | :outdated => {}

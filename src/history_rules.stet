@@ -71,6 +71,7 @@ proof fn survives(
 
       logged_order_survives(reports, holders, view, slot, order, origin.log)
     } else {
+      // One reporter's vote outweighs any copy of the order.
       agreed_empty_survives(reports, holders, view, slot, origin.log)
     }
   } else {

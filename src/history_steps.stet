@@ -332,6 +332,7 @@ pub proof fn turn_is_sound(history: History, replicas: [Replica], step: Transiti
 
   // The other replicas haven't changed.
   prove every other, replica in after { replica.seat.id == other and stepped.knows(replica) } by {
+    // The step only adds to the history, so their logs and reports are still on record.
     if other != id { still_knows(history, step, replica) }
   }
 

@@ -298,6 +298,12 @@ fn Leader.answer_search(edit self, from: ReplicaId, slot: Slot, edit out: Outbox
 }
 
 fn Leader.count_vote(edit self, voter: ReplicaId, slot: Slot, edit out: Outbox) {
+  claim every other: Slot {
+    every id: ReplicaId {
+      @has_vote(other, id) == ((old self).has_vote(other, id) or (other == slot and id == voter))
+    }
+  }
+
   edit ballot = @ballots.get(slot) else panic("nobody votes until the leader asks")
   had_passed = ballot.is_majority()
   ballot.add(voter)

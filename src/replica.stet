@@ -276,6 +276,7 @@ fn Replica.adopt(edit self, take log: Log, edit out: Outbox) {
   }
 
   for packet in held {
+    // The held packets only add to the adopted log.
     invariant @role is not :changing(_) and @began_with(@origin.log, held)
 
     @deliver(packet, edit out)
