@@ -106,7 +106,7 @@ These are the claims at the end of src/cluster.stet. They rest on the invariant 
 - Its answer is in its own name and view, and names the order in that slot of its own log, with no gap before it. The leader's has the trades that its matcher gave, and a follower's has none.
 - A copy, a vote or a log that it sends is true of its own log.
 - A leader counts another replica as a member only on its `joined` from this view, and only counts its vote on a slot when that comes in this view. Joining is a vote for each empty slot that the view began with.
-- On each timer, a leader that a majority have joined reminds every replica that hasn't answered one of the view's passed votes. A follower empties each slot that its leader's reminder names.
+- On each timer, a leader that a majority have joined reminds every replica that hasn't answered one of the view's passed votes. A follower empties each slot that its leader's reminder names. That's proved of the two roles' rules. That a replica passes its timer and messages on to them is only tested.
 - It never returns to a view that it has left, and its log is frozen during a handover. A slot that it has recorded as empty stays empty until it adopts a later view's log.
 - A new replica sends the others nothing for as long as each packet is the next one for its log, none is a resend, and no replica writes to it.
 
@@ -114,6 +114,8 @@ These are the claims at the end of src/cluster.stet. They rest on the invariant 
 - The leader matches its log's orders in turn, and the book and the trades depend only on that sequence. An order that was already matched gets the same answer, and leaves the book alone.
 - The best price trades first, and then the earliest order, at the resting order's price. What's left of an order only rests if nothing more in the book is within its limit.
 - A trade's price is within both orders' limits, and no order gains or loses a share.
+
+**Of the script:** every `restart` begins a new session of the switch, and no other step does.
 
 **Where the proofs stop.** They say what can't go wrong, and a group that confirmed nothing would meet them. They only cover calls that return, so they don't rule out a panic or a run that never ends. That's also why `stet prove` lists `placed` as assumed to return. They know an order by its id, and take it that a replica never loses its memory.
 
@@ -123,6 +125,7 @@ The report matches the last leader's log afresh. It panics rather than print a c
 ## What's only tested
 - That every order is confirmed in the end if a majority is running and the network mends, and that no run panics. src/adversary.tests checks this with up to five replicas, under loss, repeats, reordering, partitions and hasty timers. Its referee also checks the group's rules, without using the proofs.
 - That every running replica comes to record each agreed empty slot, and that the run goes on until then. The adversary checks the first, and src/empties.tests both.
+- That a replica gets just one reminder a timer, and that a stopped follower holds up no order.
 - That the group as a whole sends no messages while nothing goes missing.
 - That a replica with a gap seeks a copy, and that the leader does so before it calls a vote.
 - When timers fire, and when an order is sent again or a leader is replaced.

@@ -89,6 +89,14 @@ test "the run goes on until a running follower has recorded an empty slot, if th
   expect run.first_slot_is_empty() == [true, true, is_told]
 }
 
+test "a follower that's stopped through a handover gets one invitation and one reminder a timer" {
+  (orders, each_timer) = each(("buy 1 at 1", 1), ("buy 1 at 1, lose all; buy 1 at 1, lose all", 2))
+  lines = "stop r3; buy 1 at 1, lose all; wait 99; restart; wait 20; {orders}; wait 99"
+  run = midway(lines)
+  expect run.cluster.gateway.is_idle()
+  expect midway("{lines}; wait 40").message_count == run.message_count + 10 * each_timer
+}
+
 // With the longest jitter, next to nothing arrives within these tests' few ticks.
 test "loss and jitter hold back the switch's packets" {
   (fault, size) = each(("loss 0%", 1), ("loss 100%", 0), ("jitter 1000000", 0))
