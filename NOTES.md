@@ -1,7 +1,7 @@
 # Notes
 
 ## Open questions
-- **Should a follower wait longer for its leader on a slow network?** The owner has fixed that wait at 10 timers. So when a round trip takes longer, any one follower can unseat a healthy leader, and trading pauses for another handover. That's what limits large groups and very long jitter, as README.md says.
+None.
 
 ## Rules that must always hold
 1. My order is confirmed only when a majority of the replicas, with the leader among them, give matching answers.
@@ -9,14 +9,18 @@
 3. The leader never matches a later order across an unresolved gap.
 4. Once my order is confirmed, no loss, restart or change of leader takes it away or changes its trades.
 5. My order is matched once, however often it's sent.
-6. I never trade at a worse price than my limit, or more shares than I offered.
+6. Counting all its trades, my order never trades past the total, or at a worse price than the limit, that's in force at that slot.
 7. Replicas don't talk to each other while nothing goes missing.
 8. While the leader and a majority run and the network has mended, every running replica comes to record each agreed empty slot as empty.
 9. A stopped follower holds up no order, so long as a majority that includes the leader answers.
+10. Once my cancel has been matched, its target never trades or rests again, whichever came first.
+11. A cancel or amend takes effect once, however often it's sent. Once it's confirmed, no loss, restart or change of leader changes its result.
 
 ## Other rules
 - The leader can fail, and the next replica then takes over. A stopped replica keeps its memory, whether it led or followed.
-- Orders are limit orders for one instrument, with no cancels and no accounts. Prices are above 0, with at most two decimal places.
+- An order is a buy, a sell, a cancel or an amend. Buys and sells are limit orders for one instrument. There are no accounts, so nothing stops a trader's own orders from trading with each other. Prices are above 0, with at most two decimal places.
+- The terms in force for a buy or sell are those of its amend that's latest in the script, of the ones matched so far, or else its own.
+- A target that was cancelled in advance shows `cancelled by #4` only once it has a printed slot of its own. Until then it shows `-`.
 - A resent order can be overtaken. If its slot is voted empty, it takes its place in time from the new slot, so later orders may trade first.
 - A group has 1 to 999 replicas, and one wait, delay or jitter is at most 1,000,000 ticks. A script may be any length, and these limits needn't bound a run's time or memory.
 - A handover may cost time in proportion to the log.
@@ -26,13 +30,14 @@
 - The leader seeks a copy on two timers, and calls a vote on the third. From then on it ignores the packet, even before the vote has passed.
 - A reminder names up to 256 of the slots that its replica hasn't answered, and one message answers them all.
 - The gateway sends an order again after 50 ticks without a confirmation, and at most one such order in a tick. Nothing is lost between the gateway and the switch.
+- The wait for a silent leader is always 10 timers, even on a network so slow that this unseats healthy leaders.
 - There are no heartbeats. A follower checks on the leader only when it has a gap or sees a resend.
 - For the waits, a handover has succeeded for the leader once a majority has joined, and for a follower once it has adopted the new log. But if another replica calls that follower to a later view of the same session within one wait, it takes the attempt to have failed. An attempt that a restart cuts short has failed too.
 - After a handover, the leader invites each replica that hasn't joined on every timer, so a stopped one adds to the count of messages. Joining answers for the empty slots that the view began with. Reminders are for the view's own votes, and are sent as well as the invitation.
 - A handover leaves a slot empty if none of the merged logs has its packet. After a restart, a gap beyond those logs is dropped, and has no slot.
 - A replica has missed a packet if it hears of a later one or a restart from the switch, or has a gap there, before the packet reaches it. Each such packet is listed as a gap, even if a handover mends it first. A stopped replica is only listed for what it lost once it's resumed.
 - A replica can give up its copy of an unconfirmed order when it adopts a new leader's log. If it then has to get it again, the gap's resolution says so, but it isn't listed as having missed the packet.
-- The printed book and trades go as far as the last confirmed slot. An unconfirmed order isn't refused: it's in the book if it came before that slot, and otherwise might still trade if the group came back.
+- The printed book and results go as far as the last confirmed slot. An unconfirmed order isn't refused: it has taken effect if it came before that slot, and otherwise still might if the group came back.
 - An order's printed slot is the one where it was matched, even if a resend in a later slot got the confirmation. "Confirmed by" and "voted empty by" name those who had been heard when it was decided.
 - "Still held by" is about the slot's own packet. A stopped replica that has an earlier session's dropped packet in that slot isn't named.
 - A stopped leader reminds nobody, and isn't replaced while the others are idle. So if it's stopped when the script ends, a running replica may still hold a packet.
