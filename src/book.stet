@@ -1,17 +1,31 @@
 // A limit order book, which matches by price and then by time.
-import ./orders { Fill, Order, OrderId, Quantity, Side }
+import ./orders { Fill, Order, OrderId, Price, Quantity, Side }
 
 pub data Resting { order: Order, left: Quantity, arrival: Size }
 
-pub type Book { bids: Heap<Resting> = Heap(), asks: Heap<Resting> = Heap(), arrivals: Size = 0 }
-  claim every bid in @bids.items() { bid.order.side == :buy and bid.arrival < @arrivals }
-  claim every ask in @asks.items() { ask.order.side == :sell and ask.arrival < @arrivals }
-  claim is_heap(@bids.items(), goes_before) and is_heap(@asks.items(), goes_before)
+// An order's place in a queue. A heap can only give up its first item, so the ticket of an order
+// that has been withdrawn stays until it comes to the front, and is thrown away then.
+type Ticket { id: OrderId, side: Side, limit: Price, arrival: Size }
+
+pub type Book {
+  pub readonly resting: Map<OrderId, Resting> = Map(),
+  bids: Heap<Ticket> = Heap(),
+  asks: Heap<Ticket> = Heap(),
+  arrivals: Size = 0,
+}
+  claim every id, each in @resting {
+    each.order.id == id and each.left <= each.order.quantity and each.arrival < @arrivals
+  }
+  claim is_queue_for(@bids.items(), :buy, @resting) and is_queue_for(@asks.items(), :sell, @resting)
 
 pub fn Book.new() -> Book { Book {} }
 
-// Trades as much of the order as its limit allows, and leaves the rest in the book.
-pub fn Book.place(edit self, order: Order) -> List<Fill> {
+// Trades as much of the order as its limit allows, and leaves the rest in the book. The shares that
+// it has already `traded` count toward its quantity.
+pub fn Book.place(edit self, order: Order, traded: Int = 0) -> List<Fill> {
+  require 0 <= traded < order.quantity
+  proved require not @resting.has(order.id)
+
   // Each trade has a buyer and a seller, and its price is within the limits of both.
   claim every fill in result {
     match order.side {
@@ -20,117 +34,182 @@ pub fn Book.place(edit self, order: Order) -> List<Fill> {
     }
   }
 
-  claim result.sum(fill => fill.quantity) <= order.quantity
+  claim traded + result.sum(fill => fill.quantity) <= order.quantity
 
   // No order gains or loses a share: each one is either traded or still resting.
   claim every id: OrderId {
-    @shares_of(id) + shares_taken(result, id)
-      == (old self).shares_of(id)
-        + if id == order.id { order.quantity - result.sum(fill => fill.quantity) } else { 0 }
+    shares_left(@resting, id) + shares_taken(result, id)
+      == shares_left(old @resting, id)
+        + if id == order.id {
+          order.quantity - traded - result.sum(fill => fill.quantity)
+        } else {
+          0
+        }
   }
 
   // The best price trades first, and then the earliest order.
-  claim takes_turns((old self).facing(order), result)
+  claim takes_turns(old @resting, result)
 
   // What's left of the order only rests if nothing more in the book is within its limit.
-  claim result.sum(fill => fill.quantity) == order.quantity or every maker in @facing(order) {
-    if order.side is :buy {
-      maker.order.limit > order.limit
-    } else {
-      maker.order.limit < order.limit
-    }
+  claim traded + result.sum(fill => fill.quantity) == order.quantity or every _, maker in @resting {
+    maker.order.side == order.side
+      or if order.side is :buy {
+        maker.order.limit > order.limit
+      } else {
+        maker.order.limit < order.limit
+      }
   }
 
   // The order joins the back of the queue, and no other loses or gains a place.
   claim @arrivals == old @arrivals + 1
-  claim every side: Side {
-    every resting in @side(side) {
-      (resting.order == order and resting.arrival == old @arrivals)
-        or stems_from((old self).side(side), resting)
+  claim every id, each in @resting {
+    if id == order.id {
+      each.order == order and each.arrival == old @arrivals
+    } else {
+      stems_from(old @resting, id, each)
     }
   }
 
+  wanted = order.quantity - traded
   fills = match order.side {
-    :buy => trade(edit @asks, order)
-    :sell => trade(edit @bids, order)
+    :buy => trade(edit @asks, edit @resting, order, wanted)
+    :sell => trade(edit @bids, edit @resting, order, wanted)
   }
 
-  if Quantity.of(order.quantity - fills.sum(fill => fill.quantity)) is some(left) {
+  if Quantity.of(wanted - fills.sum(fill => fill.quantity)) is some(left) {
+    rest = Resting { order, left, arrival: @arrivals }
     edit own_side = if order.side is :buy { @bids } else { @asks }
-    own_side.push(Resting { order, left, arrival: @arrivals }, goes_before)
+    own_side.push(rest.ticket(), goes_before)
+    @resting[order.id] = rest
   }
 
   @arrivals += 1
   fills
 }
 
+// Takes what's left of an order out of the book.
+pub fn Book.withdraw(edit self, id: OrderId) {
+  claim not @resting.has(id)
+  claim every other: OrderId {
+    other == id or @resting.get(other) == (old @resting).get(other)
+  }
+
+  _ = @resting.swap_remove(id)
+}
+
+// Lowers a resting order's quantity. It keeps its place, and what it has traded still counts.
+pub fn Book.reduce(edit self, id: OrderId, quantity: Quantity) {
+  require @resting.get(id) is some(each) and each.traded() < quantity <= each.order.quantity
+  claim (old @resting).get(id) is some(before)
+    and @resting.get(id) is some(after)
+    and after.order == Order { ..before.order, quantity }
+    and after.traded() == before.traded()
+    and after.arrival == before.arrival
+  claim every other: OrderId {
+    other == id or @resting.get(other) == (old @resting).get(other)
+  }
+
+  edit reduced = @resting[id]
+  reduced.left = quantity - reduced.traded()
+  reduced.order.quantity = quantity
+}
+
 // The resting orders of one side, in the order in which they would trade.
 pub fn Book.queue(self, side: Side) -> List<Resting> {
-  var queue = copy if side is :buy { @bids.unordered() } else { @asks.unordered() }
-  queue.sort_with(goes_before)
+  var queue = @resting.filter_map((_, each) => if each.order.side == side { each } else { none })
+  queue.sort_with((a, b) => goes_before(a.ticket(), b.ticket()))
   queue
 }
 
-fn trade(edit makers: Heap<Resting>, order: Order) -> List<Fill> {
-  proved require is_heap(makers.items(), goes_before)
-  proved require every maker in makers.items() { maker.order.side != order.side }
-  claim is_heap(makers.items(), goes_before)
-  claim takes_turns((old makers).items(), result)
-  claim every maker in makers.items() { stems_from((old makers).items(), maker) }
-  claim result.sum(fill => fill.quantity) == order.quantity
-    or every maker in makers.items() { not order.accepts(maker.order.limit) }
-  claim every id: OrderId {
-    shares_left(makers.items(), id) + shares_taken(result, id)
-      == shares_left((old makers).items(), id)
+pub fn Resting.traded(self) -> Int { @order.quantity - @left }
+
+fn trade(
+  edit queue: Heap<Ticket>,
+  edit makers: Map<OrderId, Resting>,
+  order: Order,
+  shares: Quantity,
+) -> List<Fill> {
+  spec side = if order.side is :buy { Side.sell } else { Side.buy }
+  proved require is_queue_for(queue.items(), side, makers)
+  proved require every id, maker in makers { maker.order.id == id }
+  claim is_queue_for(queue.items(), side, makers)
+  claim takes_turns(old makers, result)
+  claim every fill in result { fill.maker.side == side and order.accepts(fill.price) }
+  claim every id, maker in makers { stems_from(old makers, id, maker) }
+  claim result.sum(fill => fill.quantity) <= shares
+  claim result.sum(fill => fill.quantity) == shares or every _, maker in makers {
+    maker.order.side != side or not order.accepts(maker.order.limit)
   }
 
-  var fills = List<Fill>(), wanted: Int = order.quantity
-  while wanted > 0 and makers.peek() is some(next) and order.accepts(next.order.limit) {
-    invariant is_heap(makers.items(), goes_before)
-    invariant wanted >= 0 and wanted == order.quantity - fills.sum(fill => fill.quantity)
-    invariant takes_turns((old makers).items(), fills)
-    invariant every maker in makers.items() { stems_from((old makers).items(), maker) }
-    invariant wanted == 0 or every maker in makers.items() { (old makers).items().has(maker) }
-    invariant wanted == 0 or every maker in (old makers).items() {
-      makers.items().has(maker) or is_used_up(maker, fills, fills.size)
+  claim every id: OrderId {
+    shares_left(makers, id) + shares_taken(result, id) == shares_left(old makers, id)
+  }
+
+  var fills = List<Fill>(), wanted: Int = shares
+  while wanted > 0 and queue.peek() is some(next) and order.accepts(next.limit) {
+    invariant is_queue_for(queue.items(), side, makers)
+    invariant wanted >= 0 and wanted == shares - fills.sum(fill => fill.quantity)
+    invariant takes_turns(old makers, fills)
+    invariant every fill in fills { fill.maker.side == side and order.accepts(fill.price) }
+    invariant every id, maker in makers { stems_from(old makers, id, maker) }
+    invariant wanted == 0 or every id, maker in old makers {
+      if makers.has(id) { makers.get(id) == maker } else { is_used_up(maker, fills, fills.size) }
     }
 
     invariant every id: OrderId {
-      shares_left(makers.items(), id) + shares_taken(fills, id)
-        == shares_left((old makers).items(), id)
+      shares_left(makers, id) + shares_taken(fills, id) == shares_left(old makers, id)
     }
 
-    best = makers.pop(goes_before) else panic("the heap has a first item")
-    quantity = min(wanted, best.left)
-    fills.push(Fill { maker: best.order, quantity, price: best.order.limit })
-    wanted -= quantity
-    if Quantity.of(best.left - quantity) is some(left) {
-      makers.push(Resting { ..best, left }, goes_before)
+    if makers.get(next.id) is some(best) and best.ticket() == next {
+      quantity = min(wanted, best.left)
+      fills.push(Fill { maker: best.order, quantity, price: best.order.limit })
+      wanted -= quantity
+      if Quantity.of(best.left - quantity) is some(left) {
+        makers[next.id].left = left
+        continue
+      }
+
+      _ = makers.swap_remove(next.id)
     }
+
+    queue.pop(goes_before)
   }
 
   fills
 }
 
-fn goes_before(a: Resting, b: Resting) -> Bool { a.rank() < b.rank() }
+fn Resting.ticket(self) -> Ticket {
+  Ticket { id: @order.id, side: @order.side, limit: @order.limit, arrival: @arrival }
+}
 
-fn Resting.rank(self) -> (Int, Int) {
-  cents = @order.limit.units
-  (if @order.side is :buy { -cents } else { cents }, @arrival)
+fn goes_before(a: Ticket, b: Ticket) -> Bool { a.rank() < b.rank() }
+
+fn Ticket.rank(self) -> (Int, Int) {
+  cents = @limit.units
+  (if @side is :buy { -cents } else { cents }, @arrival)
+}
+
+// The tickets are a heap for this side, and each of its resting orders has one.
+spec fn is_queue_for(tickets: [Ticket], side: Side, resting: Map<OrderId, Resting>) -> Bool {
+  is_heap(tickets, goes_before)
+    and (every ticket in tickets { ticket.side == side })
+    and every _, each in resting { each.order.side != side or tickets.has(each.ticket()) }
 }
 
 // Each trade is with one of `makers` at its own price, and all who are ahead of it have had theirs.
-spec fn takes_turns(makers: [Resting], fills: [Fill]) -> Bool {
+spec fn takes_turns(makers: Map<OrderId, Resting>, fills: [Fill]) -> Bool {
   every turn, fill in fills {
-    any maker in makers {
-      fill.maker == maker.order and fill.price == maker.order.limit and every rival in makers {
+    makers.get(fill.maker.id) is some(maker)
+      and fill.maker == maker.order
+      and fill.price == maker.order.limit
+      and every _, rival in makers {
         if is_ahead_of(rival, maker) { is_used_up(rival, fills, turn) }
       }
-    }
   }
 }
 
 spec fn is_ahead_of(rival: Resting, maker: Resting) -> Bool {
+  if rival.order.side != maker.order.side { return false }
   if rival.order.limit == maker.order.limit { return rival.arrival < maker.arrival }
   match maker.order.side {
     :buy => rival.order.limit > maker.order.limit
@@ -145,26 +224,15 @@ spec fn is_used_up(maker: Resting, fills: [Fill], turn: Int) -> Bool {
   }
 }
 
-spec fn stems_from(before: [Resting], resting: Resting) -> Bool {
-  any earlier in before {
-    earlier.order == resting.order and earlier.arrival == resting.arrival
-  }
+spec fn stems_from(before: Map<OrderId, Resting>, id: OrderId, resting: Resting) -> Bool {
+  before.get(id) is some(earlier)
+    and earlier.order == resting.order
+    and earlier.arrival == resting.arrival
+    and earlier.left >= resting.left
 }
 
-spec fn Book.side(self, side: Side) -> [Resting] {
-  if side is :buy { @bids.items() } else { @asks.items() }
-}
-
-spec fn Book.facing(self, order: Order) -> [Resting] {
-  if order.side is :buy { @asks.items() } else { @bids.items() }
-}
-
-spec fn Book.shares_of(self, id: OrderId) -> Int {
-  shares_left(@bids.items(), id) + shares_left(@asks.items(), id)
-}
-
-spec fn shares_left(side: [Resting], id: OrderId) -> Int {
-  side.sum(resting => if resting.order.id == id { resting.left } else { 0 })
+spec fn shares_left(resting: Map<OrderId, Resting>, id: OrderId) -> Int {
+  resting.get(id)?.left else 0
 }
 
 spec fn shares_taken(fills: [Fill], id: OrderId) -> Int {

@@ -24,6 +24,45 @@ test "the largest quantity and price trade without overflow" {
     == [Fill { maker, quantity: most, price: maker.limit }]
 }
 
+fn ask_for(id: OrderId, quantity: Quantity = 10) -> Order {
+  Order { id, side: :sell, quantity, limit: 10.00 }
+}
+
+// Three asks at one price, of which the first has traded 4 shares.
+fn three_asks() -> Book {
+  var book = Book()
+  for id in 1..=3 { _ = book.place(ask_for(id)) }
+  _ = book.place(Order { id: 4, side: :buy, quantity: 4, limit: 10.00 })
+  book
+}
+
+// Buys everything, and returns who sold how much.
+fn Book.sweep(edit self) -> List<(Int, Int)> {
+  fills = @place(Order { id: 5, side: :buy, quantity: 99, limit: 99.00 })
+  fills.map(fill => (fill.maker.id, fill.quantity))
+}
+
+test "a withdrawn order doesn't trade, wherever it stood" {
+  gone = each(1, 2, 3)
+  var book = three_asks()
+  book.withdraw(gone)
+  expect book.queue(:sell).size == 2
+  expect book.sweep() == [(1, 6), (2, 10), (3, 10)].filter(((id, _)) => id != gone)
+}
+
+test "an order that's placed again can't use its old ticket" {
+  var book = three_asks()
+  book.withdraw(1)
+  expect book.place(ask_for(1, 11), traded: 4).is_empty()
+  expect book.sweep() == [(2, 10), (3, 10), (1, 7)]
+}
+
+test "a reduced order keeps its place, and its trades count toward the new quantity" {
+  var book = three_asks()
+  book.reduce(1, 5)
+  expect book.sweep() == [(1, 1), (2, 10), (3, 10)]
+}
+
 type Few = Int where 1 <= it <= 4
 
 // The model keeps one item for each resting share, oldest first, and trades a share at a time.
