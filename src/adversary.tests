@@ -6,7 +6,7 @@ import ./gateway { Confirmation, Gateway }
 import ./group { ReplicaId, Seat, View }
 import ./log { Entry, Slot }
 import ./messages { Answer, Message, Outbox }
-import ./orders { Fill, OrderId }
+import ./orders { LimitOrder, OrderId, Outcome, Terms }
 import ./replica { Replica }
 import ./samples { order }
 import ./sequencer { Packet, Sequencer }
@@ -66,17 +66,20 @@ fn Referee.history(self, confirmation: Confirmation) -> [Entry] {
 // One book, given each order once, explains every confirmation.
 fn Referee.check_one_history(self) {
   last = @confirmations.max_by(each => each.placement.slot) else return
-  var book = Book(), outcomes = Map<OrderId, List<Fill>>()
+  var book = Book(), outcomes = Map<OrderId, Outcome>()
   for entry in @history(last) {
     if entry is :order(logged) and not outcomes.has(logged.id) {
-      outcomes[logged.id] = book.place(logged)
+      outcomes[logged.id] = match logged.action {
+        :place(side, Terms { quantity, limit }) =>
+          :traded(book.place(LimitOrder { id: logged.id, side, quantity, limit }))
+      }
     }
   }
 
   for confirmation in @confirmations {
     placement = confirmation.placement
     expect @history(last)[placement.slot] == :order(order(placement.order))
-    expect outcomes[placement.order] == confirmation.fills
+    expect outcomes[placement.order] == confirmation.outcome
   }
 }
 

@@ -1,7 +1,7 @@
 // A limit order book, which matches by price and then by time.
-import ./orders { Fill, Order, OrderId, Price, Quantity, Side }
+import ./orders { Fill, LimitOrder, OrderId, Price, Quantity, Side }
 
-pub data Resting { order: Order, left: Quantity, arrival: Size }
+pub data Resting { order: LimitOrder, left: Quantity, arrival: Size }
 
 // An order's place in a queue. A heap can only give up its first item, so the ticket of an order
 // that has been withdrawn stays until it comes to the front, and is thrown away then.
@@ -22,7 +22,7 @@ pub fn Book.new() -> Book { Book {} }
 
 // Trades as much of the order as its limit allows, and leaves the rest in the book. The shares that
 // it has already `traded` count toward its quantity.
-pub fn Book.place(edit self, order: Order, traded: Int = 0) -> List<Fill> {
+pub fn Book.place(edit self, order: LimitOrder, traded: Int = 0) -> List<Fill> {
   require 0 <= traded < order.quantity
   proved require not @resting.has(order.id)
 
@@ -102,7 +102,7 @@ pub fn Book.reduce(edit self, id: OrderId, quantity: Quantity) {
   require @resting.get(id) is some(each) and each.traded() < quantity <= each.order.quantity
   claim (old @resting).get(id) is some(before)
     and @resting.get(id) is some(after)
-    and after.order == Order { ..before.order, quantity }
+    and after.order == LimitOrder { ..before.order, quantity }
     and after.traded() == before.traded()
     and after.arrival == before.arrival
   claim every other: OrderId {
@@ -126,7 +126,7 @@ pub fn Resting.traded(self) -> Int { @order.quantity - @left }
 fn trade(
   edit queue: Heap<Ticket>,
   edit makers: Map<OrderId, Resting>,
-  order: Order,
+  order: LimitOrder,
   shares: Quantity,
 ) -> List<Fill> {
   spec side = if order.side is :buy { Side.sell } else { Side.buy }

@@ -1,13 +1,13 @@
 import ./orders { Price }
 
 test "the best price trades first, and then the earliest order" {
-  dear = Order { id: 1, side: :sell, quantity: 10, limit: 10.10 }
-  early = Order { id: 2, side: :sell, quantity: 10, limit: 10.00 }
-  late = Order { id: 3, side: :sell, quantity: 10, limit: 10.00 }
+  dear = LimitOrder { id: 1, side: :sell, quantity: 10, limit: 10.10 }
+  early = LimitOrder { id: 2, side: :sell, quantity: 10, limit: 10.00 }
+  late = LimitOrder { id: 3, side: :sell, quantity: 10, limit: 10.00 }
   var book = Book()
   for order in [dear, early, late] { expect book.place(order).is_empty() }
 
-  expect book.place(Order { id: 4, side: :buy, quantity: 15, limit: 10.20 }) == [
+  expect book.place(LimitOrder { id: 4, side: :buy, quantity: 15, limit: 10.20 }) == [
     Fill { maker: early, quantity: 10, price: 10.00 },
     Fill { maker: late, quantity: 5, price: 10.00 },
   ]
@@ -17,28 +17,28 @@ test "the best price trades first, and then the earliest order" {
 
 test "the largest quantity and price trade without overflow" {
   most = Int.max_value()
-  maker = Order { id: 1, side: :buy, quantity: most, limit: Price.units(most) }
+  maker = LimitOrder { id: 1, side: :buy, quantity: most, limit: Price.units(most) }
   var book = Book()
   _ = book.place(maker)
-  expect book.place(Order { id: 2, side: :sell, quantity: most, limit: 0.01 })
+  expect book.place(LimitOrder { id: 2, side: :sell, quantity: most, limit: 0.01 })
     == [Fill { maker, quantity: most, price: maker.limit }]
 }
 
-fn ask_for(id: OrderId, quantity: Quantity = 10) -> Order {
-  Order { id, side: :sell, quantity, limit: 10.00 }
+fn ask_for(id: OrderId, quantity: Quantity = 10) -> LimitOrder {
+  LimitOrder { id, side: :sell, quantity, limit: 10.00 }
 }
 
 // Three asks at one price, of which the first has traded 4 shares.
 fn three_asks() -> Book {
   var book = Book()
   for id in 1..=3 { _ = book.place(ask_for(id)) }
-  _ = book.place(Order { id: 4, side: :buy, quantity: 4, limit: 10.00 })
+  _ = book.place(LimitOrder { id: 4, side: :buy, quantity: 4, limit: 10.00 })
   book
 }
 
 // Buys everything, and returns who sold how much.
 fn Book.sweep(edit self) -> List<(Int, Int)> {
-  fills = @place(Order { id: 5, side: :buy, quantity: 99, limit: 99.00 })
+  fills = @place(LimitOrder { id: 5, side: :buy, quantity: 99, limit: 99.00 })
   fills.map(fill => (fill.maker.id, fill.quantity))
 }
 
@@ -67,11 +67,11 @@ type Few = Int where 1 <= it <= 4
 
 // The model keeps one item for each resting share, oldest first, and trades a share at a time.
 test "the book agrees with a list of single shares" (offers: List<(Side, Few, Few)>) {
-  var book = Book(), shares = List<Order>()
+  var book = Book(), shares = List<LimitOrder>()
   for id, (side, quantity, cents) in offers {
-    order = Order { id, side, quantity, limit: Price.units(cents) }
+    order = LimitOrder { id, side, quantity, limit: Price.units(cents) }
     sign = if side is :buy { 1 } else { -1 }
-    var expected = List<(Order, Price)>()
+    var expected = List<(LimitOrder, Price)>()
     for _ in 0..quantity {
       willing =
         shares.filter(share => share.side != side and sign * share.limit.units <= sign * cents)

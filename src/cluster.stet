@@ -136,7 +136,7 @@ pub fn Cluster.receive_answer(edit self, answer: Answer) {
 
 // The log of the latest leader.
 pub fn Cluster.latest_log(self) -> read Log {
-  // It has every order that was ever confirmed, in its slot, and gives it the same trades.
+  // It has every order that was ever confirmed, in its slot, and gives it the same outcome.
   claim every _, confirmation in @confirmations { keeps(result, confirmation) }
 
   // Every slot that a majority ever recorded as empty is empty.
@@ -170,7 +170,7 @@ spec fn is_successor(replica: Replica, view: View) -> Bool {
     or (replica.log().view == view and replica.seat.id == view.leader(replica.seat.group_size))
 }
 
-// Once an order is confirmed, no loss, restart or change of leader moves it or changes its trades.
+// Once an order is confirmed, no loss, restart or change of leader moves it or changes its outcome.
 pub proof fn confirmed_order_is_kept(cluster: Cluster, order: OrderId, id: ReplicaId) {
   require id < cluster.replicas.size
 

@@ -1,5 +1,4 @@
-import ./orders { Fill }
-import ./samples { order }
+import ./samples { bought_from, order }
 
 test "orders are confirmed once the leader and a follower have answered" {
   var cluster = Cluster(3)
@@ -11,6 +10,6 @@ test "orders are confirmed once the leader and a follower have answered" {
     }
   }
 
-  expect cluster.confirmations[1].fills == [Fill { maker: order(0), quantity: 1, price: 1.00 }]
+  expect cluster.confirmations[1].outcome == bought_from(0)
   expect cluster.latest_log().entries == [:order(order(0)), :order(order(1))]
 }

@@ -13,14 +13,14 @@ pub type Follower {
   has_doubts: Bool = false,
 }
   claim @next <= @log.entries.size
-  // An answer vouches for every earlier slot too, since the order's trades depend on them.
+  // An answer vouches for every earlier slot too, since the order's outcome depends on them.
   claim every slot in 0..@next { @log.entries[slot] is not :missing }
   claim every method { keeps_empties((old self).log.entries, @log.entries) }
   claim every method { @seat == old @seat and @log.grew_from(old @log) }
 
-// A follower's answer is true of its own log, and has no trades.
+// A follower's answer is true of its own log, and has no outcome.
 pub spec fn Follower.stands_by(self, answer: Answer) -> Bool {
-  answer.from == @seat.id and answer.is_true_of(@log) and answer.fills is none
+  answer.from == @seat.id and answer.is_true_of(@log) and answer.outcome is none
 }
 
 spec fn Follower.means(self, message: Message) -> Bool {

@@ -1,7 +1,7 @@
 // The traders' side of the protocol, which sends each order until it's confirmed.
 import ./group { GroupSize, Votes }
 import ./messages { Answer, Placement }
-import ./orders { Fill, Order, OrderId }
+import ./orders { Order, OrderId, Outcome }
 import ./sequencer { Request }
 
 // In ticks. It's long enough for a vote or a handover, so that neither causes needless resends.
@@ -10,7 +10,7 @@ const resend_after = 50
 // Only this module can make one, and it holds the answers that justify it.
 pub type Confirmation {
   pub readonly placement: Placement,
-  pub readonly fills: List<Fill>,
+  pub readonly outcome: Outcome,
   pub readonly votes: Votes,
   pub readonly group_size: GroupSize,
   pub readonly answers: ProofOnly<List<Answer>>,
@@ -20,10 +20,10 @@ pub type Confirmation {
   claim every id, has_voted in @votes.flags {
     if has_voted { has_answered(@answers, id, @placement) }
   }
-  // The view's leader is one of them, and the fills are the leader's.
+  // The view's leader is one of them, and the outcome is the leader's.
   claim @votes.flags.get(@placement.view.leader(@group_size)) == true
   claim any answer in @answers {
-    is_from_leader(answer, @placement, @group_size) and answer.fills == @fills
+    is_from_leader(answer, @placement, @group_size) and answer.outcome == @outcome
   }
 
 spec fn has_answered(answers: [Answer], id: Int, placement: Placement) -> Bool {
@@ -35,23 +35,23 @@ spec fn is_from_leader(answer: Answer, placement: Placement, group_size: GroupSi
 }
 
 fn confirm(placement: Placement, answers: [Answer], group_size: GroupSize) -> Confirmation? {
-  var votes = Votes(group_size), leader_fills: List<Fill>? = none
+  var votes = Votes(group_size), leader_outcome: Outcome? = none
   for answer in answers {
-    invariant if leader_fills is not none {
+    invariant if leader_outcome is not none {
       votes.flags[placement.view.leader(group_size)] and any each in answers {
-        is_from_leader(each, placement, group_size) and each.fills == leader_fills
+        is_from_leader(each, placement, group_size) and each.outcome == leader_outcome
       }
     }
 
     if answer.placement != placement { continue }
     votes.add(answer.from)
-    if answer.from == placement.view.leader(group_size) { leader_fills = answer.fills }
+    if answer.from == placement.view.leader(group_size) { leader_outcome = answer.outcome }
   }
 
   if not votes.is_majority() { return none }
   Confirmation {
     placement,
-    fills: try leader_fills,
+    outcome: try leader_outcome,
     votes,
     group_size,
     answers: proof_only(answers),

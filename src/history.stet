@@ -11,7 +11,7 @@ import ./leader { Leader, answer_follows_from_log, orders_in }
 import ./log {
   Entry, Log, Slot, agreed_empty_survives, is_newest, logged_order_survives, reporters, was_held,
 }
-import ./matcher { trades_of }
+import ./matcher { outcome_of }
 import ./messages { Answer, Message, Outbox, Placement }
 import ./orders { Order }
 import ./replica { Origin, Replica, Transition }

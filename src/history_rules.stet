@@ -120,13 +120,13 @@ pub spec fn History.backs(self, confirmation: Confirmation) -> Bool {
     and every answer in confirmation.answers { @answers.has(answer) }
 }
 
-// The log has the order in its confirmed slot, and matching the log gives it its confirmed trades.
+// The log has the order in its confirmed slot, and matching the log gives it its confirmed outcome.
 pub spec fn keeps(log: Log, confirmation: Confirmation) -> Bool {
   placement = confirmation.placement
   log.has_no_gap_through(placement.slot)
     and log.at(placement.slot) is :order(order)
     and order.id == placement.order
-    and trades_of(order.id, orders_in(log.entries[..=placement.slot])) == confirmation.fills
+    and outcome_of(order.id, orders_in(log.entries[..=placement.slot])) == confirmation.outcome
 }
 
 // The view's leader gave the answer that was confirmed.
@@ -139,7 +139,7 @@ proof fn leader_keeps(history: History, confirmation: Confirmation) {
   prove every answer in confirmation.answers {
     if answer.placement == confirmation.placement
         and answer.from == answer.placement.view.leader(history.group_size)
-        and answer.fills == confirmation.fills {
+        and answer.outcome == confirmation.outcome {
       history.leaders.get(confirmation.placement.view) is some(leader)
         and confirmation.placement.slot < leader.next
         and keeps(leader.log, confirmation)
@@ -191,7 +191,7 @@ pub proof fn confirmed_stays_confirmed(history: History, confirmation: Confirmat
       slot_is_settled(history, confirmation, slot, heir)
     }
 
-    // The trades depend on nothing else.
+    // The outcome depends on nothing else.
     prove heir.entries[..=last] == log.entries[..=last]
   }
 }

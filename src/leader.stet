@@ -1,7 +1,7 @@
 // The leader matches orders, and is the only replica that may give up on a slot.
 import ./group { ReplicaId, Seat, Votes }
 import ./log { Entry, Log, Slot, only_fills_gaps, repair_window }
-import ./matcher { Matcher, trades_are_final, trades_of }
+import ./matcher { Matcher, outcome_is_final, outcome_of }
 import ./messages { Answer, Body, Message, Outbox, Placement }
 import ./orders { Order }
 import ./sequencer { Packet }
@@ -60,16 +60,16 @@ pub spec fn Leader.carries_on(self, before: Leader) -> Bool {
     and @log.grew_from(before.log)
     and only_fills_gaps(before.log.entries, @log.entries)
     and @next >= before.next
-    and every id, fills in before.matcher.outcomes { @matcher.outcomes.get(id) == fills }
+    and every id, outcome in before.matcher.outcomes { @matcher.outcomes.get(id) == outcome }
 }
 
-// The answer is for a slot that has been matched, and has the trades that the matcher gave.
+// The answer is for a slot that has been matched, and has the outcome that the matcher gave.
 pub spec fn Leader.stands_by(self, answer: Answer) -> Bool {
   answer.from == @seat.id
     and answer.is_true_of(@log)
     and answer.placement.slot < @next
-    and answer.fills is some(fills)
-    and @matcher.outcomes.get(answer.placement.order) == fills
+    and answer.outcome is some(outcome)
+    and @matcher.outcomes.get(answer.placement.order) == outcome
 }
 
 spec fn Leader.means(self, message: Message) -> Bool { message.is_true_of(@seat, @log.view, @log) }
@@ -107,15 +107,15 @@ pub spec fn Leader.voters(self, slot: Slot) -> Votes {
   if slot < @log.inherited { @members } else { @ballots.get(slot) else @members }
 }
 
-// The trades in the leader's answer are those that come of matching its log as far as that slot.
+// The outcome in the leader's answer is what comes of matching its log as far as that slot.
 pub proof fn answer_follows_from_log(leader: Leader, answer: Answer) {
   require leader.stands_by(answer)
-  claim answer.fills
-    == trades_of(answer.placement.order, orders_in(leader.log.entries[..=answer.placement.slot]))
+  claim answer.outcome
+    == outcome_of(answer.placement.order, orders_in(leader.log.entries[..=answer.placement.slot]))
 
   slot = answer.placement.slot
   entries = leader.log.entries
-  trades_are_final(
+  outcome_is_final(
     answer.placement.order,
     orders_in(entries[..=slot]),
     orders_in(entries[slot + 1..leader.next]),
@@ -362,12 +362,12 @@ fn Leader.match_next(edit self, edit out: Outbox) {
   claim every answer in out.answers { (old out).answers.has(answer) or @stands_by(answer) }
 
   if @log.entries[@next] is :order(order) {
-    fills = @matcher.offer(order)
+    outcome = @matcher.offer(order)
     placement = Placement { order: order.id, view: @log.view, slot: @next }
 
     // An inherited order only rebuilds the book. If it's still unconfirmed, it will be sent again.
     if @next >= @log.inherited {
-      out.answers.push(Answer { from: @seat.id, placement, fills })
+      out.answers.push(Answer { from: @seat.id, placement, outcome })
     }
   }
 

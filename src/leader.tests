@@ -1,6 +1,5 @@
 import ./group { View }
-import ./orders { Fill }
-import ./samples { answered_slots, order, packet, sent }
+import ./samples { answered_slots, bought_from, order, packet, sent }
 
 // The leader of five, which has missed the packet in slot 1.
 fn leader_with_gap(edit out: Outbox) -> Leader {
@@ -25,7 +24,7 @@ test "the leader waits at a gap until a copy comes" {
 
   leader.receive(3, :found(1, order(1)), edit out)
   expect answered_slots(out) == [0, 1, 2, 3]
-  expect out.answers[3].fills == [Fill { maker: order(2), quantity: 1, price: 1.00 }]
+  expect out.answers[3].outcome == bought_from(2)
 }
 
 test "the leader waits for a majority's votes, and ignores the packet once it has called for them" {
@@ -37,7 +36,7 @@ test "the leader waits for a majority's votes, and ignores the packet once it ha
 
   leader.receive(2, :recorded_empty(1), edit out)
   expect answered_slots(out) == [0, 2, 3]
-  expect out.answers[2].fills == [Fill { maker: order(0), quantity: 1, price: 1.00 }]
+  expect out.answers[2].outcome == bought_from(0)
   expect out.events.last() == :agreed_empty(leader.log.stamp_of(1), [0, 2, 4])
 }
 

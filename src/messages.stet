@@ -2,13 +2,13 @@
 import ./events { Event }
 import ./group { ReplicaId, Seat, View }
 import ./log { Log, Slot }
-import ./orders { Fill, Order, OrderId }
+import ./orders { Order, OrderId, Outcome }
 
 // Where an order was logged. Two answers match if they have the same placement.
 pub data Placement { order: OrderId, view: View, slot: Slot }
 
-// Only the leader matches orders, so only its answer has fills.
-pub data Answer { from: ReplicaId, placement: Placement, fills: List<Fill>? = none }
+// Only the leader matches orders, so only its answer has an outcome.
+pub data Answer { from: ReplicaId, placement: Placement, outcome: Outcome? = none }
 
 // The answer names the order in that slot of this log, in the log's view, with no gap before it.
 pub spec fn Answer.is_true_of(self, log: Log) -> Bool {

@@ -8,12 +8,24 @@ pub type Side = buy | sell
 // An order keeps its id when it's sent again.
 pub type OrderId = Size
 
-pub data Order { id: OrderId, side: Side, quantity: Quantity, limit: Price }
+// The quantity is a total, which includes the shares that have already traded.
+pub data Terms { quantity: Quantity, limit: Price }
+
+pub type Action = | place(Side, Terms)
+
+// What the group sends, logs and confirms. Only matching looks at the action.
+pub data Order { id: OrderId, action: Action }
+
+// A buy or sell as the book sees it.
+pub data LimitOrder { id: OrderId, side: Side, quantity: Quantity, limit: Price }
 
 // A trade between an incoming order and `maker`, which was resting in the book.
-pub data Fill { maker: Order, quantity: Quantity, price: Price }
+pub data Fill { maker: LimitOrder, quantity: Quantity, price: Price }
 
-pub fn Order.accepts(self, price: Price) -> Bool {
+// What came of matching an order.
+pub type Outcome = | traded(List<Fill>)
+
+pub fn LimitOrder.accepts(self, price: Price) -> Bool {
   match @side {
     :buy => price <= @limit
     :sell => price >= @limit

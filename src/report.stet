@@ -5,7 +5,7 @@ import ./group { ReplicaId }
 import ./journal { GapOutcome, Repair, Resolution }
 import ./log { Log, Slot }
 import ./matcher { Matcher }
-import ./orders { Fill, Order, OrderId }
+import ./orders { Action, Fill, Order, OrderId, Outcome }
 import ./simulation { Simulation }
 
 pub fn describe(run: Simulation, orders: [Order]) -> Text {
@@ -40,7 +40,7 @@ fn settled_part(log: Log, confirmations: Map<OrderId, Confirmation>) -> Settled 
 
   for id, confirmation in confirmations {
     is_in_place = entries[confirmation.placement.slot] is :order(order) and order.id == id
-    if not is_in_place or settled.matcher.outcomes[id] != confirmation.fills {
+    if not is_in_place or settled.matcher.outcomes[id] != confirmation.outcome {
       panic("a confirmed order has lost its slot or its trades")
     }
   }
@@ -62,13 +62,25 @@ fn order_rows(run: Simulation, orders: [Order], settled: Settled) -> List<List<T
 
   orders.map(order => [
     order_name(order.id),
-    "{order.side.name} {order.quantity} at {order.limit}",
+    describe_action(order.action),
     "{times_sent[order.id]}",
     slot_name(settled.slots.get(order.id)),
     run.cluster.confirmations.get(order.id).map(each => replica_names(each.votes.voters()))
       else "unconfirmed",
-    settled.matcher.outcomes.get(order.id).map(fills => describe_fills(fills)) else "-",
+    settled.matcher.outcomes.get(order.id).map(describe_outcome) else "-",
   ])
+}
+
+fn describe_action(action: Action) -> Text {
+  match action {
+    :place(side, terms) => "{side.name} {terms.quantity} at {terms.limit}"
+  }
+}
+
+fn describe_outcome(outcome: Outcome) -> Text {
+  match outcome {
+    :traded(fills) => describe_fills(fills)
+  }
 }
 
 fn describe_fills(fills: [Fill]) -> Text {

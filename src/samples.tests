@@ -2,12 +2,19 @@
 import ./group { ReplicaId }
 import ./log { Slot }
 import ./messages { Body, Outbox }
-import ./orders { Order, OrderId }
+import ./orders { Fill, LimitOrder, Order, OrderId, Outcome, Side, Terms }
 import ./sequencer { Packet, Request, Stamp }
 
 // Even orders sell one share, and odd ones buy it.
 pub fn order(id: OrderId) -> Order {
-  Order { id, side: if id % 2 == 0 { :sell } else { :buy }, quantity: 1, limit: 1.00 }
+  side: Side = if id % 2 == 0 { :sell } else { :buy }
+  Order { id, action: :place(side, Terms { quantity: 1, limit: 1.00 }) }
+}
+
+// The outcome of buying an even order's share.
+pub fn bought_from(id: OrderId) -> Outcome {
+  maker = LimitOrder { id, side: :sell, quantity: 1, limit: 1.00 }
+  :traded([Fill { maker, quantity: 1, price: 1.00 }])
 }
 
 // A packet whose order's id is its number.

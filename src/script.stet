@@ -1,7 +1,7 @@
 // Reads the script that the command plays. README.md describes its lines.
 import ./group { GroupSize, ReplicaId }
 import ./network { Percent }
-import ./orders { Money, Order, Price, Quantity, Side }
+import ./orders { Money, Order, Price, Quantity, Side, Terms }
 
 // These catch a slip of the finger. They don't bound a run's time or memory. See NOTES.md.
 const max_replicas = 999
@@ -89,7 +89,7 @@ fn Script.read_order(edit self, side: Side, text: Str) -> Step {
     }
   }
 
-  order = Order { id: @orders.size, side, quantity, limit }
+  order = Order { id: @orders.size, action: :place(side, Terms { quantity, limit }) }
   @orders.push(order)
   :submit(order, faults)
 }

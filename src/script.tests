@@ -11,8 +11,8 @@ test "every kind of line is read" {
     jitter 2
     buy 1 at 3
     """)
-  ask = Order { id: 0, side: :sell, quantity: 7, limit: 10.50 }
-  bid = Order { id: 1, side: :buy, quantity: 1, limit: 3.00 }
+  ask = Order { id: 0, action: :place(:sell, Terms { quantity: 7, limit: 10.50 }) }
+  bid = Order { id: 1, action: :place(:buy, Terms { quantity: 1, limit: 3.00 }) }
   expect script.group_size == 5 and script.orders == [ask, bid]
   expect script.steps == [
     :submit(ask, Map.of_pairs([(0, :lost), (4, :lost), (1, :delayed(20))])),

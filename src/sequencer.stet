@@ -1,6 +1,6 @@
 // The stamping switch, which decides the order of the log by numbering each packet.
 import ./group { Session }
-import ./orders { Order }
+import ./orders { Order, Terms }
 
 // Each session's packets are numbered from 0.
 pub data Stamp { session: Session = 0, number: Size = 0 }
@@ -42,7 +42,10 @@ pub fn Packet.stamp(self) -> Stamp {
 }
 
 test "a restart begins a new session from 0" {
-  request = Request { order: Order { id: 0, side: :buy, quantity: 1, limit: 1.00 } }
+  request = Request {
+    order: Order { id: 0, action: :place(:buy, Terms { quantity: 1, limit: 1.00 }) },
+  }
+
   var sequencer = Sequencer()
   expect sequencer.stamp(request) == :stamped(Stamp { session: 0, number: 0 }, request)
   expect sequencer.beacon() == :beacon(Stamp { session: 0, number: 1 })
