@@ -1,12 +1,11 @@
 // Runs the nodes on a network that loses, repeats and reorders anything, cuts replicas off, and
 // fires timers at any moment. A referee reads every log, and checks the rules after each step.
 import random
-import ./book { Book }
 import ./gateway { Confirmation, Gateway }
 import ./group { ReplicaId, Seat, View }
 import ./log { Entry, Slot }
+import ./market { Market }
 import ./messages { Answer, Message, Outbox }
-import ./orders { LimitOrder, OrderId, Outcome, Terms }
 import ./replica { Replica }
 import ./samples { order }
 import ./sequencer { Packet, Sequencer }
@@ -66,20 +65,15 @@ fn Referee.history(self, confirmation: Confirmation) -> [Entry] {
 // One book, given each order once, explains every confirmation.
 fn Referee.check_one_history(self) {
   last = @confirmations.max_by(each => each.placement.slot) else return
-  var book = Book(), outcomes = Map<OrderId, Outcome>()
+  var market = Market()
   for entry in @history(last) {
-    if entry is :order(logged) and not outcomes.has(logged.id) {
-      outcomes[logged.id] = match logged.action {
-        :place(side, Terms { quantity, limit }) =>
-          :traded(book.place(LimitOrder { id: logged.id, side, quantity, limit }))
-      }
-    }
+    if entry is :order(logged) and not market.outcomes.has(logged.id) { _ = market.apply(logged) }
   }
 
   for confirmation in @confirmations {
     placement = confirmation.placement
     expect @history(last)[placement.slot] == :order(order(placement.order))
-    expect outcomes[placement.order] == confirmation.outcome
+    expect market.outcomes[placement.order] == confirmation.outcome
   }
 }
 

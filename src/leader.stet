@@ -60,7 +60,9 @@ pub spec fn Leader.carries_on(self, before: Leader) -> Bool {
     and @log.grew_from(before.log)
     and only_fills_gaps(before.log.entries, @log.entries)
     and @next >= before.next
-    and every id, outcome in before.matcher.outcomes { @matcher.outcomes.get(id) == outcome }
+    and every id, outcome in before.matcher.market.outcomes {
+      @matcher.market.outcomes.get(id) == outcome
+    }
 }
 
 // The answer is for a slot that has been matched, and has the outcome that the matcher gave.
@@ -69,7 +71,7 @@ pub spec fn Leader.stands_by(self, answer: Answer) -> Bool {
     and answer.is_true_of(@log)
     and answer.placement.slot < @next
     and answer.outcome is some(outcome)
-    and @matcher.outcomes.get(answer.placement.order) == outcome
+    and @matcher.market.outcomes.get(answer.placement.order) == outcome
 }
 
 spec fn Leader.means(self, message: Message) -> Bool { message.is_true_of(@seat, @log.view, @log) }

@@ -236,3 +236,66 @@ test "a silent leader and a first attempt at a handover each get 10 timers" with
     expect run_command("", input: input) == CommandResult { stdout: expected }
   })
 }
+
+test "an order can still trade while its cancel is being resent" with scenarios {
+  input = """
+    sell 100 at 10
+    cancel 1, delay all by 30
+    buy 70 at 10
+    wait 80
+    buy 5 at 10
+    """
+  expected = """
+    Orders
+      id  order              sent  slot  confirmed by  trades
+      #1  sell 100 at 10.00  1     1     r1 r2         -
+      #2  cancel #1          2     4     r1 r2         cancelled 30
+      #3  buy 70 at 10.00    1     3     r1 r2 r3      70 at 10.00 with #1
+      #4  buy 5 at 10.00     1     5     r1 r2         -
+
+    Book
+      side  price  shares  order
+      buy   10.00  5       #4
+
+    Gaps
+      slot  stamp  order  missed by  resolution
+      2     1.2    #2     r1 r2 r3   voted empty by r1 r2; r1 r2 r3 ignored the late packet
+
+    4 of 4 orders confirmed. 1 gap, 0 handovers, 26 messages between replicas.
+    Last leader: r1.
+
+    """
+  with_tool(() => {
+    expect run_command("", input: input) == CommandResult { stdout: expected }
+  })
+}
+
+test "a cancel that only the leader knows of has no result, and its target still rests"
+    with scenarios {
+  input = """
+    sell 100 at 10
+    wait 5
+    stop r2 r3
+    cancel 1
+    """
+  expected = """
+    Orders
+      id  order              sent  slot  confirmed by  trades
+      #1  sell 100 at 10.00  1     1     r1 r2         -
+      #2  cancel #1          5     -     unconfirmed   -
+
+    Book
+      side  price  shares  order
+      sell  10.00  100     #1
+
+    Gaps
+      none
+
+    1 of 2 orders confirmed. 0 gaps, 0 handovers, 0 messages between replicas.
+    Last leader: r1. Stopped: r2 r3.
+
+    """
+  with_tool(() => {
+    expect run_command("", input: input) == CommandResult { exit_code: 1, stdout: expected }
+  })
+}

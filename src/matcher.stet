@@ -1,32 +1,33 @@
 // Matches each order once. An order that's sent again takes another slot in the log, and gets the
 // answer that it got the first time.
-import ./book { Book }
+import ./market { Market }
 import ./orders { Fill, LimitOrder, Order, OrderId, Outcome, Terms }
 
 pub type Matcher {
-  pub readonly book: Book = Book(),
-  pub readonly outcomes: Map<OrderId, Outcome> = Map(),
+  pub readonly market: Market = Market(),
   pub readonly offered: ProofOnly<List<Order>> = proof_only([]),
 }
-  claim every id: OrderId { @outcomes.has(id) == @offered.any(order => order.id == id) }
+  claim every id: OrderId {
+    @market.outcomes.has(id) == @offered.any(order => order.id == id)
+  }
   // The book and the answers depend only on the sequence of orders, so any leader gets the same.
-  claim identical(book_after(@offered), @book)
-  claim every id: OrderId { @outcomes.get(id) == outcome_of(id, @offered) }
+  claim identical(market_after(@offered), @market)
+  claim every id: OrderId { @market.outcomes.get(id) == outcome_of(id, @offered) }
 
-// The book that comes of placing each of these orders in turn, and skipping the repeats.
-spec fn book_after(orders: [Order]) -> Book? {
-  last = orders.last() else return Book()
+// The market that comes of applying each of these orders in turn, and skipping the repeats.
+spec fn market_after(orders: [Order]) -> Market? {
+  last = orders.last() else return Market()
   earlier = orders[..orders.size - 1]
-  book = try book_after(earlier)
-  if earlier.any(order => order.id == last.id) { book } else { (try placed(book, last)).0 }
+  market = try market_after(earlier)
+  if earlier.any(order => order.id == last.id) { market } else { (try applied(market, last)).0 }
 }
 
-// What comes of an order when it's first placed in that book.
+// What comes of an order when it's first applied to that market.
 pub spec fn outcome_of(id: OrderId, orders: [Order]) -> Outcome? {
   last = try orders.last()
   earlier = orders[..orders.size - 1]
   if last.id != id or earlier.any(order => order.id == id) { return outcome_of(id, earlier) }
-  (try placed(try book_after(earlier), last)).1
+  (try applied(try market_after(earlier), last)).1
 }
 
 // Later orders don't change an order's outcome.
@@ -37,17 +38,10 @@ pub proof fn outcome_is_final(id: OrderId, orders: [Order], later: [Order]) {
   if later.size > 0 { outcome_is_final(id, orders, later[..later.size - 1]) }
 }
 
-// This is for claims, which can't edit a book. To them it's none if placing the order panics.
-fn placed(take book: Book, order: Order) -> (Book, Outcome)? {
-  outcome = apply(edit book, order)
-  (book, outcome)
-}
-
-fn apply(edit book: Book, order: Order) -> Outcome {
-  match order.action {
-    :place(side, Terms { quantity, limit }) =>
-      :traded(book.place(LimitOrder { id: order.id, side, quantity, limit }))
-  }
+// This is for claims, which can't edit a market. To them it's none if applying the order panics.
+fn applied(take market: Market, order: Order) -> (Market, Outcome)? {
+  outcome = market.apply(order)
+  (market, outcome)
 }
 
 pub fn Matcher.new() -> Matcher { Matcher {} }
@@ -55,18 +49,16 @@ pub fn Matcher.new() -> Matcher { Matcher {} }
 pub fn Matcher.offer(edit self, order: Order) -> Outcome {
   claim @offered == old @offered + [order]
 
-  // An order that was offered before leaves the book as it is.
-  claim if (old @offered).has(order) { identical(@book, old @book) }
+  // An order that was offered before changes nothing.
+  claim if (old @offered).has(order) { identical(@market, old @market) }
 
   // An order's answer never changes.
-  claim @outcomes.get(order.id) == result
-  claim every id, earlier in old @outcomes { @outcomes.get(id) == earlier }
+  claim @market.outcomes.get(order.id) == result
+  claim every id, earlier in old @market.outcomes { @market.outcomes.get(id) == earlier }
 
   @offered = proof_only(@offered + [order])
-  if @outcomes.get(order.id) is some(earlier) { return earlier }
-  outcome = apply(edit @book, order)
-  @outcomes[order.id] = outcome
-  outcome
+  if @market.outcomes.get(order.id) is some(earlier) { return earlier }
+  @market.apply(order)
 }
 
 test "a repeated order gets its first answer, and doesn't trade again" {
@@ -77,6 +69,6 @@ test "a repeated order gets its first answer, and doesn't trade again" {
   for _ in 0..2 {
     expect matcher.offer(ask) == :traded([])
     expect matcher.offer(bid) == :traded([Fill { maker, quantity: 4, price: 5.00 }])
-    expect matcher.book.queue(:sell).map(resting => resting.left) == [6]
+    expect matcher.market.book.queue(:sell).map(resting => resting.left) == [6]
   }
 }

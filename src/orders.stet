@@ -11,7 +11,7 @@ pub type OrderId = Size
 // The quantity is a total, which includes the shares that have already traded.
 pub data Terms { quantity: Quantity, limit: Price }
 
-pub type Action = | place(Side, Terms)
+pub type Action = place(Side, Terms) | cancel(target: OrderId)
 
 // What the group sends, logs and confirms. Only matching looks at the action.
 pub data Order { id: OrderId, action: Action }
@@ -23,7 +23,12 @@ pub data LimitOrder { id: OrderId, side: Side, quantity: Quantity, limit: Price 
 pub data Fill { maker: LimitOrder, quantity: Quantity, price: Price }
 
 // What came of matching an order.
-pub type Outcome = | traded(List<Fill>)
+pub type Outcome =
+  | traded(List<Fill>)
+  | cancelled_by(OrderId)  // A buy or sell whose cancel came first.
+  | too_late
+  | cancelled_in_advance
+  | cancelled(shares: Quantity)
 
 pub fn LimitOrder.accepts(self, price: Price) -> Bool {
   match @side {

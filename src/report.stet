@@ -40,7 +40,7 @@ fn settled_part(log: Log, confirmations: Map<OrderId, Confirmation>) -> Settled 
 
   for id, confirmation in confirmations {
     is_in_place = entries[confirmation.placement.slot] is :order(order) and order.id == id
-    if not is_in_place or settled.matcher.outcomes[id] != confirmation.outcome {
+    if not is_in_place or settled.matcher.market.outcomes[id] != confirmation.outcome {
       panic("a confirmed order has lost its slot or its trades")
     }
   }
@@ -67,19 +67,24 @@ fn order_rows(run: Simulation, orders: [Order], settled: Settled) -> List<List<T
     slot_name(settled.slots.get(order.id)),
     run.cluster.confirmations.get(order.id).map(each => replica_names(each.votes.voters()))
       else "unconfirmed",
-    settled.matcher.outcomes.get(order.id).map(describe_outcome) else "-",
+    settled.matcher.market.outcomes.get(order.id).map(describe_outcome) else "-",
   ])
 }
 
 fn describe_action(action: Action) -> Text {
   match action {
     :place(side, terms) => "{side.name} {terms.quantity} at {terms.limit}"
+    :cancel(target) => "cancel {order_name(target)}"
   }
 }
 
 fn describe_outcome(outcome: Outcome) -> Text {
   match outcome {
     :traded(fills) => describe_fills(fills)
+    :cancelled_by(cancel) => "cancelled by {order_name(cancel)}"
+    :too_late => "too late"
+    :cancelled_in_advance => "cancelled in advance"
+    :cancelled(shares) => "cancelled {shares}"
   }
 }
 
@@ -90,7 +95,7 @@ fn describe_fills(fills: [Fill]) -> Text {
 
 // Prices fall down the page, so the next orders to trade are in the middle.
 fn book_rows(settled: Settled) -> List<List<Text>> {
-  book = settled.matcher.book
+  book = settled.matcher.market.book
   (book.queue(:sell).reversed() + book.queue(:buy)).map(resting => {
     order = resting.order
     ["{order.side.name}", "{order.limit}", "{resting.left}", order_name(order.id)]

@@ -1,7 +1,7 @@
 // Reads the script that the command plays. README.md describes its lines.
 import ./group { GroupSize, ReplicaId }
 import ./network { Percent }
-import ./orders { Money, Order, Price, Quantity, Side, Terms }
+import ./orders { Action, Money, Order, OrderId, Price, Quantity, Terms }
 
 // These catch a slip of the finger. They don't bound a run's time or memory. See NOTES.md.
 const max_replicas = 999
@@ -23,8 +23,10 @@ pub type Step =
 pub data Script { group_size: GroupSize = 3, steps: List<Step> = [], orders: List<Order> = [] }
 
 pub table Problem | message: LogLine {
-  unknown_step    | "expected buy, sell, wait, restart, stop, resume, loss, jitter or replicas"
+  unknown_step    | "expected buy, sell, cancel, wait, restart, stop, resume, loss, jitter or replicas"
   bad_order       | "expected an order such as `buy 100 at 10.25`"
+  bad_cancel      | "expected a cancel such as `cancel 3`, with no `#` before the number"
+  bad_target      | "the number has to name a buy or sell on an earlier line"
   bad_quantity    | "a quantity is a whole number above 0"
   bad_price       | "a price is above 0, with at most two decimal places"
   bad_fault       | "expected a fault such as `lose r1 r2` or `delay all by 20`"
@@ -60,8 +62,7 @@ fn Script.add_line(edit self, line: Str) {
   }
 
   step: Step = match verb {
-    "buy" => @read_order(:buy, rest)
-    "sell" => @read_order(:sell, rest)
+    "buy" | "sell" | "cancel" => @read_order(line)
     "wait" => :wait(read_ticks(rest))
     "restart" => if rest.is_empty() { :restart } else { fail Problem.bad_restart }
     "stop" => :stop(@read_replicas(words[1..]))
@@ -74,12 +75,10 @@ fn Script.add_line(edit self, line: Str) {
   @steps.push(step)
 }
 
-// Reads text such as "100 at 10.25, lose r1, delay r2 r3 by 20".
-fn Script.read_order(edit self, side: Side, text: Str) -> Step {
-  clauses = text.split(',').list()
-  [shares, "at", price] = clauses[0].words().list() else fail Problem.bad_order
-  quantity: Quantity = number_in(shares, 1, Int.max_value()) else fail Problem.bad_quantity
-  limit = read_price(price) else fail Problem.bad_price
+// Reads a line such as "buy 100 at 10.25, lose r1, delay r2 r3 by 20".
+fn Script.read_order(edit self, line: Str) -> Step {
+  clauses = line.split(',').list()
+  action = @read_action(clauses[0].words().list())
 
   var faults = Map<ReplicaId, Fault>()
   for clause in clauses[1..] {
@@ -89,9 +88,34 @@ fn Script.read_order(edit self, side: Side, text: Str) -> Step {
     }
   }
 
-  order = Order { id: @orders.size, action: :place(side, Terms { quantity, limit }) }
+  order = Order { id: @orders.size, action }
   @orders.push(order)
   :submit(order, faults)
+}
+
+fn Script.read_action(self, words: [Str]) -> Action {
+  match words {
+    ["buy", shares, "at", price] => :place(:buy, read_terms(shares, price))
+    ["sell", shares, "at", price] => :place(:sell, read_terms(shares, price))
+    ["cancel", number] => :cancel(@read_target(number.to_int() else fail Problem.bad_cancel))
+    ["cancel", ..] => fail Problem.bad_cancel
+    else => fail Problem.bad_order
+  }
+}
+
+// Scripts number their orders from 1.
+fn Script.read_target(self, number: Int) -> OrderId {
+  if 1 <= number <= @orders.size and @orders[number - 1].action is :place(_, _) {
+    return number - 1
+  }
+
+  fail Problem.bad_target
+}
+
+fn read_terms(shares: Str, price: Str) -> Terms {
+  quantity: Quantity = number_in(shares, 1, Int.max_value()) else fail Problem.bad_quantity
+  limit = read_price(price) else fail Problem.bad_price
+  Terms { quantity, limit }
 }
 
 fn Script.read_fault(self, words: [Str]) -> (List<ReplicaId>, Fault) {

@@ -26,6 +26,12 @@ test "every kind of line is read" {
   ]
 }
 
+test "a cancel takes the next id, and may have faults" {
+  script = parse("buy 1 at 2\nwait 1\ncancel 1, lose r2 # a comment\nsell 1 at 3\ncancel 3")
+  expect script.steps[2] == :submit(Order { id: 1, action: :cancel(0) }, Map.of_pairs([(1, :lost)]))
+  expect script.orders[3] == Order { id: 3, action: :cancel(2) }
+}
+
 fn problem_with(text: Str) -> Problem? {
   _ = parse(text) catch bad { return bad.problem }
   none
@@ -47,6 +53,13 @@ test problem_with {
   "buy 1 at 2, delay by 3"              => :bad_replica
   "buy 1 at 2, lose r4"                 => :bad_replica
   "buy 1 at 2, lose all, delay r1 by 3" => :two_faults
+  "buy 1 at 2\ncancel #1"               => :bad_cancel
+  "buy 1 at 2\ncancel all"              => :bad_cancel
+  "buy 1 at 2\ncancel 1 1"              => :bad_cancel
+  "cancel 2\nbuy 1 at 2"                => :bad_target
+  "buy 1 at 2\ncancel 0"                => :bad_target
+  "buy 1 at 2\ncancel 2"                => :bad_target
+  "buy 1 at 2\ncancel 1\ncancel 2"      => :bad_target
   "stop r0"                             => :bad_replica
   "wait -1"                             => :bad_ticks
   "wait 1000001"                        => :bad_ticks
