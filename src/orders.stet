@@ -11,12 +11,12 @@ pub type OrderId = Size
 // The quantity is a total, which includes the shares that have already traded.
 pub data Terms { quantity: Quantity, limit: Price }
 
-pub type Action = place(Side, Terms) | cancel(target: OrderId)
+pub type Action = place(Side, Terms) | cancel(target: OrderId) | amend(target: OrderId, Terms)
 
 // What the group sends, logs and confirms. Only matching looks at the action.
 pub data Order { id: OrderId, action: Action }
 
-// A buy or sell as the book sees it.
+// A buy or sell, on the terms that are in force.
 pub data LimitOrder { id: OrderId, side: Side, quantity: Quantity, limit: Price }
 
 // A trade between an incoming order and `maker`, which was resting in the book.
@@ -27,8 +27,16 @@ pub type Outcome =
   | traded(List<Fill>)
   | cancelled_by(OrderId)  // A buy or sell whose cancel came first.
   | too_late
+  | superseded
   | cancelled_in_advance
+  | amended_in_advance
   | cancelled(shares: Quantity)
+  | kept_its_place
+  | lost_its_place
+
+pub fn LimitOrder.new(id: OrderId, side: Side, terms: Terms) -> LimitOrder {
+  LimitOrder { id, side, quantity: terms.quantity, limit: terms.limit }
+}
 
 pub fn LimitOrder.accepts(self, price: Price) -> Bool {
   match @side {

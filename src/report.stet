@@ -75,6 +75,7 @@ fn describe_action(action: Action) -> Text {
   match action {
     :place(side, terms) => "{side.name} {terms.quantity} at {terms.limit}"
     :cancel(target) => "cancel {order_name(target)}"
+    :amend(target, terms) => "amend {order_name(target)} to {terms.quantity} at {terms.limit}"
   }
 }
 
@@ -83,8 +84,12 @@ fn describe_outcome(outcome: Outcome) -> Text {
     :traded(fills) => describe_fills(fills)
     :cancelled_by(cancel) => "cancelled by {order_name(cancel)}"
     :too_late => "too late"
+    :superseded => "superseded"
     :cancelled_in_advance => "cancelled in advance"
+    :amended_in_advance => "amended in advance"
     :cancelled(shares) => "cancelled {shares}"
+    :kept_its_place => "kept its place"
+    :lost_its_place => "lost its place"
   }
 }
 

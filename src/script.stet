@@ -23,9 +23,10 @@ pub type Step =
 pub data Script { group_size: GroupSize = 3, steps: List<Step> = [], orders: List<Order> = [] }
 
 pub table Problem | message: LogLine {
-  unknown_step    | "expected buy, sell, cancel, wait, restart, stop, resume, loss, jitter or replicas"
+  unknown_step    | "expected buy, sell, cancel, amend, wait, restart, stop, resume, loss, jitter or replicas"
   bad_order       | "expected an order such as `buy 100 at 10.25`"
-  bad_cancel      | "expected a cancel such as `cancel 3`, with no `#` before the number"
+  bad_cancel      | "expected a cancel such as `cancel 3`, with no `#`"
+  bad_amend       | "expected an amend such as `amend 3 to 60 at 10.05`, with no `#`"
   bad_target      | "the number has to name a buy or sell on an earlier line"
   bad_quantity    | "a quantity is a whole number above 0"
   bad_price       | "a price is above 0, with at most two decimal places"
@@ -62,7 +63,7 @@ fn Script.add_line(edit self, line: Str) {
   }
 
   step: Step = match verb {
-    "buy" | "sell" | "cancel" => @read_order(line)
+    "buy" | "sell" | "cancel" | "amend" => @read_order(line)
     "wait" => :wait(read_ticks(rest))
     "restart" => if rest.is_empty() { :restart } else { fail Problem.bad_restart }
     "stop" => :stop(@read_replicas(words[1..]))
@@ -99,6 +100,11 @@ fn Script.read_action(self, words: [Str]) -> Action {
     ["sell", shares, "at", price] => :place(:sell, read_terms(shares, price))
     ["cancel", number] => :cancel(@read_target(number.to_int() else fail Problem.bad_cancel))
     ["cancel", ..] => fail Problem.bad_cancel
+    ["amend", number, "to", shares, "at", price] => {
+      target = @read_target(number.to_int() else fail Problem.bad_amend)
+      :amend(target, read_terms(shares, price))
+    }
+    ["amend", ..] => fail Problem.bad_amend
     else => fail Problem.bad_order
   }
 }

@@ -32,6 +32,12 @@ test "a cancel takes the next id, and may have faults" {
   expect script.orders[3] == Order { id: 3, action: :cancel(2) }
 }
 
+test "an amend takes the next id, and may have faults" {
+  amend = Order { id: 1, action: :amend(0, Terms { quantity: 60, limit: 10.05 }) }
+  expect parse("buy 1 at 2\namend 1 to 60 at 10.05, delay r1 by 3").steps[1]
+    == :submit(amend, Map.of_pairs([(0, :delayed(3))]))
+}
+
 fn problem_with(text: Str) -> Problem? {
   _ = parse(text) catch bad { return bad.problem }
   none
@@ -60,6 +66,11 @@ test problem_with {
   "buy 1 at 2\ncancel 0"                => :bad_target
   "buy 1 at 2\ncancel 2"                => :bad_target
   "buy 1 at 2\ncancel 1\ncancel 2"      => :bad_target
+  "buy 1 at 2\namend #1 to 1 at 2"      => :bad_amend
+  "buy 1 at 2\namend 1 to 1"            => :bad_amend
+  "buy 1 at 2\namend 2 to 1 at 2"       => :bad_target
+  "buy 1 at 2\namend 1 to 0 at 2"       => :bad_quantity
+  "buy 1 at 2\namend 1 to 1 at 0"       => :bad_price
   "stop r0"                             => :bad_replica
   "wait -1"                             => :bad_ticks
   "wait 1000001"                        => :bad_ticks
