@@ -6,8 +6,9 @@ import ./group { ReplicaId, Seat, View }
 import ./log { Entry, Slot }
 import ./market { Market }
 import ./messages { Answer, Message, Outbox }
+import ./orders { Order }
 import ./replica { Replica }
-import ./samples { order }
+import ./samples { random_order }
 import ./sequencer { Packet, Sequencer }
 
 type Referee {
@@ -63,7 +64,7 @@ fn Referee.history(self, confirmation: Confirmation) -> [Entry] {
 }
 
 // One book, given each order once, explains every confirmation.
-fn Referee.check_one_history(self) {
+fn Referee.check_one_history(self, orders: [Order]) {
   last = @confirmations.max_by(each => each.placement.slot) else return
   var market = Market()
   for entry in @history(last) {
@@ -72,7 +73,7 @@ fn Referee.check_one_history(self) {
 
   for confirmation in @confirmations {
     placement = confirmation.placement
-    expect @history(last)[placement.slot] == :order(order(placement.order))
+    expect @history(last)[placement.slot] == :order(orders[placement.order])
     expect market.outcomes[placement.order] == confirmation.outcome
   }
 }
@@ -88,7 +89,7 @@ type World {
   // Any of these may turn up again, at any later time.
   stragglers: List<InFlight> = [],
   cut_off: List<ReplicaId> = [],
-  order_count: Size = 0,
+  orders: List<Order> = [],
   now: Int = 0,
 }
 
@@ -143,8 +144,9 @@ fn World.fire_timer(edit self, id: ReplicaId) {
 fn World.misbehave(edit self, edit rng: random.Rng, loss: F64) {
   size = @replicas.size
   if rng.chance(0.15) {
-    @broadcast(@sequencer.stamp(@gateway.submit(order(@order_count), @now)))
-    @order_count += 1
+    order = random_order(@orders, edit rng)
+    @orders.push(order)
+    @broadcast(@sequencer.stamp(@gateway.submit(order, @now)))
   }
 
   if rng.chance(0.1) { @pass_time() }
@@ -187,11 +189,11 @@ test "no schedule breaks a rule, and every order is confirmed once the network m
   for _ in 0..150 { world.misbehave(edit rng, loss) }
   for _ in 0..60 { world.behave() }
 
-  expect world.referee.confirmations.size == world.order_count
+  expect world.referee.confirmations.size == world.orders.size
   for replica in world.replicas {
     world.referee.check_nothing_is_undone(replica)
     world.referee.check_knows_empty_slots(replica)
   }
 
-  world.referee.check_one_history()
+  world.referee.check_one_history(world.orders)
 }

@@ -1,14 +1,28 @@
 // Values that several modules' tests share.
+import random
 import ./group { ReplicaId }
 import ./log { Slot }
 import ./messages { Body, Outbox }
-import ./orders { Fill, LimitOrder, Order, OrderId, Outcome, Side, Terms }
+import ./orders { Action, Fill, LimitOrder, Order, OrderId, Outcome, Price, Side, Terms }
 import ./sequencer { Packet, Request, Stamp }
 
 // Even orders sell one share, and odd ones buy it.
 pub fn order(id: OrderId) -> Order {
   side: Side = if id % 2 == 0 { :sell } else { :buy }
   Order { id, action: :place(side, Terms { quantity: 1, limit: 1.00 }) }
+}
+
+// An order to follow these. There are few quantities and prices, so that they often tie.
+pub fn random_order(earlier: [Order], edit rng: random.Rng) -> Order {
+  terms = Terms { quantity: rng.between(1, 6), limit: Price.units(rng.between(1, 3)) }
+  targets = earlier.last_items(10).filter(each => each.action is :place(_, _))
+  action: Action = if rng.chance(0.5) and rng.choice(targets) is some(target) {
+    if rng.chance(0.25) { :cancel(target.id) } else { :amend(target.id, terms) }
+  } else {
+    :place(if rng.chance(0.5) { :buy } else { :sell }, terms)
+  }
+
+  Order { id: earlier.size, action }
 }
 
 // The outcome of buying an even order's share.

@@ -161,8 +161,11 @@ test "after a slow handover, two stopped leaders are passed over as quickly as b
 type Few = Int where 1 <= it <= 5
 type Pause = Int where 0 <= it <= 60
 
+// A target counts back through the buys and sells before it.
+type Verb = buy | sell | cancel(back: Few) | amend(back: Few)
+
 type Action =
-  | order(is_buy: Bool, shares: Few, price: Few, delays: [Pause?; 5])
+  | order(Verb, shares: Few, price: Few, delays: [Pause?; 5])
   | wait(Pause)
   | restart
   | stop(Few)
@@ -170,10 +173,27 @@ type Action =
   | loss(Pause)
   | jitter(Few)
 
-fn line_for(action: Action, group_size: Few) -> Text {
+// `verbs` are those of the earlier orders. The first order has no target, so it's a buy or a sell.
+fn order_text(verb: Verb, terms: Str, verbs: [Verb]) -> Text {
+  var targets = List<Int>()
+  for id, earlier in reverse verbs {
+    if id == 0 or earlier is :buy | :sell { targets.push(id + 1) }
+  }
+
+  match verb {
+    :cancel(back) if not targets.is_empty() => "cancel {targets[(back - 1) % targets.size]}"
+    :amend(back) if not targets.is_empty() =>
+      "amend {targets[(back - 1) % targets.size]} to {terms}"
+    :buy => "buy {terms}"
+    else => "sell {terms}"
+  }
+}
+
+fn line_for(action: Action, earlier: [Action], group_size: Few) -> Text {
   match action {
-    :order(is_buy, shares, price, delays) => {
-      var line = "{if is_buy { "buy" } else { "sell" }} {shares} at {price}"
+    :order(verb, shares, price, delays) => {
+      verbs = earlier.filter_map(each => if each is :order(other, _, _, _) { other } else { none })
+      var line = order_text(verb, "{shares} at {price}", verbs)
       for id, delay in delays[..group_size] {
         line.add(delay.map(ticks => ", delay r{id + 1} by {ticks}") else ", lose r{id + 1}")
       }
@@ -193,7 +213,7 @@ test "any script ends, with every order confirmed if a majority is running" (
   group_size: Few,
   actions: List<Action>,
 ) {
-  lines = actions.map(action => line_for(action, group_size))
+  lines = List.filled_by(actions.size, at => line_for(actions[at], actions[..at], group_size))
   script = scripts.parse("replicas {group_size}\n{lines.join("\n")}")
   run = play(script, seed: 1)
 
