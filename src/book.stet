@@ -224,17 +224,17 @@ spec fn is_used_up(maker: Resting, fills: [Fill], turn: Int) -> Bool {
   }
 }
 
-spec fn stems_from(before: Map<OrderId, Resting>, id: OrderId, resting: Resting) -> Bool {
+pub spec fn stems_from(before: Map<OrderId, Resting>, id: OrderId, resting: Resting) -> Bool {
   before.get(id) is some(earlier)
     and earlier.order == resting.order
     and earlier.arrival == resting.arrival
     and earlier.left >= resting.left
 }
 
-spec fn shares_left(resting: Map<OrderId, Resting>, id: OrderId) -> Int {
+pub spec fn shares_left(resting: Map<OrderId, Resting>, id: OrderId) -> Int {
   resting.get(id)?.left else 0
 }
 
-spec fn shares_taken(fills: [Fill], id: OrderId) -> Int {
+pub spec fn shares_taken(fills: [Fill], id: OrderId) -> Int {
   fills.sum(fill => if fill.maker.id == id { fill.quantity } else { 0 })
 }

@@ -1,8 +1,11 @@
 // What each kind of order does to the book. A cancel or amend may come before its target.
-import ./book { Book }
-import ./orders { LimitOrder, Order, OrderId, Outcome, Side, Terms }
+part market_rules
 
-data Amend { id: OrderId, terms: Terms }
+import ./book { Book, shares_left, stems_from }
+import ./ledger {
+  Matched, as_placed, in_force, is_cancelled, is_within_terms, latest_amend, shares_traded,
+}
+import ./orders { Amend, Fill, LimitOrder, Order, OrderId, Outcome, Side, Terms }
 
 pub type Market {
   pub readonly book: Book = Book(),
@@ -12,14 +15,37 @@ pub type Market {
   // For each order that was amended, the last amend to take effect.
   amends: Map<OrderId, Amend> = Map(),
 }
+  claim every id, _ in @book.resting { @outcomes.has(id) and not @early_cancels.has(id) }
 
 pub fn Market.new() -> Market { Market {} }
 
 pub fn Market.apply(edit self, order: Order) -> Outcome {
-  require not @outcomes.has(order.id), not @book.resting.has(order.id)
+  require not @outcomes.has(order.id)
+  claim @is_step_from(old self, Matched { order, outcome: result })
+  claim every id: OrderId {
+    @outcomes.get(id) == if id == order.id { some(result) } else { (old @outcomes).get(id) }
+  }
 
-  outcome = match order.action {
-    :place(side, terms) => @place(order.id, side, terms)
+  // Unless its cancel came first, a buy or sell goes to the book, whose claims say how it trades.
+  claim if order.action is :place(side, terms) and not @early_cancels.has(order.id) {
+    placed(old @book, LimitOrder(order.id, side, @amends.get(order.id)?.terms else terms))
+        is some((book, fills))
+      and identical(@book, book)
+      and result == :traded(fills)
+  }
+
+  claim if result is :too_late | :superseded {
+    identical(@book, old @book) and @early_cancels == old @early_cancels and @amends == old @amends
+  }
+
+  outcome: Outcome = match order.action {
+    :place(side, terms) => match @early_cancels.get(order.id) {
+      some(cancel) => :cancelled_by(cancel)
+      none => {
+        latest = @amends.get(order.id)?.terms else terms
+        :traded(@book.place(LimitOrder(order.id, side, latest)))
+      }
+    }
     :cancel(target) => @cancel(order.id, target)
     :amend(target, terms) => @amend(order.id, target, terms)
   }
@@ -28,14 +54,16 @@ pub fn Market.apply(edit self, order: Order) -> Outcome {
   outcome
 }
 
+// This is for claims, which can't edit a book. To them it's none if placing the order panics.
+fn placed(take book: Book, order: LimitOrder) -> (Book, List<Fill>)? {
+  if book.resting.has(order.id) { return none }
+  fills = book.place(order)
+  (book, fills)
+}
+
 // The order is wholly traded or cancelled, even in advance.
 fn Market.is_finished(self, id: OrderId) -> Bool {
   @early_cancels.has(id) or (@outcomes.has(id) and not @book.resting.has(id))
-}
-
-fn Market.place(edit self, id: OrderId, side: Side, terms: Terms) -> Outcome {
-  if @early_cancels.get(id) is some(cancel) { return :cancelled_by(cancel) }
-  :traded(@book.place(LimitOrder(id, side, @amends.get(id)?.terms else terms)))
 }
 
 fn Market.cancel(edit self, id: OrderId, target: OrderId) -> Outcome {

@@ -1,6 +1,6 @@
 import random
 import ./matcher { Matcher }
-import ./orders { Fill, Price }
+import ./orders { Price }
 import ./samples { random_order }
 
 // All that the model knows of one buy or sell.

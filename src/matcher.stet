@@ -1,11 +1,14 @@
 // Matches each order once. An order that's sent again takes another slot in the log, and gets the
 // answer that it got the first time.
-import ./market { Market }
+import ./ledger { Matched, is_cancelled, is_within_terms, shares_traded }
+import ./market { Market, step_keeps_rules }
 import ./orders { Fill, LimitOrder, Order, OrderId, Outcome, Terms }
 
 pub type Matcher {
   pub readonly market: Market = Market(),
   pub readonly offered: ProofOnly<List<Order>> = proof_only([]),
+  // The same without the repeats, and with what came of each.
+  pub readonly ledger: ProofOnly<List<Matched>> = proof_only([]),
 }
   claim every id: OrderId {
     @market.outcomes.has(id) == @offered.any(order => order.id == id)
@@ -13,6 +16,7 @@ pub type Matcher {
   // The book and the answers depend only on the sequence of orders, so any leader gets the same.
   claim identical(market_after(@offered), @market)
   claim every id: OrderId { @market.outcomes.get(id) == outcome_of(id, @offered) }
+  claim @market.is_true_to(@ledger)
 
 // The market that comes of applying each of these orders in turn, and skipping the repeats.
 spec fn market_after(orders: [Order]) -> Market? {
@@ -50,7 +54,26 @@ pub fn Matcher.offer(edit self, order: Order) -> Outcome {
   claim @offered == old @offered + [order]
 
   // An order that was offered before changes nothing.
-  claim if (old @offered).has(order) { identical(@market, old @market) }
+  spec is_repeat = (old @offered).any(earlier => earlier.id == order.id)
+  claim if is_repeat { identical(@market, old @market) }
+  claim @ledger
+    == if is_repeat { old @ledger } else { old @ledger + [Matched { order, outcome: result }] }
+
+  // Once a cancel has been matched, its target never trades or rests again.
+  claim every id: OrderId {
+    if is_cancelled(@ledger, id) {
+      shares_traded(@ledger, id) == shares_traded(old @ledger, id)
+        and not @market.book.resting.has(id)
+    }
+  }
+
+  // Neither party to a trade goes past the total or the limit that's in force for it.
+  claim if not is_repeat and result is :traded(fills) {
+    every fill in fills {
+      is_within_terms(@ledger, Matched { order, outcome: result }.subject(), fill.price)
+        and is_within_terms(@ledger, fill.maker.id, fill.price)
+    }
+  }
 
   // An order's answer never changes.
   claim @market.outcomes.get(order.id) == result
@@ -58,7 +81,11 @@ pub fn Matcher.offer(edit self, order: Order) -> Outcome {
 
   @offered = proof_only(@offered + [order])
   if @market.outcomes.get(order.id) is some(earlier) { return earlier }
-  @market.apply(order)
+  outcome = @market.apply(order)
+  spec turn = Matched { order, outcome }
+  proof step_keeps_rules(old @market, @market, @ledger, turn)
+  @ledger = proof_only(@ledger + [turn])
+  outcome
 }
 
 test "a repeated order gets its first answer, and doesn't trade again" {

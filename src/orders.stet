@@ -16,6 +16,8 @@ pub type Action = place(Side, Terms) | cancel(target: OrderId) | amend(target: O
 // What the group sends, logs and confirms. Only matching looks at the action.
 pub data Order { id: OrderId, action: Action }
 
+pub data Amend { id: OrderId, terms: Terms }
+
 // A buy or sell, on the terms that are in force.
 pub data LimitOrder { id: OrderId, side: Side, quantity: Quantity, limit: Price }
 
