@@ -74,7 +74,7 @@ fn Referee.check_one_history(self, orders: [Order]) {
   for confirmation in @confirmations {
     placement = confirmation.placement
     expect @history(last)[placement.slot] == :order(orders[placement.order])
-    expect market.outcomes[placement.order] == confirmation.outcome
+    expect market.outcomes.get(placement.order) == confirmation.outcome
   }
 }
 

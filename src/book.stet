@@ -1,4 +1,5 @@
 // A limit order book, which matches by price and then by time.
+import ./by_id { ById }
 import ./orders { Fill, LimitOrder, OrderId, Price, Quantity, Side }
 
 pub data Resting { order: LimitOrder, left: Quantity, arrival: Size }
@@ -8,13 +9,15 @@ pub data Resting { order: LimitOrder, left: Quantity, arrival: Size }
 type Ticket { id: OrderId, side: Side, limit: Price, arrival: Size }
 
 pub type Book {
-  pub readonly resting: Map<OrderId, Resting> = Map(),
+  pub readonly resting: ById<Resting> = ById(),
   bids: Heap<Ticket> = Heap(),
   asks: Heap<Ticket> = Heap(),
   arrivals: Size = 0,
 }
-  claim every id, each in @resting {
-    each.order.id == id and each.left <= each.order.quantity and each.arrival < @arrivals
+  claim every id: OrderId {
+    if @resting.get(id) is some(each) {
+      each.order.id == id and each.left <= each.order.quantity and each.arrival < @arrivals
+    }
   }
   claim is_queue_for(@bids.items(), :buy, @resting) and is_queue_for(@asks.items(), :sell, @resting)
 
@@ -51,22 +54,26 @@ pub fn Book.place(edit self, order: LimitOrder, traded: Int = 0) -> List<Fill> {
   claim takes_turns(old @resting, result)
 
   // What's left of the order only rests if nothing more in the book is within its limit.
-  claim traded + result.sum(fill => fill.quantity) == order.quantity or every _, maker in @resting {
-    maker.order.side == order.side
-      or if order.side is :buy {
-        maker.order.limit > order.limit
-      } else {
-        maker.order.limit < order.limit
-      }
+  claim traded + result.sum(fill => fill.quantity) == order.quantity or every id: OrderId {
+    if @resting.get(id) is some(maker) {
+      maker.order.side == order.side
+        or if order.side is :buy {
+          maker.order.limit > order.limit
+        } else {
+          maker.order.limit < order.limit
+        }
+    }
   }
 
   // The order joins the back of the queue, and no other loses or gains a place.
   claim @arrivals == old @arrivals + 1
-  claim every id, each in @resting {
-    if id == order.id {
-      each.order == order and each.arrival == old @arrivals
-    } else {
-      stems_from(old @resting, id, each)
+  claim every id: OrderId {
+    if @resting.get(id) is some(each) {
+      if id == order.id {
+        each.order == order and each.arrival == old @arrivals
+      } else {
+        stems_from(old @resting, id, each)
+      }
     }
   }
 
@@ -80,7 +87,7 @@ pub fn Book.place(edit self, order: LimitOrder, traded: Int = 0) -> List<Fill> {
     rest = Resting { order, left, arrival: @arrivals }
     edit own_side = if order.side is :buy { @bids } else { @asks }
     own_side.push(rest.ticket(), goes_before)
-    @resting[order.id] = rest
+    @resting.put(order.id, rest)
   }
 
   @arrivals += 1
@@ -94,7 +101,7 @@ pub fn Book.withdraw(edit self, id: OrderId) {
     other == id or @resting.get(other) == (old @resting).get(other)
   }
 
-  _ = @resting.swap_remove(id)
+  @resting.remove(id)
 }
 
 // Lowers a resting order's quantity. It keeps its place, and what it has traded still counts.
@@ -109,14 +116,14 @@ pub fn Book.reduce(edit self, id: OrderId, quantity: Quantity) {
     other == id or @resting.get(other) == (old @resting).get(other)
   }
 
-  edit reduced = @resting[id]
-  reduced.left = quantity - reduced.traded()
-  reduced.order.quantity = quantity
+  was = @resting.get(id) else panic("the order is resting")
+  order = LimitOrder { ..was.order, quantity }
+  @resting.put(id, Resting { ..was, order, left: quantity - was.traded() })
 }
 
 // The resting orders of one side, in the order in which they would trade.
 pub fn Book.queue(self, side: Side) -> List<Resting> {
-  var queue = @resting.filter_map((_, each) => if each.order.side == side { each } else { none })
+  var queue = @resting.values.filter_map(each => if each?.order.side == side { each } else { none })
   queue.sort_with((a, b) => goes_before(a.ticket(), b.ticket()))
   queue
 }
@@ -125,20 +132,28 @@ pub fn Resting.traded(self) -> Int { @order.quantity - @left }
 
 fn trade(
   edit queue: Heap<Ticket>,
-  edit makers: Map<OrderId, Resting>,
+  edit makers: ById<Resting>,
   order: LimitOrder,
   shares: Quantity,
 ) -> List<Fill> {
   spec side = if order.side is :buy { Side.sell } else { Side.buy }
   proved require is_queue_for(queue.items(), side, makers)
-  proved require every id, maker in makers { maker.order.id == id }
+  proved require every id: OrderId {
+    if makers.get(id) is some(maker) { maker.order.id == id }
+  }
+
   claim is_queue_for(queue.items(), side, makers)
   claim takes_turns(old makers, result)
   claim every fill in result { fill.maker.side == side and order.accepts(fill.price) }
-  claim every id, maker in makers { stems_from(old makers, id, maker) }
+  claim every id: OrderId {
+    if makers.get(id) is some(maker) { stems_from(old makers, id, maker) }
+  }
+
   claim result.sum(fill => fill.quantity) <= shares
-  claim result.sum(fill => fill.quantity) == shares or every _, maker in makers {
-    maker.order.side != side or not order.accepts(maker.order.limit)
+  claim result.sum(fill => fill.quantity) == shares or every id: OrderId {
+    if makers.get(id) is some(maker) {
+      maker.order.side != side or not order.accepts(maker.order.limit)
+    }
   }
 
   claim every id: OrderId {
@@ -151,9 +166,14 @@ fn trade(
     invariant wanted >= 0 and wanted == shares - fills.sum(fill => fill.quantity)
     invariant takes_turns(old makers, fills)
     invariant every fill in fills { fill.maker.side == side and order.accepts(fill.price) }
-    invariant every id, maker in makers { stems_from(old makers, id, maker) }
-    invariant wanted == 0 or every id, maker in old makers {
-      if makers.has(id) { makers.get(id) == maker } else { is_used_up(maker, fills, fills.size) }
+    invariant every id: OrderId {
+      if makers.get(id) is some(maker) { stems_from(old makers, id, maker) }
+    }
+
+    invariant wanted == 0 or every id: OrderId {
+      if (old makers).get(id) is some(maker) {
+        if makers.has(id) { makers.get(id) == maker } else { is_used_up(maker, fills, fills.size) }
+      }
     }
 
     invariant every id: OrderId {
@@ -165,11 +185,11 @@ fn trade(
       fills.push(Fill { maker: best.order, quantity, price: best.order.limit })
       wanted -= quantity
       if Quantity.of(best.left - quantity) is some(left) {
-        makers[next.id].left = left
+        makers.put(next.id, Resting { ..best, left })
         continue
       }
 
-      _ = makers.swap_remove(next.id)
+      makers.remove(next.id)
     }
 
     queue.pop(goes_before)
@@ -190,20 +210,24 @@ fn Ticket.rank(self) -> (Int, Int) {
 }
 
 // The tickets are a heap for this side, and each of its resting orders has one.
-spec fn is_queue_for(tickets: [Ticket], side: Side, resting: Map<OrderId, Resting>) -> Bool {
+spec fn is_queue_for(tickets: [Ticket], side: Side, resting: ById<Resting>) -> Bool {
   is_heap(tickets, goes_before)
     and (every ticket in tickets { ticket.side == side })
-    and every _, each in resting { each.order.side != side or tickets.has(each.ticket()) }
+    and every id: OrderId {
+      if resting.get(id) is some(each) and each.order.side == side { tickets.has(each.ticket()) }
+    }
 }
 
 // Each trade is with one of `makers` at its own price, and all who are ahead of it have had theirs.
-spec fn takes_turns(makers: Map<OrderId, Resting>, fills: [Fill]) -> Bool {
+spec fn takes_turns(makers: ById<Resting>, fills: [Fill]) -> Bool {
   every turn, fill in fills {
     makers.get(fill.maker.id) is some(maker)
       and fill.maker == maker.order
       and fill.price == maker.order.limit
-      and every _, rival in makers {
-        if is_ahead_of(rival, maker) { is_used_up(rival, fills, turn) }
+      and every id: OrderId {
+        if makers.get(id) is some(rival) {
+          if is_ahead_of(rival, maker) { is_used_up(rival, fills, turn) }
+        }
       }
   }
 }
@@ -224,16 +248,14 @@ spec fn is_used_up(maker: Resting, fills: [Fill], turn: Int) -> Bool {
   }
 }
 
-pub spec fn stems_from(before: Map<OrderId, Resting>, id: OrderId, resting: Resting) -> Bool {
+pub spec fn stems_from(before: ById<Resting>, id: OrderId, resting: Resting) -> Bool {
   before.get(id) is some(earlier)
     and earlier.order == resting.order
     and earlier.arrival == resting.arrival
     and earlier.left >= resting.left
 }
 
-pub spec fn shares_left(resting: Map<OrderId, Resting>, id: OrderId) -> Int {
-  resting.get(id)?.left else 0
-}
+pub spec fn shares_left(resting: ById<Resting>, id: OrderId) -> Int { resting.get(id)?.left else 0 }
 
 pub spec fn shares_taken(fills: [Fill], id: OrderId) -> Int {
   fills.sum(fill => if fill.maker.id == id { fill.quantity } else { 0 })

@@ -3,7 +3,7 @@ import ./group { ReplicaId, Seat, Votes }
 import ./log { Entry, Log, Slot, only_fills_gaps, repair_window }
 import ./matcher { Matcher, outcome_is_final, outcome_of }
 import ./messages { Answer, Body, Message, Outbox, Placement }
-import ./orders { Order }
+import ./orders { Order, OrderId }
 import ./sequencer { Packet }
 
 // How many times the leader asks for a copy before it calls a vote.
@@ -60,8 +60,10 @@ pub spec fn Leader.carries_on(self, before: Leader) -> Bool {
     and @log.grew_from(before.log)
     and only_fills_gaps(before.log.entries, @log.entries)
     and @next >= before.next
-    and every id, outcome in before.matcher.market.outcomes {
-      @matcher.market.outcomes.get(id) == outcome
+    and every id: OrderId {
+      if before.matcher.market.outcomes.get(id) is some(outcome) {
+        @matcher.market.outcomes.get(id) == outcome
+      }
     }
 }
 

@@ -2,6 +2,7 @@
 part market_rules
 
 import ./book { Book, shares_left, stems_from }
+import ./by_id { ById }
 import ./ledger {
   Matched, as_placed, in_force, is_cancelled, is_within_terms, latest_amend, shares_traded,
 }
@@ -9,13 +10,15 @@ import ./orders { Amend, Fill, LimitOrder, Order, OrderId, Outcome, Side, Terms 
 
 pub type Market {
   pub readonly book: Book = Book(),
-  pub readonly outcomes: Map<OrderId, Outcome> = Map(),
+  pub readonly outcomes: ById<Outcome> = ById(),
   // For each order that was cancelled in advance, the cancel that did it.
   early_cancels: Map<OrderId, OrderId> = Map(),
   // For each order that was amended, the last amend to take effect.
   amends: Map<OrderId, Amend> = Map(),
 }
-  claim every id, _ in @book.resting { @outcomes.has(id) and not @early_cancels.has(id) }
+  claim every id: OrderId {
+    if @book.resting.has(id) { @outcomes.has(id) and not @early_cancels.has(id) }
+  }
 
 pub fn Market.new() -> Market { Market {} }
 
@@ -50,7 +53,7 @@ pub fn Market.apply(edit self, order: Order) -> Outcome {
     :amend(target, terms) => @amend(order.id, target, terms)
   }
 
-  @outcomes[order.id] = outcome
+  @outcomes.put(order.id, outcome)
   outcome
 }
 

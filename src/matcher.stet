@@ -77,7 +77,9 @@ pub fn Matcher.offer(edit self, order: Order) -> Outcome {
 
   // An order's answer never changes.
   claim @market.outcomes.get(order.id) == result
-  claim every id, earlier in old @market.outcomes { @market.outcomes.get(id) == earlier }
+  claim every id: OrderId {
+    if (old @market.outcomes).get(id) is some(earlier) { @market.outcomes.get(id) == earlier }
+  }
 
   @offered = proof_only(@offered + [order])
   if @market.outcomes.get(order.id) is some(earlier) { return earlier }
