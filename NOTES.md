@@ -19,7 +19,6 @@ None.
 ## Other rules
 - The leader can fail, and the next replica then takes over. A stopped replica keeps its memory, whether it led or followed.
 - An order is a buy, a sell, a cancel or an amend. Buys and sells are limit orders for one instrument. There are no accounts, so nothing stops a trader's own orders from trading with each other. Prices are above 0, with at most two decimal places.
-- The terms in force for a buy or sell are those of its amend that's latest in the script, of the ones matched so far, or else its own.
 - A target that was cancelled in advance shows `cancelled by #4` only once it has a printed slot of its own. Until then it shows `-`.
 - A resent order can be overtaken. If its slot is voted empty, it takes its place in time from the new slot, so later orders may trade first.
 - A group has 1 to 999 replicas, and one wait, delay or jitter is at most 1,000,000 ticks. A script may be any length, and these limits needn't bound a run's time or memory.
@@ -30,7 +29,6 @@ None.
 - The leader seeks a copy on two timers, and calls a vote on the third. From then on it ignores the packet, even before the vote has passed.
 - A reminder names up to 256 of the slots that its replica hasn't answered, and one message answers them all.
 - The gateway sends an order again after 50 ticks without a confirmation, and at most one such order in a tick. Nothing is lost between the gateway and the switch.
-- The wait for a silent leader is always 10 timers, even on a network so slow that this unseats healthy leaders.
 - There are no heartbeats. A follower checks on the leader only when it has a gap or sees a resend.
 - For the waits, a handover has succeeded for the leader once a majority has joined, and for a follower once it has adopted the new log. But if another replica calls that follower to a later view of the same session within one wait, it takes the attempt to have failed. An attempt that a restart cuts short has failed too.
 - After a handover, the leader invites each replica that hasn't joined on every timer, so a stopped one adds to the count of messages. Joining answers for the empty slots that the view began with. Reminders are for the view's own votes, and are sent as well as the invitation.

@@ -1,6 +1,6 @@
 # gaps
 
-Simulates trading replicas that agree on the sequence of orders without a vote on each, after the NOPaxos protocol. You script the orders, packet losses and switch restarts, and it prints the order book and how each gap was resolved.
+Simulates trading replicas that agree on the sequence of orders without a vote on each, after the NOPaxos protocol. You script the orders, cancels, amends, packet losses and switch restarts, and it prints the order book and how each gap was resolved.
 
     stet build
     tmp/main examples/losses.txt
@@ -52,7 +52,50 @@ Stamp 1.4 is the fourth packet of the switch's first session. If some logs still
 - **A reminder** goes from the leader on each timer to every replica that hasn't answered a vote that has passed. A silent replica gets one a timer, however many slots it has missed.
 - **A handover** begins a new view when the switch restarts or the leader falls silent. The new view's leader merges a majority's logs, and matches nothing until a majority has adopted the result.
 
-The nodes' rules are in src/replica.stet, which uses leader, follower, handover and patience, and in src/gateway.stet. They use no clock or network. src/cluster.stet puts them together, and src/simulation.stet drives that.
+The nodes' rules are in src/replica.stet, which uses leader, follower, handover and patience, and in src/gateway.stet. They use no clock or network. src/cluster.stet puts them together, and src/simulation.stet drives that. What an order does to the book is in src/market.stet.
+
+## Cancels and amends
+`cancel 3` withdraws order #3, and `amend 3 to 60 at 10.05` gives it a new total and limit. The total includes the shares that it has already traded. Each is an order in its own right, with its own id and slot, and is sent at once, even if its target is unconfirmed.
+
+Slots decide what came first. The result goes under `trades`, and is the first of these that applies:
+
+| When | Result | What happens |
+|-|-|-|
+| The target is wholly traded or cancelled, even in advance. | `too late` | Nothing. |
+| It's an amend, and an amend of the same target from later in the script came first. | `superseded` | Nothing. |
+| It's a cancel, and the target hasn't been matched yet. | `cancelled in advance` | The target is still sent until it's confirmed, but never trades or rests. Its own result names the cancel, as in `cancelled by #4`. |
+| It's an amend, and the target hasn't been matched yet. | `amended in advance` | The target is matched in its own slot, on the latest such terms. |
+| It's a cancel, or the new total is no more than the target has traded. | `cancelled 40` | The 40 shares that were left leave the book. |
+| The limit is the present one, and the total is no higher. | `kept its place` | The target doesn't move in the queue. |
+| Otherwise. | The trades, or else `lost its place` | The new total, less what has traded, is matched like a fresh order. Any rest joins the back of its price's queue. |
+
+The result is `-` if there's no printed slot, and no result affects the exit code. The target's row keeps its original terms. The book shows what now rests, and it and later trades use the target's id.
+
+In examples/cancel.txt, a cancel overtakes its order:
+
+```
+sell 50 at 10
+buy 20 at 10, delay all by 30  # voted empty, so it's sent again
+cancel 2                       # overtakes it
+amend 1 to 40 at 10
+buy 5 at 10
+```
+
+```
+Orders
+  id  order                    sent  slot  confirmed by  trades
+  #1  sell 50 at 10.00         1     1     r1 r2         -
+  #2  buy 20 at 10.00          2     6     r1 r2         cancelled by #3
+  #3  cancel #2                1     3     r1 r2 r3      cancelled in advance
+  #4  amend #1 to 40 at 10.00  1     4     r1 r2 r3      kept its place
+  #5  buy 5 at 10.00           1     5     r1 r2 r3      5 at 10.00 with #1
+
+Book
+  side  price  shares  order
+  sell  10.00  35      #1
+```
+
+**An order can still trade while its cancel is being resent.** If the cancel's slot is voted empty, it only takes effect in its new slot, and any order before that can trade with the target. The same goes for an amend.
 
 ## How long replicas wait
 A timer fires every 4 ticks. A replica waits 10 timers for a silent leader, and 10 for the first attempt at a handover. On the 11th, it turns to the next replica.
@@ -76,6 +119,7 @@ The script is the named file, or else standard input. Time passes in ticks. An o
 | `replicas 5` | Names the replicas r1 to r5. It comes first, and the default is 3. r1 leads at the start. |
 | `buy 100 at 10.25`, `sell 5 at 9` | Sends a limit order. |
 | `buy 100 at 10.25, lose r1 r2, delay r3 by 20` | The same, with faults for its first packet. |
+| `cancel 3`, `amend 3 to 60 at 10.05` | Cancels or amends #3, which has to be a buy or sell on an earlier line. Write the number without `#`. These may have faults too. |
 | `restart` | Restarts the switch, which loses its counter. |
 | `stop r1`, `resume r1` | Freezes or wakes replicas. All that's sent to a stopped one is lost. |
 | `loss 20%` | From now on, loses that share of all deliveries, including votes and answers. |
@@ -93,9 +137,9 @@ A group has 1 to 999 replicas, one wait, delay or jitter is at most 1,000,000 ti
 Each attempt at a handover copies whole logs, so it takes time in proportion to the log. 100,000 orders with 1,000 restarts take 10 to 20 s. On a slow network many copies are on their way at once, so a handover under `jitter 1000000` can take over 1 GB.
 
 ## What's proved
-**Of the whole group,** for any number of replicas, restarts and handovers, whenever timers fire, and however deliveries are lost, delayed, repeated or reordered:
-- An order is only confirmed on answers that more than half of the replicas really sent, for the same order, slot and view. One is the leader's, and the trades are those that it gave.
-- A confirmed order is never undone. Its leader's log, and every log of a later view, has it in the same slot, and matching that log gives it the same trades.
+**Of the whole group,** for any number of replicas, restarts and handovers, whenever timers fire, and however deliveries are lost, delayed, repeated or reordered. Here an order is a buy, a sell, a cancel or an amend, and its result includes its trades:
+- An order is only confirmed on answers that more than half of the replicas really sent, for the same order, slot and view. One is the leader's, and the result is the one that it gave.
+- A confirmed order is never undone. Its leader's log, and every log of a later view, has it in the same slot, and matching that log gives it the same result.
 - A slot that a majority recorded as empty in one view is empty in that leader's log, and in every log of a later view. A follower that missed the vote may have the order there until a reminder or a handover reaches it, but it can't be confirmed in that slot.
 - A leader passes a slot only if that holds an order, or a majority really recorded it as empty.
 - Each order in a log is one that was given to the gateway.
@@ -103,7 +147,7 @@ Each attempt at a handover copies whole logs, so it takes time in proportion to 
 These are the claims at the end of src/cluster.stet. They rest on the invariant in src/history.stet, which is proved of the nodes' own code. They need a network that makes nothing up, and the simulated one is proved not to, so they cover each run of the command. The log that the report reads is proved to have every confirmed order and agreed empty slot.
 
 **Of one replica,** whatever reaches it:
-- Its answer is in its own name and view, and names the order in that slot of its own log, with no gap before it. The leader's has the trades that its matcher gave, and a follower's has none.
+- Its answer is in its own name and view, and names the order in that slot of its own log, with no gap before it. The leader's has the result that its matcher gave, and a follower's has none.
 - A copy, a vote or a log that it sends is true of its own log.
 - A leader counts another replica as a member only on its `joined` from this view, and only counts its vote on a slot when that comes in this view. Joining is a vote for each empty slot that the view began with.
 - On each timer, a leader that a majority have joined reminds every replica that hasn't answered one of the view's passed votes. A follower empties each slot that its leader's reminder names. That's proved of the two roles' rules. That a replica passes its timer and messages on to them is only tested.
@@ -111,16 +155,18 @@ These are the claims at the end of src/cluster.stet. They rest on the invariant 
 - A new replica sends the others nothing for as long as each packet is the next one for its log, none is a resend, and no replica writes to it.
 
 **Of matching:**
-- The leader matches its log's orders in turn, and the book and the trades depend only on that sequence. An order that was already matched gets the same answer, and leaves the book alone.
-- The best price trades first, and then the earliest order, at the resting order's price. What's left of an order only rests if nothing more in the book is within its limit.
-- A trade's price is within both orders' limits, and no order gains or loses a share.
+- The leader matches its log's orders in turn, and the book and the results depend only on that sequence. An order that was already matched gets the same answer and changes nothing, so a cancel or amend takes effect once.
+- A buy or sell goes to the book, unless its cancel came first. There the best price trades first, and then the earliest order, at the resting order's price. What's left of an order only rests if nothing more in the book is within its limit.
+- Counting all its trades, an order never trades past the total, or at a worse price than the limit, that's in force at that slot. Those are the terms of its amend that's latest in the script, of the ones matched so far, or else its own.
+- Once a cancel has been matched, its target never trades or rests again, whichever came first.
+- A resting order's shares and place only change by its trades, or by a cancel or amend that names it. `too late` and `superseded` leave every order as it was.
 
 **Of the script:** every `restart` begins a new session of the switch, and no other step does.
 
 **Where the proofs stop.** They say what can't go wrong, and a group that confirmed nothing would meet them. They only cover calls that return, so they don't rule out a panic or a run that never ends. That's also why `stet prove` lists `placed` as assumed to return. They know an order by its id, and take it that a replica never loses its memory.
 
 ## What's checked on every run
-The report matches the last leader's log afresh. It panics rather than print a confirmed order that has lost its slot or its trades, or a slot that was announced as agreed to be empty and no longer is.
+The report matches the last leader's log afresh. It panics rather than print a confirmed order that has lost its slot or its result, or a slot that was announced as agreed to be empty and no longer is.
 
 ## What's only tested
 - That every order is confirmed in the end if a majority is running and the network mends, and that no run panics. src/adversary.tests checks this with up to five replicas, under loss, repeats, reordering, partitions and hasty timers. Its referee also checks the group's rules, without using the proofs.
@@ -130,5 +176,7 @@ The report matches the last leader's log afresh. It panics rather than print a c
 - That a replica with a gap seeks a copy, and that the leader does so before it calls a vote.
 - When timers fire, and when an order is sent again or a leader is replaced.
 - How long replicas wait, and that handovers finish and orders are confirmed on a network that stays slow. The tests go up to `jitter 600` with seven replicas.
-- Reading the script, which gives each order its own id, and that `loss`, `jitter`, `stop` and the other faults do what they say.
+- Which result a cancel or amend gets, and where an amended order stands in its queue and whom it trades with. src/market.tests compares those with a slow model, with orders overtaken and repeated.
+- That a large book is quick to change. test/large_book.sh amends and cancels 100,000 orders at one price, in about a second each time.
+- Reading the script, which gives each order its own id and checks each target, and that `loss`, `jitter`, `stop` and the other faults do what they say.
 - The report: its text, the sequence of the book's rows, and the account of who missed each packet, how the gap was resolved and who still holds the packet. src/missed.tests compares who missed each packet with the faults in random scripts.

@@ -7,6 +7,8 @@ const restart: Str = embed "../examples/restart.txt"
 const restart_report: Str = embed "../examples/restart.out"
 const failover: Str = embed "../examples/failover.txt"
 const failover_report: Str = embed "../examples/failover.out"
+const cancel: Str = embed "../examples/cancel.txt"
+const cancel_report: Str = embed "../examples/cancel.out"
 
 fn with_tool(scene: fn()) {
   scenarios.run(main, autostart: false, files: [("losses.txt", losses)], scene)
@@ -17,6 +19,7 @@ test "the examples print their reports" with scenarios {
     expect run_command("losses.txt") == CommandResult { stdout: losses_report }
     expect run_command("", input: restart) == CommandResult { stdout: restart_report }
     expect run_command("", input: failover) == CommandResult { stdout: failover_report }
+    expect run_command("", input: cancel) == CommandResult { stdout: cancel_report }
   })
 }
 

@@ -41,7 +41,7 @@ fn settled_part(log: Log, confirmations: Map<OrderId, Confirmation>) -> Settled 
   for id, confirmation in confirmations {
     is_in_place = entries[confirmation.placement.slot] is :order(order) and order.id == id
     if not is_in_place or settled.matcher.market.outcomes.get(id) != confirmation.outcome {
-      panic("a confirmed order has lost its slot or its trades")
+      panic("a confirmed order has lost its slot or its result")
     }
   }
 

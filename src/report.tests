@@ -31,6 +31,15 @@ test "an order that's logged twice is shown in the slot where it was matched" {
     """
 }
 
+test "an order that was cancelled in advance has no result until it has a slot" {
+  expect printed("Orders", "buy 1 at 1, lose all; cancel 1; wait 30; stop all") == """
+    Orders
+      id  order          sent  slot  confirmed by  trades
+      #1  buy 1 at 1.00  5     -     unconfirmed   -
+      #2  cancel #1      1     2     r1 r2 r3      cancelled in advance
+    """
+}
+
 test "prices fall down the book, and the next orders to trade are in the middle" {
   lines = "sell 1 at 5; sell 2 at 6; sell 3 at 5; buy 4 at 3; buy 5 at 4; buy 6 at 4; sell 2 at 4"
   expect printed("Book", lines) == """
@@ -145,12 +154,17 @@ test "there's no report if a confirmed order has other trades, or another slot" 
 
   // The first changes only the trade's price, and the second only the buyer's slot.
   other = each("sell 1 at 2; buy 1 at 2", "sell 1 at 1; buy 1 at 2, lose all")
-  expect complaint(lines, other) == "a confirmed order has lost its slot or its trades"
+  expect complaint(lines, other) == "a confirmed order has lost its slot or its result"
+}
+
+test "there's no report if a confirmed cancel has another result" {
+  expect complaint("sell 1 at 1; cancel 1", "sell 2 at 1; cancel 1")
+    == "a confirmed order has lost its slot or its result"
 }
 
 test "there's no report if two confirmed orders have changed places" {
   expect complaint("buy 1 at 1; buy 1 at 1", "buy 1 at 1, lose all; restart; buy 1 at 1")
-    == "a confirmed order has lost its slot or its trades"
+    == "a confirmed order has lost its slot or its result"
 }
 
 test "there's no report if a slot that was agreed to be empty holds an order" {
