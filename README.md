@@ -156,7 +156,7 @@ These are the claims at the end of src/cluster.stet. They rest on the invariant 
 
 **Of matching:**
 - The leader matches its log's orders in turn, and the book and the results depend only on that sequence. An order that was already matched gets the same answer and changes nothing, so a cancel or amend takes effect once.
-- A buy or sell goes to the book, unless its cancel came first. There the best price trades first, and then the earliest order, at the resting order's price. What's left of an order only rests if nothing more in the book is within its limit.
+- A buy or sell goes to the book, unless its cancel came first. There the best price trades first, and then the earliest order, at the resting order's price. What's left of an order only rests if nothing more in the book is within its limit. No order gains or loses a share by it.
 - Counting all its trades, an order never trades past the total, or at a worse price than the limit, that's in force at that slot. Those are the terms of its amend that's latest in the script, of the ones matched so far, or else its own.
 - Once a cancel has been matched, its target never trades or rests again, whichever came first.
 - A resting order's shares and place only change by its trades, or by a cancel or amend that names it. `too late` and `superseded` leave every order as it was.
