@@ -163,7 +163,7 @@ These are the claims at the end of src/cluster.stet. They rest on the invariant 
 
 **Of the script:** every `restart` begins a new session of the switch, and no other step does.
 
-**Where the proofs stop.** They say what can't go wrong, and a group that confirmed nothing would meet them. They only cover calls that return, so they don't rule out a panic or a run that never ends. That's also why `stet prove` lists `placed` as assumed to return. They know an order by its id, and take it that a replica never loses its memory.
+**Where the proofs stop.** They say what can't go wrong, and a group that confirmed nothing would meet them. They only cover calls that return, so they don't rule out a panic or a run that never ends. That's also why `stet prove` lists `placed` and `applied` as assumed to return. They know an order by its id, and take it that a replica never loses its memory.
 
 ## What's checked on every run
 The report matches the last leader's log afresh. It panics rather than print a confirmed order that has lost its slot or its result, or a slot that was announced as agreed to be empty and no longer is.
