@@ -1,7 +1,8 @@
 # Notes
 
 ## Open questions
-None.
+1. **What should an order show if its ticks have passed and it's unconfirmed, but the leader has it?** The timeout ticket calls it timed out, and says that it neither trades nor rests. But it may have traded already, even with a confirmed order, since its answers can be lost and a new leader doesn't answer for what it inherits. Undoing that would break rule 4, and calling it timed out would break rule 13. So an order in the last leader's log stays `unconfirmed`, with any printed slot and trades, and the exit code is 1. That goes for one past the last confirmed slot too, since the leader's own book runs ahead of the printed one.
+2. **Should an order that only followers hold be shown as timed out?** It is, as the ticket says, since it has traded nothing and isn't in the book. But take `stop r1` and then `buy 1 at 1, timeout 10`. If that script went on to place the order afresh, the handover would bring back the first one too. The same can happen if a run ends without a majority. Showing `unconfirmed` there would be more cautious.
 
 ## Rules that must always hold
 1. My order is confirmed only when a majority of the replicas, with the leader among them, give matching answers.
@@ -15,6 +16,8 @@ None.
 9. A stopped follower holds up no order, so long as a majority that includes the leader answers.
 10. Once my cancel has been matched, its target never trades or rests again, whichever came first.
 11. A cancel or amend takes effect once, however often it's sent. Once it's confirmed, no loss, restart or change of leader changes its result.
+12. My order is never sent after its timeout.
+13. If my order is shown as timed out, it has traded nothing and isn't in the book.
 
 ## Other rules
 - The leader can fail, and the next replica then takes over. A stopped replica keeps its memory, whether it led or followed.
@@ -29,6 +32,7 @@ None.
 - The leader seeks a copy on two timers, and calls a vote on the third. From then on it ignores the packet, even before the vote has passed.
 - A reminder names up to 256 of the slots that its replica hasn't answered, and one message answers them all.
 - The gateway sends an order again after 50 ticks without a confirmation, and at most one such order in a tick. Nothing is lost between the gateway and the switch.
+- A timeout's ticks have passed at the end of its last tick, in which the order may still be resent. An order that's past its timeout doesn't use up a tick's one resend.
 - There are no heartbeats. A follower checks on the leader only when it has a gap or sees a resend.
 - For the waits, a handover has succeeded for the leader once a majority has joined, and for a follower once it has adopted the new log. But if another replica calls that follower to a later view of the same session within one wait, it takes the attempt to have failed. An attempt that a restart cuts short has failed too.
 - After a handover, the leader invites each replica that hasn't joined on every timer, so a stopped one adds to the count of messages. Joining answers for the empty slots that the view began with. Reminders are for the view's own votes, and are sent as well as the invitation.
