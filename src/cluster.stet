@@ -51,10 +51,10 @@ pub fn Cluster.new(group_size: GroupSize) -> Cluster {
   }
 }
 
-pub fn Cluster.submit(edit self, order: Order, now: Int) -> Packet {
+pub fn Cluster.submit(edit self, order: Order, now: Int, timeout: Size? = none) -> Packet {
   claim @history.packets.has(result)
 
-  request = @gateway.submit(order, now)
+  request = @gateway.submit(order, now, timeout)
   @stamp(request)
 }
 

@@ -1,4 +1,4 @@
-// The traders' side of the protocol, which sends each order until it's confirmed.
+// The traders' side of the protocol, which sends each order until it's confirmed or out of time.
 import ./group { GroupSize, Votes }
 import ./messages { Answer, Placement }
 import ./orders { Order, OrderId, Outcome }
@@ -65,6 +65,8 @@ pub type Gateway {
   pub readonly group_size: GroupSize,
   pending: Map<OrderId, Pending> = Map(),
   deadlines: Deque<Deadline> = Deque(),
+  // For each order that has a timeout, the last tick in which it may be sent.
+  pub readonly cutoffs: Map<OrderId, Int> = Map(),
   // Every order that has been submitted, and every answer that has been received.
   pub readonly submitted: ProofOnly<List<Order>> = proof_only([]),
   pub readonly heard: ProofOnly<List<Answer>> = proof_only([]),
@@ -81,13 +83,24 @@ pub type Gateway {
 
 pub fn Gateway.new(group_size: GroupSize) -> Gateway { Gateway { group_size } }
 
-pub fn Gateway.is_idle(self) -> Bool { @pending.is_empty() }
+pub fn Gateway.unconfirmed(self) -> List<OrderId> { @pending.keys() }
 
-pub fn Gateway.submit(edit self, order: Order, now: Int) -> Request {
+// Whether the order is unconfirmed, and still has time left when this tick is over.
+pub fn Gateway.awaits(self, id: OrderId, now: Int) -> Bool {
+  @pending.has(id) and @may_send(id, now + 1)
+}
+
+fn Gateway.may_send(self, id: OrderId, now: Int) -> Bool {
+  cutoff = @cutoffs.get(id) else return true
+  now <= cutoff
+}
+
+pub fn Gateway.submit(edit self, order: Order, now: Int, timeout: Size? = none) -> Request {
   claim @submitted == old @submitted + [order] and result.order == order
 
   @submitted = proof_only(@submitted + [order])
   @pending[order.id] = Pending { order }
+  if timeout is some(ticks) { @cutoffs[order.id] = now + ticks }
   @deadlines.push_back(Deadline { order: order.id, due: now + resend_after })
   Request { order }
 }
@@ -120,6 +133,9 @@ pub fn Gateway.next_resend(edit self, now: Int) -> Request? {
     id = deadline.order
     @deadlines.pop_front()
     pending = @pending.get(id) else continue
+
+    // It stays pending, since answers that come later still count.
+    if not @may_send(id, now) { continue }
     @deadlines.push_back(Deadline { order: id, due: now + resend_after })
     return Request { order: pending.order, is_resend: true }
   }

@@ -50,3 +50,31 @@ test "only unconfirmed orders are sent again, each time that they're overdue" {
   expect gateway.next_resend(99) is none
   expect gateway.next_resend(100) == resend
 }
+
+test "an order is sent again up to its timeout, which counts from its first sending" {
+  (timeout, resends) = each((0, 0), (49, 0), (50, 1), (99, 1), (100, 2))
+  var gateway = Gateway(3), ticks = List<Int>()
+  _ = gateway.submit(order(0), 7, timeout)
+  for now in 8..300 {
+    if gateway.next_resend(now) is not none { ticks.push(now) }
+  }
+
+  expect ticks == [57, 107][..resends]
+}
+
+test "an order whose time runs out behind another resend isn't sent, and holds up no other" {
+  var gateway = Gateway(3)
+  for id, timeout in [50, 50, 51] { _ = gateway.submit(order(id), 0, timeout) }
+  expect gateway.next_resend(50)?.order == order(0)
+  expect gateway.next_resend(51)?.order == order(2)
+  expect gateway.next_resend(52) is none
+}
+
+test "answers that come after the timeout still confirm the order" {
+  var gateway = Gateway(3)
+  _ = gateway.submit(order(0), 0, timeout: 10)
+  expect gateway.awaits(0, 9) and not gateway.awaits(0, 10)
+  expect gateway.receive(answer(1)) is none
+  expect gateway.next_resend(50) is none
+  expect gateway.receive(answer(2))?.placement == here
+}

@@ -43,7 +43,7 @@ fn fates(script: Script, id: ReplicaId) -> List<Fate> {
       :stop(ids) => if ids.has(id) { is_stopped = true }
       :resume(ids) => if ids.has(id) { is_stopped = false }
       :loss(percent) => loses_all = percent == 100
-      :submit(_, faults) => result.push(match faults.get(id) {
+      :submit(_, faults, _) => result.push(match faults.get(id) {
         some(:delayed(ticks)) if not loses_all => :delayed(ticks)
         none if not loses_all and not is_stopped => :on_time
         else => :lost

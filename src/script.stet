@@ -11,7 +11,7 @@ const max_ticks = 1_000_000
 pub type Fault = lost | delayed(ticks: Size)
 
 pub type Step =
-  | submit(Order, faults: Map<ReplicaId, Fault>)
+  | submit(Order, faults: Map<ReplicaId, Fault>, timeout: Size?)
   | wait(ticks: Size)
   | restart
   | stop(List<ReplicaId>)
@@ -32,6 +32,9 @@ pub table Problem | message: LogLine {
   bad_price       | "a price is above 0, with at most two decimal places"
   bad_fault       | "expected a fault such as `lose r1 r2` or `delay all by 20`"
   two_faults      | "a packet can have only one fault for each replica"
+  bad_timeout     | "expected a timeout such as `timeout 80`"
+  two_timeouts    | "an order can have only one timeout"
+  stray_timeout   | "only a buy or sell can have a timeout"
   bad_replica     | "expected `all`, or replicas of this group such as `r1 r2`"
   bad_ticks       | "expected a number of ticks from 0 to 1000000"
   bad_percent     | "expected a percentage from 0% to 100%"
@@ -76,14 +79,23 @@ fn Script.add_line(edit self, line: Str) {
   @steps.push(step)
 }
 
-// Reads a line such as "buy 100 at 10.25, lose r1, delay r2 r3 by 20".
+// Reads a line such as "buy 100 at 10.25, lose r1, delay r2 r3 by 20, timeout 80".
 fn Script.read_order(edit self, line: Str) -> Step {
   clauses = line.split(',').list()
   action = @read_action(clauses[0].words().list())
 
-  var faults = Map<ReplicaId, Fault>()
+  var faults = Map<ReplicaId, Fault>(), timeout: Size? = none
   for clause in clauses[1..] {
-    (ids, fault) = @read_fault(clause.words().list())
+    words = clause.words().list()
+    if words is ["timeout", ..] {
+      if action is not :place(_, _) { fail Problem.stray_timeout }
+      if timeout is not none { fail Problem.two_timeouts }
+      [_, ticks] = words else fail Problem.bad_timeout
+      timeout = read_ticks(ticks)
+      continue
+    }
+
+    (ids, fault) = @read_fault(words)
     for id in ids {
       if faults.put(id, fault) is not none { fail Problem.two_faults }
     }
@@ -91,7 +103,7 @@ fn Script.read_order(edit self, line: Str) -> Step {
 
   order = Order { id: @orders.size, action }
   @orders.push(order)
-  :submit(order, faults)
+  :submit(order, faults, timeout)
 }
 
 fn Script.read_action(self, words: [Str]) -> Action {

@@ -15,27 +15,39 @@ test "every kind of line is read" {
   bid = Order { id: 1, action: :place(:buy, Terms { quantity: 1, limit: 3.00 }) }
   expect script.group_size == 5 and script.orders == [ask, bid]
   expect script.steps == [
-    :submit(ask, Map.of_pairs([(0, :lost), (4, :lost), (1, :delayed(20))])),
+    :submit(ask, Map.of_pairs([(0, :lost), (4, :lost), (1, :delayed(20))]), none),
     :wait(3),
     :restart,
     :stop([1]),
     :resume([0, 1, 2, 3, 4]),
     :loss(15),
     :jitter(2),
-    :submit(bid, Map()),
+    :submit(bid, Map(), none),
   ]
 }
 
 test "a cancel takes the next id, and may have faults" {
   script = parse("buy 1 at 2\nwait 1\ncancel 1, lose r2 # a comment\nsell 1 at 3\ncancel 3")
-  expect script.steps[2] == :submit(Order { id: 1, action: :cancel(0) }, Map.of_pairs([(1, :lost)]))
+  expect script.steps[2]
+    == :submit(Order { id: 1, action: :cancel(0) }, Map.of_pairs([(1, :lost)]), none)
   expect script.orders[3] == Order { id: 3, action: :cancel(2) }
 }
 
 test "an amend takes the next id, and may have faults" {
   amend = Order { id: 1, action: :amend(0, Terms { quantity: 60, limit: 10.05 }) }
   expect parse("buy 1 at 2\namend 1 to 60 at 10.05, delay r1 by 3").steps[1]
-    == :submit(amend, Map.of_pairs([(0, :delayed(3))]))
+    == :submit(amend, Map.of_pairs([(0, :delayed(3))]), none)
+}
+
+test "a timeout may stand anywhere among the faults" {
+  clauses = each(
+    "timeout 80, lose r1, delay r2 by 3",
+    "lose r1, timeout 80, delay r2 by 3",
+    "lose r1, delay r2 by 3,timeout  80 # a comment",
+  )
+  script = parse("{each("buy", "sell")} 1 at 2, {clauses}")
+  faults: Map<ReplicaId, Fault> = Map.of_pairs([(0, :lost), (1, :delayed(3))])
+  expect script.steps == [:submit(script.orders[0], faults, 80)]
 }
 
 fn problem_with(text: Str) -> Problem? {
@@ -79,6 +91,20 @@ test problem_with {
   "restart r1"                          => :bad_restart
   "replicas 0"                          => :bad_group_size
   "replicas 1000"                       => :bad_group_size
+}
+
+test "a timeout is one number of ticks, on a buy or sell" {
+  (line, problem) = each(
+    ("buy 1 at 2, timeout", Problem.bad_timeout),
+    ("buy 1 at 2, timeout 1 2", :bad_timeout),
+    ("buy 1 at 2, timeout -1", :bad_ticks),
+    ("buy 1 at 2, timeout 1.5", :bad_ticks),
+    ("buy 1 at 2, timeout 1000001", :bad_ticks),
+    ("buy 1 at 2, timeout 0, timeout 0", :two_timeouts),
+    ("cancel 1, timeout 5", :stray_timeout),
+    ("amend 1 to 2 at 2, lose r1, timeout 5", :stray_timeout),
+  )
+  expect parse("sell 1 at 2, timeout 1000000\n{line}") fails BadLine { number: 2, problem }
 }
 
 expect parse("stop r3\n\nreplicas 2") fails BadLine { number: 3, problem: :late_group_size }

@@ -61,8 +61,8 @@ fn Simulation.perform(edit self, step: Step) {
   }
 
   match step {
-    :submit(order, faults) => {
-      packet = @cluster.submit(order, @now)
+    :submit(order, faults, timeout) => {
+      packet = @cluster.submit(order, @now, timeout)
       @broadcast(packet, faults)
       @tick()
     }
@@ -79,6 +79,10 @@ fn Simulation.perform(edit self, step: Step) {
 fn Simulation.settle(edit self) {
   (@network.loss, @network.jitter) = (0, 0)
   if @running.is_majority() {
+    for id in @cluster.gateway.unconfirmed() {
+      while @cluster.gateway.awaits(id, @now) { @tick() }
+    }
+
     while not @is_quiet() { @tick() }
   } else {
     end = (@network.last_due() else @now) + grace_ticks
@@ -88,7 +92,6 @@ fn Simulation.settle(edit self) {
 
 fn Simulation.is_quiet(self) -> Bool {
   @network.is_empty()
-    and @cluster.gateway.is_idle()
     and @cluster.replicas.all(
       replica => not @running.flags[replica.seat.id] or @is_caught_up(replica)
     )

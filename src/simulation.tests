@@ -83,7 +83,8 @@ test "the run goes on until a running follower has recorded an empty slot, if th
   lines = "buy 1 at 1, lose r1 r2; stop r3; wait 49; resume r3; wait 2; stop r3; wait 1"
   var run = midway("{lines}; resume r3; wait 1; stop {stopped}")
   expect run.network.is_empty() and run.cluster.replicas.all(replica => run.is_caught_up(replica))
-  expect run.cluster.gateway.is_idle() and run.first_slot_is_empty() == [true, true, false]
+  expect run.cluster.gateway.unconfirmed().is_empty()
+    and run.first_slot_is_empty() == [true, true, false]
 
   run.settle()
   expect run.first_slot_is_empty() == [true, true, is_told]
@@ -93,7 +94,7 @@ test "a follower that's stopped through a handover gets one invitation and one r
   (orders, each_timer) = each(("buy 1 at 1", 1), ("buy 1 at 1, lose all; buy 1 at 1, lose all", 2))
   lines = "stop r3; buy 1 at 1, lose all; wait 99; restart; wait 20; {orders}; wait 99"
   run = midway(lines)
-  expect run.cluster.gateway.is_idle()
+  expect run.cluster.gateway.unconfirmed().is_empty()
   expect midway("{lines}; wait 40").message_count == run.message_count + 10 * each_timer
 }
 
@@ -140,6 +141,24 @@ test "stop and resume apply to each replica that they name, and to no other" {
 test "without a majority, the run stops 200 ticks after the last delivery that was on its way" {
   script = scripts.parse("stop r2 r3\nbuy 1 at 1, delay r1 by 999, delay r2 by 9")
   expect play(script, seed: 1).now == 1200
+}
+
+fn finished(lines: Str) -> Simulation { play(scripts.parse(lines.replace(";", "\n")), seed: 1) }
+
+test "with a majority, the run waits for an order until it's confirmed or its ticks have passed" {
+  expect finished("wait 7; buy 1 at 1, lose all, timeout 43").now == 50
+  expect finished("buy 1 at 1, lose all, timeout 45; buy 1 at 1, lose all, timeout 30").now == 45
+  expect finished("buy 1 at 1, lose all, timeout 1000000").now
+    == finished("buy 1 at 1, lose all").now
+}
+
+test "the run still waits for the packets and the gap of an order that's out of time" {
+  expect resolutions("buy 1 at 1, delay all by 500, timeout 0") == [:empty([0, 1], [0, 1, 2], [])]
+}
+
+test "an amend doesn't extend a timeout" {
+  run = finished("buy 1 at 1, lose all, timeout 49; wait 40; amend 1 to 2 at 1; wait 200")
+  expect run.journal.stamped.values() == [0, 1]
 }
 
 test "each stopped leader is passed over as quickly as the first" {
@@ -237,7 +256,7 @@ test "a majority confirms every order without waiting for a slow network to mend
     """)
   var run = Simulation(group_size, seed)
   for step in script.steps { run.perform(step) }
-  while run.now < 100_000 and not run.cluster.gateway.is_idle() { run.tick() }
+  while run.now < 100_000 and not run.cluster.gateway.unconfirmed().is_empty() { run.tick() }
   expect run.cluster.confirmations.size == 2
 }
 
