@@ -164,6 +164,21 @@ pub fn Cluster.latest_log(self) -> read Log {
   @replicas[latest.leader(@replicas.size)].log()
 }
 
+// The unconfirmed orders whose ticks have passed, apart from those in the latest leader's log. One
+// of those may have traded, even with a confirmed order, though the gateway never heard so.
+pub fn Cluster.timed_out(self, now: Int) -> Set<OrderId> {
+  var ids = Set<OrderId>()
+  for id, cutoff in @gateway.cutoffs {
+    if cutoff <= now and not @confirmations.has(id) { ids.add(id) }
+  }
+
+  for entry in @latest_log().entries {
+    if entry is :order(order) { ids.swap_remove(order.id) }
+  }
+
+  ids
+}
+
 // The replica leads this view or did, or has adopted the log of a later one.
 spec fn is_successor(replica: Replica, view: View) -> Bool {
   replica.log().view > view

@@ -32,5 +32,6 @@ fn main() -> u8 {
     return io.report(3, "gaps: output was lost: {e}")
   }
 
-  if run.cluster.confirmations.size == script.orders.size { 0 } else { 1 }
+  decided = run.cluster.confirmations.size + run.cluster.timed_out(run.now).size
+  if decided == script.orders.size { 0 } else { 1 }
 }

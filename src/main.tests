@@ -9,6 +9,8 @@ const failover: Str = embed "../examples/failover.txt"
 const failover_report: Str = embed "../examples/failover.out"
 const cancel: Str = embed "../examples/cancel.txt"
 const cancel_report: Str = embed "../examples/cancel.out"
+const timeout: Str = embed "../examples/timeout.txt"
+const timeout_report: Str = embed "../examples/timeout.out"
 
 fn with_tool(scene: fn()) {
   scenarios.run(main, autostart: false, files: [("losses.txt", losses)], scene)
@@ -20,6 +22,7 @@ test "the examples print their reports" with scenarios {
     expect run_command("", input: restart) == CommandResult { stdout: restart_report }
     expect run_command("", input: failover) == CommandResult { stdout: failover_report }
     expect run_command("", input: cancel) == CommandResult { stdout: cancel_report }
+    expect run_command("", input: timeout) == CommandResult { stdout: timeout_report }
   })
 }
 
@@ -503,5 +506,204 @@ test "a bad cancel or amend is refused, with its line and what's expected" with 
   with_tool(() => {
     expect run_command("", input: "sell 5 at 9\n{lines}\n")
       == CommandResult { exit_code: 2, stderr: "gaps: line {message}\n" }
+  })
+}
+
+test "a timeout of 50 allows one resend" with scenarios {
+  input = """
+    sell 50 at 10
+    buy 20 at 10, lose all, timeout 50
+    buy 5 at 10
+    """
+  expected = """
+    Orders
+      id  order             sent  slot  confirmed by  trades
+      #1  sell 50 at 10.00  1     1     r1 r2         -
+      #2  buy 20 at 10.00   2     4     r1 r2         20 at 10.00 with #1
+      #3  buy 5 at 10.00    1     3     r1 r2 r3      5 at 10.00 with #1
+
+    Book
+      side  price  shares  order
+      sell  10.00  25      #1
+
+    Gaps
+      slot  stamp  order  missed by  resolution
+      2     1.2    #2     r1 r2 r3   voted empty by r1 r2
+
+    3 of 3 orders confirmed. 1 gap, 0 handovers, 26 messages between replicas.
+    Last leader: r1.
+
+    """
+  with_tool(() => {
+    expect run_command("", input: input) == CommandResult { stdout: expected }
+  })
+}
+
+test "an order that's confirmed after its timeout rests like any other" with scenarios {
+  input = """
+    buy 20 at 10, timeout 0, lose r1
+    wait 100
+    sell 5 at 10, timeout 1000000
+    """
+  expected = """
+    Orders
+      id  order            sent  slot  confirmed by  trades
+      #1  buy 20 at 10.00  1     1     r1 r2 r3      -
+      #2  sell 5 at 10.00  1     2     r1 r2         5 at 10.00 with #1
+
+    Book
+      side  price  shares  order
+      buy   10.00  15      #1
+
+    Gaps
+      slot  stamp  order  missed by  resolution
+      1     1.1    #1     r1         recovered: r1 copied it from r2
+
+    2 of 2 orders confirmed. 1 gap, 0 handovers, 4 messages between replicas.
+    Last leader: r1.
+
+    """
+  with_tool(() => {
+    expect run_command("", input: input) == CommandResult { stdout: expected }
+  })
+}
+
+test "a cancel or amend of an order that timed out is in advance" with scenarios {
+  input = """
+    buy 20 at 10, delay all by 30, timeout 20
+    amend 1 to 30 at 10
+    sell 5 at 10
+    cancel 1
+    """
+  expected = """
+    Orders
+      id  order                    sent  slot  confirmed by  trades
+      #1  buy 20 at 10.00          1     -     timed out     -
+      #2  amend #1 to 30 at 10.00  1     2     r1 r2 r3      amended in advance
+      #3  sell 5 at 10.00          1     3     r1 r2 r3      -
+      #4  cancel #1                1     4     r1 r2 r3      cancelled in advance
+
+    Book
+      side  price  shares  order
+      sell  10.00  5       #3
+
+    Gaps
+      slot  stamp  order  missed by  resolution
+      1     1.1    #1     r1 r2 r3   voted empty by r1 r2; r1 r2 r3 ignored the late packet
+
+    3 of 4 orders confirmed, 1 timed out. 1 gap, 0 handovers, 22 messages between replicas.
+    Last leader: r1.
+
+    """
+  with_tool(() => {
+    expect run_command("", input: input) == CommandResult { stdout: expected }
+  })
+}
+
+test "orders that a restart dropped time out" with scenarios {
+  input = """
+    replicas 5
+    sell 50 at 10
+    buy 20 at 10, lose all, timeout 10
+    buy 10 at 10, timeout 0, lose all
+    restart
+    buy 5 at 10
+    """
+  expected = """
+    Orders
+      id  order             sent  slot  confirmed by  trades
+      #1  sell 50 at 10.00  1     1     r1 r2 r3      -
+      #2  buy 20 at 10.00   1     -     timed out     -
+      #3  buy 10 at 10.00   1     -     timed out     -
+      #4  buy 5 at 10.00    1     2     r1 r4 r5      5 at 10.00 with #1
+
+    Book
+      side  price  shares  order
+      sell  10.00  45      #1
+
+    Gaps
+      slot  stamp  order  missed by       resolution
+      -     1.2    #2     r1 r2 r3 r4 r5  dropped when the switch restarted
+      -     1.3    #3     r1 r2 r3 r4 r5  dropped when the switch restarted
+
+    2 of 4 orders confirmed, 2 timed out. 2 gaps, 1 handover, 28 messages between replicas.
+    Last leader: r1.
+
+    """
+  with_tool(() => {
+    expect run_command("", input: input) == CommandResult { stdout: expected }
+  })
+}
+
+test "without a majority, an order with time left is unconfirmed" with scenarios {
+  input = """
+    stop all
+    buy 20 at 10, timeout 100
+    sell 5 at 10, timeout 1000
+    buy 1 at 9, timeout 99
+    """
+  expected = """
+    Orders
+      id  order            sent  slot  confirmed by  trades
+      #1  buy 20 at 10.00  3     -     timed out     -
+      #2  sell 5 at 10.00  5     -     unconfirmed   -
+      #3  buy 1 at 9.00    2     -     timed out     -
+
+    Book
+      none
+
+    Gaps
+      none
+
+    0 of 3 orders confirmed, 2 timed out. 0 gaps, 0 handovers, 0 messages between replicas.
+    Last leader: r1. Stopped: r1 r2 r3.
+
+    """
+  with_tool(() => {
+    expect run_command("", input: input) == CommandResult { exit_code: 1, stdout: expected }
+  })
+}
+
+test "a bad timeout is refused, with its line" with scenarios {
+  (input, message) = each(
+    ("sell 5 at 9, timeout 20\ncancel 1, timeout 20\n", "2: only a buy or sell can have a timeout"),
+    (
+      "sell 5 at 9\nwait 3\nbuy 5 at 9, timeout 20, lose r1, timeout 20\n",
+      "3: an order can have only one timeout",
+    ),
+  )
+  with_tool(() => {
+    expect run_command("", input: input)
+      == CommandResult { exit_code: 2, stderr: "gaps: line {message}\n" }
+  })
+}
+
+test "an order that traded isn't timed out, though its answers were lost" with scenarios {
+  input = """
+    sell 50 at 10, delay all by 1, timeout 10
+    loss 100%
+    wait 1
+    loss 0%
+    buy 5 at 10
+    """
+  expected = """
+    Orders
+      id  order             sent  slot  confirmed by  trades
+      #1  sell 50 at 10.00  1     1     unconfirmed   -
+      #2  buy 5 at 10.00    1     2     r1 r2         5 at 10.00 with #1
+
+    Book
+      side  price  shares  order
+      sell  10.00  45      #1
+
+    Gaps
+      none
+
+    1 of 2 orders confirmed. 0 gaps, 0 handovers, 0 messages between replicas.
+    Last leader: r1.
+
+    """
+  with_tool(() => {
+    expect run_command("", input: input) == CommandResult { exit_code: 1, stdout: expected }
   })
 }

@@ -11,15 +11,16 @@ import ./simulation { Simulation }
 pub fn describe(run: Simulation, orders: [Order]) -> Text {
   settled = settled_part(run.cluster.latest_log(), run.cluster.confirmations)
   gaps = run.journal.outcomes(run.cluster.latest_log(), run.cluster.replicas)
+  timed_out = run.cluster.timed_out(run.now)
   sections = [
     section(
       "Orders",
       ["id", "order", "sent", "slot", "confirmed by", "trades"],
-      order_rows(run, orders, settled),
+      order_rows(run, orders, settled, timed_out),
     ),
     section("Book", ["side", "price", "shares", "order"], book_rows(settled)),
     section("Gaps", ["slot", "stamp", "order", "missed by", "resolution"], gaps.map(gap_row)),
-    summary(run, orders.size, gaps.size),
+    summary(run, orders.size, timed_out.size, gaps.size),
   ]
   sections.join("\n")
 }
@@ -56,7 +57,12 @@ fn section(title: Str, take header: List<Text>, take rows: List<List<Text>>) -> 
   text
 }
 
-fn order_rows(run: Simulation, orders: [Order], settled: Settled) -> List<List<Text>> {
+fn order_rows(
+  run: Simulation,
+  orders: [Order],
+  settled: Settled,
+  timed_out: Set<OrderId>,
+) -> List<List<Text>> {
   var times_sent = List.filled(orders.size, 0)
   for _, id in run.journal.stamped { times_sent[id] += 1 }
 
@@ -65,8 +71,10 @@ fn order_rows(run: Simulation, orders: [Order], settled: Settled) -> List<List<T
     describe_action(order.action),
     "{times_sent[order.id]}",
     slot_name(settled.slots.get(order.id)),
-    run.cluster.confirmations.get(order.id).map(each => replica_names(each.votes.voters()))
-      else "unconfirmed",
+    match run.cluster.confirmations.get(order.id) {
+      some(confirmation) => replica_names(confirmation.votes.voters())
+      none => if timed_out.has(order.id) { "timed out" } else { "unconfirmed" }
+    },
     settled.matcher.market.outcomes.get(order.id).map(describe_outcome) else "-",
   ])
 }
@@ -144,7 +152,7 @@ fn describe_repair(repair: Repair) -> Text {
   }
 }
 
-fn summary(run: Simulation, order_count: Int, gap_count: Int) -> Text {
+fn summary(run: Simulation, order_count: Int, timed_out_count: Int, gap_count: Int) -> Text {
   leader = replica_name(run.cluster.latest_log().view.leader(run.cluster.replicas.size))
   stopped = run.running.absentees()
   counts = [
@@ -152,8 +160,9 @@ fn summary(run: Simulation, order_count: Int, gap_count: Int) -> Text {
     run.journal.handovers.with_noun("handover", "handovers"),
     run.message_count.with_noun("message", "messages"),
   ]
-  var text = "{run.cluster.confirmations.size.with_commas()} of {order_count.with_noun("order", "orders")} confirmed. "
-  text.add("{counts.join(", ")} between replicas.\nLast leader: {leader}.")
+  var text = "{run.cluster.confirmations.size.with_commas()} of {order_count.with_noun("order", "orders")} confirmed"
+  if timed_out_count > 0 { text.add(", {timed_out_count.with_commas()} timed out") }
+  text.add(". {counts.join(", ")} between replicas.\nLast leader: {leader}.")
   if not stopped.is_empty() { text.add(" Stopped: {replica_names(stopped)}.") }
   text + "\n"
 }

@@ -40,6 +40,39 @@ test "an order that was cancelled in advance has no result until it has a slot" 
     """
 }
 
+test "an order that the leader matched past the last confirmed slot isn't timed out" {
+  lines = each(
+    "buy 1 at 1, delay all by 1, timeout 0; loss 100%; wait 1",
+    "stop r2 r3; buy 1 at 1, timeout 0",
+  )
+  expect printed("Orders", "sell 1 at 1; {lines}") == """
+    Orders
+      id  order           sent  slot  confirmed by  trades
+      #1  sell 1 at 1.00  1     1     r1 r2         -
+      #2  buy 1 at 1.00   1     -     unconfirmed   -
+    """
+}
+
+test "an order that a new leader inherits isn't timed out, but one whose slot it empties is" {
+  lines = "stop r2 r3; sell 1 at 1, timeout 0; resume all; stop r1; sell 1 at 2, timeout 0"
+  expect printed("Orders", "{lines}; buy 2 at 2") == """
+    Orders
+      id  order           sent  slot  confirmed by  trades
+      #1  sell 1 at 1.00  1     -     timed out     -
+      #2  sell 1 at 2.00  1     2     unconfirmed   -
+      #3  buy 2 at 2.00   2     3     r2 r3         1 at 2.00 with #2
+    """
+}
+
+test "an order that only followers hold has timed out" {
+  expect printed("Orders", "stop r1; buy 1 at 1, timeout 10").contains("timed out")
+}
+
+test "an order has timed out if its last tick is the run's last" {
+  (ticks, status) = each((201, "timed out"), (202, "unconfirmed"))
+  expect printed("Orders", "stop all; buy 1 at 1, timeout {ticks}").contains(status)
+}
+
 test "prices fall down the book, and the next orders to trade are in the middle" {
   lines = "sell 1 at 5; sell 2 at 6; sell 3 at 5; buy 4 at 3; buy 5 at 4; buy 6 at 4; sell 2 at 4"
   expect printed("Book", lines) == """
