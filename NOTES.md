@@ -43,4 +43,5 @@
 - An order's printed slot is the one where it was matched, even if a resend in a later slot got the confirmation. "Confirmed by" and "voted empty by" name those who had been heard when it was decided.
 - "Still held by" is about the slot's own packet. A stopped replica that has an earlier session's dropped packet in that slot isn't named.
 - A stopped leader reminds nobody, and isn't replaced while the others are idle. So if it's stopped when the script ends, a running replica may still hold a packet.
+- An order that's never resent doesn't make the followers check on a stopped leader. If they all get its packet, some of them late, and nothing else replaces that leader, its gap is listed as unresolved.
 - If no majority is running when the script ends, the run stops 200 ticks after the deliveries that were then on their way.

@@ -1,5 +1,6 @@
 import random
 import ./journal { Resolution }
+import ./orders { Order, OrderId }
 import ./report
 import ./script as scripts
 
@@ -156,6 +157,12 @@ test "the run still waits for the packets and the gap of an order that's out of 
   expect resolutions("buy 1 at 1, delay all by 500, timeout 0") == [:empty([0, 1], [0, 1, 2], [])]
 }
 
+test "a stopped leader isn't replaced for an order that's never resent, so it resolves no gap" {
+  lines = "stop r1; buy 1 at 1, delay r2 by 5"
+  expect resolutions("{lines}, timeout 49") == [:unresolved]
+  expect resolutions("{lines}, timeout 50") == [:recovered([(1, :received(:switch))])]
+}
+
 test "an amend doesn't extend a timeout" {
   run = finished("buy 1 at 1, lose all, timeout 49; wait 40; amend 1 to 2 at 1; wait 200")
   expect run.journal.stamped.values() == [0, 1]
@@ -240,6 +247,72 @@ test "any script ends, with every order confirmed if a majority is running" (
   _ = report.describe(run, script.orders)
   if run.running.is_majority() { expect run.cluster.confirmations.size == script.orders.size }
   expect run.cluster.sequencer.next.session == actions.count(action => action is :restart)
+}
+
+type Timeout = Int where 0 <= it <= 110
+
+// Gives each buy or sell its timeout, if it has one.
+fn timed_script(group_size: Few, timed: [(Action, Timeout?)]) -> Script {
+  actions = timed.map(((action, _)) => action)
+  var text = "replicas {group_size}"
+  for at, (action, timeout) in timed {
+    line = line_for(action, actions[..at], group_size)
+    text.add("\n{line}")
+    if timeout is some(ticks) and (line.starts_with("buy") or line.starts_with("sell")) {
+      text.add(", timeout {ticks}")
+    }
+  }
+
+  scripts.parse(text)
+}
+
+test "the switch never gets an order after its timeout" (
+  group_size: Few,
+  timed: List<(Action, Timeout?)>,
+) {
+  steps = timed_script(group_size, timed).steps + [Step.wait(200)]
+  var run = Simulation(group_size, seed: 1), last_ticks = Map<Size, Int>()
+  for step in steps {
+    if step is :submit(order, _, some(ticks)) { last_ticks[order.id] = run.now + ticks }
+    parts: List<Step> = if step is :wait(ticks) { List.filled(ticks, :wait(1)) } else { [step] }
+    for part in parts {
+      // Any stamps after these are for resends, in the tick that the step ends in.
+      known = run.journal.stamped.size + if part is :submit(_, _, _) { 1 } else { 0 }
+      run.perform(part)
+      for id in run.journal.stamped.values()[known..] {
+        if last_ticks.get(id) is some(last) { expect run.now <= last }
+      }
+    }
+  }
+}
+
+test "any script with timeouts ends, and an order that's shown as timed out had no effect" (
+  group_size: Few,
+  timed: List<(Action, Timeout?)>,
+) {
+  script = timed_script(group_size, timed)
+  run = play(script, seed: 1)
+  sections = report.describe(run, script.orders).split_text("\n\n").map(part => "{part}")
+  (rows, book) = (sections[0].lines(), sections[1].lines())
+  leader = run.cluster.replicas[run.cluster.latest_log().view.leader(group_size)]
+
+  for step in script.steps {
+    :submit(order, _, timeout) = step else continue
+    row = rows[order.id + 2]
+    if row.contains("timed out") {
+      name = "#{order.id + 1}"
+      expect timeout is not none and row.words().list() is [.., "-", "timed", "out", "-"]
+      expect (rows + book).count(line => line.replace(",", "").words().has(name))
+        == 1 + script.orders.count(other => is_change_of(other, order.id))
+      if leader.role is :leading(own) { expect not own.matcher.market.outcomes.has(order.id) }
+    } else if row.contains("unconfirmed") and run.running.is_majority() {
+      expect timeout is not none and leader.log().entries.has(:order(order))
+    }
+  }
+}
+
+fn is_change_of(order: Order, id: OrderId) -> Bool {
+  order.action is :cancel(target) | :amend(target, _) and target == id
 }
 
 test "a majority confirms every order without waiting for a slow network to mend" (seed: u32) {
