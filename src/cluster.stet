@@ -9,6 +9,7 @@ import ./history {
 }
 import ./leader { Leader }
 import ./log { Log, Slot }
+import ./matcher { unoffered_order_leaves_no_trace }
 import ./messages { Answer, Message, Outbox }
 import ./orders { Order, OrderId }
 import ./replica { Replica, Transition }
@@ -167,6 +168,14 @@ pub fn Cluster.latest_log(self) -> read Log {
 // The unconfirmed orders whose ticks have passed, apart from those in the latest leader's log. One
 // of those may have traded, even with a confirmed order, though the gateway never heard so.
 pub fn Cluster.timed_out(self, now: Int) -> Set<OrderId> {
+  claim every id: OrderId {
+    result.has(id)
+      == (@gateway.cutoffs.get(id) is some(cutoff)
+        and cutoff <= now
+        and not @confirmations.has(id)
+        and not @latest_log().has_order(id))
+  }
+
   var ids = Set<OrderId>()
   for id, cutoff in @gateway.cutoffs {
     if cutoff <= now and not @confirmations.has(id) { ids.add(id) }
@@ -229,4 +238,18 @@ pub proof fn logged_order_was_submitted(cluster: Cluster, id: ReplicaId, slot: S
   claim cluster.gateway.submitted.has(order)
 
   has_only_stamped_orders(cluster.history, cluster.replicas[id].log(), slot, order)
+}
+
+// An order that has timed out has traded nothing and isn't in the latest leader's own book, which
+// may be ahead of the printed one.
+pub proof fn timed_out_order_had_no_effect(
+  cluster: Cluster,
+  now: Int,
+  id: OrderId,
+  leader: Leader,
+) {
+  require cluster.timed_out(now).has(id), leader.log == cluster.latest_log()
+  claim leader.matcher.has_no_trace_of(id)
+
+  unoffered_order_leaves_no_trace(leader.matcher, id)
 }

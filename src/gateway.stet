@@ -77,8 +77,10 @@ pub type Gateway {
     }
   }
   claim every _, pending in @pending { @submitted.has(pending.order) }
+  claim every id, pending in @pending { pending.order.id == id }
   claim every method { @group_size == old @group_size }
   claim every method except [submit] { @submitted == old @submitted }
+  claim every method except [submit] { @cutoffs == old @cutoffs }
   claim every method except [receive] { @heard == old @heard }
 
 pub fn Gateway.new(group_size: GroupSize) -> Gateway { Gateway { group_size } }
@@ -97,6 +99,12 @@ fn Gateway.may_send(self, id: OrderId, now: Int) -> Bool {
 
 pub fn Gateway.submit(edit self, order: Order, now: Int, timeout: Size? = none) -> Request {
   claim @submitted == old @submitted + [order] and result.order == order
+
+  // A timeout counts from the order's first sending. No other order moves it, not even an amend.
+  claim if timeout is some(ticks) { @cutoffs.get(order.id) == now + ticks }
+  claim every id: OrderId {
+    if id != order.id or timeout is none { @cutoffs.get(id) == (old @cutoffs).get(id) }
+  }
 
   @submitted = proof_only(@submitted + [order])
   @pending[order.id] = Pending { order }
@@ -128,6 +136,9 @@ pub fn Gateway.receive(edit self, answer: Answer) -> Confirmation? {
 // Returns the order that's longest overdue. One at a time, resends can't flood a stalled group.
 pub fn Gateway.next_resend(edit self, now: Int) -> Request? {
   claim if result is some(request) { @submitted.has(request.order) }
+  claim if result is some(request) and @cutoffs.get(request.order.id) is some(cutoff) {
+    now <= cutoff
+  }
 
   while @deadlines.first() is some(deadline) and deadline.due <= now {
     id = deadline.order

@@ -3,7 +3,7 @@ part log_merge
 
 import ./events { Event, Source }
 import ./group { View, Votes, majorities_overlap }
-import ./orders { Order }
+import ./orders { Order, OrderId }
 import ./sequencer { Packet, Stamp }
 
 // How many slots a replica works on at once, so that a long outage doesn't flood the network.
@@ -32,6 +32,10 @@ pub type Log {
   claim every method { @grew_from(old self) }
 
 pub spec fn Log.at(self, slot: Int) -> Entry { @entries.get(slot) else :missing }
+
+pub spec fn Log.has_order(self, id: OrderId) -> Bool {
+  any entry in @entries { entry is :order(order) and order.id == id }
+}
 
 // Both logs were begun by the same handover, so they give each stamp the same slot.
 pub spec fn Log.is_laid_out_like(self, other: Log) -> Bool {

@@ -4,7 +4,7 @@ import ./gateway { Confirmation }
 import ./group { ReplicaId }
 import ./journal { GapOutcome, Repair, Resolution }
 import ./log { Log, Slot }
-import ./matcher { Matcher }
+import ./matcher { Matcher, unoffered_order_leaves_no_trace }
 import ./orders { Action, Fill, Order, OrderId, Outcome }
 import ./simulation { Simulation }
 
@@ -27,13 +27,22 @@ pub fn describe(run: Simulation, orders: [Order]) -> Text {
 
 type Settled { matcher: Matcher = Matcher(), slots: Map<OrderId, Slot> = Map() }
 
+spec fn Settled.has_no_trace_of(self, id: OrderId) -> Bool {
+  not @slots.has(id) and @matcher.has_no_trace_of(id)
+}
+
 // Matches the log as far as the last confirmed order. The leader may have gone further, but a
 // handover could still undo that.
 fn settled_part(log: Log, confirmations: Map<OrderId, Confirmation>) -> Settled {
+  claim every id: OrderId { log.has_order(id) or result.has_no_trace_of(id) }
+
   end = confirmations.map((_, confirmation) => confirmation.placement.slot + 1).max() else 0
   entries = log.entries[..end]
   var settled = Settled {}
   for slot, entry in entries {
+    invariant every order in settled.matcher.offered { log.has_order(order.id) }
+    invariant every id, _ in settled.slots { log.has_order(id) }
+
     :order(order) = entry else continue
     _ = settled.matcher.offer(order)
     if not settled.slots.has(order.id) { settled.slots[order.id] = slot }
@@ -44,6 +53,12 @@ fn settled_part(log: Log, confirmations: Map<OrderId, Confirmation>) -> Settled 
     if not is_in_place or settled.matcher.market.outcomes.get(id) != confirmation.outcome {
       panic("a confirmed order has lost its slot or its result")
     }
+  }
+
+  prove every id: OrderId {
+    if not log.has_order(id) { settled.matcher.has_no_trace_of(id) }
+  } by {
+    unoffered_order_leaves_no_trace(settled.matcher, id)
   }
 
   settled
@@ -63,6 +78,11 @@ fn order_rows(
   settled: Settled,
   timed_out: Set<OrderId>,
 ) -> List<List<Text>> {
+  // An order that's shown as timed out has no slot, has traded nothing and isn't in the book.
+  proved require every id: OrderId {
+    if timed_out.has(id) { settled.has_no_trace_of(id) }
+  }
+
   var times_sent = List.filled(orders.size, 0)
   for _, id in run.journal.stamped { times_sent[id] += 1 }
 

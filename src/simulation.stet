@@ -60,6 +60,11 @@ fn Simulation.perform(edit self, step: Step) {
     @cluster.sequencer.next.session == old @cluster.sequencer.next.session
   }
 
+  // A timeout counts from the tick in which its order is first sent.
+  claim if step is :submit(order, _, some(ticks)) {
+    @cluster.gateway.cutoffs.get(order.id) == old @now + ticks
+  }
+
   match step {
     :submit(order, faults, timeout) => {
       packet = @cluster.submit(order, @now, timeout)
@@ -125,6 +130,13 @@ fn Simulation.tick(edit self) {
 
 fn Simulation.broadcast(edit self, packet: Packet, faults: Map<ReplicaId, Fault>) {
   proved require @cluster.history.packets.has(packet)
+
+  // No order is sent again after its timeout.
+  proved require if packet is :stamped(_, request)
+      and request.is_resend
+      and @cluster.gateway.cutoffs.get(request.order.id) is some(cutoff) {
+    @now <= cutoff
+  }
 
   if packet is :stamped(stamp, request) { @journal.note_stamp(stamp, request.order.id) }
   for id in 0..@cluster.replicas.size {
