@@ -9,7 +9,6 @@ import ./history {
 }
 import ./leader { Leader }
 import ./log { Log, Slot }
-import ./matcher { unoffered_order_leaves_no_trace }
 import ./messages { Answer, Message, Outbox }
 import ./orders { Order, OrderId }
 import ./replica { Replica, Transition }
@@ -250,6 +249,4 @@ pub proof fn timed_out_order_had_no_effect(
 ) {
   require cluster.timed_out(now).has(id), leader.log == cluster.latest_log()
   claim leader.matcher.has_no_trace_of(id)
-
-  unoffered_order_leaves_no_trace(leader.matcher, id)
 }

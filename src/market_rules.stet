@@ -71,13 +71,6 @@ spec fn Market.is_true_about(self, ledger: [Matched], id: OrderId) -> Bool {
     }
 }
 
-pub proof fn unmatched_order_has_not_traded(market: Market, ledger: [Matched], id: OrderId) {
-  require market.is_true_to(ledger), not market.outcomes.has(id)
-  claim shares_traded(ledger, id) == 0
-
-  prove market.is_true_about(ledger, id)
-}
-
 pub proof fn step_keeps_rules(before: Market, after: Market, earlier: [Matched], turn: Matched) {
   require before.is_true_to(earlier), after.is_step_from(before, turn)
   require not before.outcomes.has(turn.order.id)

@@ -1,7 +1,7 @@
 // Matches each order once. An order that's sent again takes another slot in the log, and gets the
 // answer that it got the first time.
 import ./ledger { Matched, is_cancelled, is_within_terms, shares_traded }
-import ./market { Market, step_keeps_rules, unmatched_order_has_not_traded }
+import ./market { Market, step_keeps_rules }
 import ./orders { Fill, LimitOrder, Order, OrderId, Outcome, Terms }
 
 pub type Matcher {
@@ -47,13 +47,6 @@ pub spec fn Matcher.has_no_trace_of(self, id: OrderId) -> Bool {
   not @market.outcomes.has(id)
     and shares_traded(@ledger, id) == 0
     and not @market.book.resting.has(id)
-}
-
-pub proof fn unoffered_order_leaves_no_trace(matcher: Matcher, id: OrderId) {
-  require every order in matcher.offered { order.id != id }
-  claim matcher.has_no_trace_of(id)
-
-  unmatched_order_has_not_traded(matcher.market, matcher.ledger, id)
 }
 
 // This is for claims, which can't edit a market. To them it's none if applying the order panics.

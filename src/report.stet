@@ -4,7 +4,7 @@ import ./gateway { Confirmation }
 import ./group { ReplicaId }
 import ./journal { GapOutcome, Repair, Resolution }
 import ./log { Log, Slot }
-import ./matcher { Matcher, unoffered_order_leaves_no_trace }
+import ./matcher { Matcher }
 import ./orders { Action, Fill, Order, OrderId, Outcome }
 import ./simulation { Simulation }
 
@@ -57,8 +57,6 @@ fn settled_part(log: Log, confirmations: Map<OrderId, Confirmation>) -> Settled 
 
   prove every id: OrderId {
     if not log.has_order(id) { settled.matcher.has_no_trace_of(id) }
-  } by {
-    unoffered_order_leaves_no_trace(settled.matcher, id)
   }
 
   settled
