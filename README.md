@@ -47,7 +47,7 @@ Stamp 1.4 is the fourth packet of the switch's first session. If some logs still
 
 ## How it works
 - **The switch** stamps each order with a number, and sends it to every replica. Each logs it in that slot and answers the traders' gateway. The leader also matches it, by price and then time.
-- **The gateway** confirms an order when a majority that includes the leader name the same slot and view. Until then it keeps sending it.
+- **The gateway** confirms an order when a majority that includes the leader name the same slot and view. Until then it keeps sending it, up to any timeout.
 - **At a gap,** a follower asks the leader for a copy, and the leader asks the followers. If the leader gets none, it records the slot as empty, and waits until a majority has too. Then it matches on.
 - **A reminder** goes from the leader on each timer to every replica that hasn't answered a vote that has passed. A silent replica gets one a timer, however many slots it has missed.
 - **A handover** begins a new view when the switch restarts or the leader falls silent. The new view's leader merges a majority's logs, and matches nothing until a majority has adopted the result.
@@ -63,7 +63,7 @@ Slots decide what came first. The result goes under `trades`, and is the first o
 |-|-|-|
 | The target is wholly traded or cancelled, even in advance. | `too late` | Nothing. |
 | It's an amend, and an amend of the same target from later in the script came first. | `superseded` | Nothing. |
-| It's a cancel, and the target hasn't been matched yet. | `cancelled in advance` | The target is still sent until it's confirmed, but never trades or rests. Its own result names the cancel, as in `cancelled by #4`. |
+| It's a cancel, and the target hasn't been matched yet. | `cancelled in advance` | The target is still sent until it's confirmed or out of time, but never trades or rests. Its own result names the cancel, as in `cancelled by #4`. |
 | It's an amend, and the target hasn't been matched yet. | `amended in advance` | The target is matched in its own slot, on the latest such terms. |
 | It's a cancel, or the new total is no more than the target has traded. | `cancelled 40` | The 40 shares that were left leave the book. |
 | The limit is the present one, and the total is no higher. | `kept its place` | The target doesn't move in the queue. |
@@ -97,6 +97,40 @@ Book
 
 **An order can still trade while its cancel is being resent.** If the cancel's slot is voted empty, it only takes effect in its new slot, and any order before that can trade with the target. The same goes for an amend.
 
+## Timeouts
+A buy or sell may have one `timeout` clause, anywhere among its faults. It's a number of ticks from 0 to 1,000,000. The gateway resends the order as usual up to that many ticks after the first sending, and never later. So `timeout 50` allows one resend, and `timeout 49` none. An amend doesn't extend it. Answers that come later still count, and a confirmed order rests for as long as any other.
+
+An order has timed out if, when the run ends, its ticks have passed, it's unconfirmed, and the last leader's log doesn't have it. It has traded nothing and isn't in the book, and a cancel or amend of it is "in advance". In examples/timeout.txt:
+
+```
+sell 50 at 10
+buy 20 at 10, lose all, timeout 49  # one tick too few for a resend
+buy 5 at 10
+```
+
+```
+Orders
+  id  order             sent  slot  confirmed by  trades
+  #1  sell 50 at 10.00  1     1     r1 r2         -
+  #2  buy 20 at 10.00   1     -     timed out     -
+  #3  buy 5 at 10.00    1     3     r1 r2 r3      5 at 10.00 with #1
+
+Book
+  side  price  shares  order
+  sell  10.00  45      #1
+
+Gaps
+  slot  stamp  order  missed by  resolution
+  2     1.2    #2     r1 r2 r3   voted empty by r1 r2
+
+2 of 3 orders confirmed, 1 timed out. 1 gap, 0 handovers, 22 messages between replicas.
+Last leader: r1.
+```
+
+**A timeout stops the sending, but can't call back a packet that was sent.**
+- An order can reach the leader and trade, and never be confirmed, as when its answers are lost or a handover comes first. If the last leader's log has it, it stays `unconfirmed` after its ticks have passed, and the exit code is 1. Don't place that one afresh. Its slot and trades are shown if it came before the last confirmed slot.
+- `timed out` is about the run as it ended. If the leader or a majority was stopped by then, other replicas may still hold the packet, and a longer script could bring it back. To replace an order within a script, cancel it as well.
+
 ## How long replicas wait
 A timer fires every 4 ticks. A replica waits 10 timers for a silent leader, and 10 for the first attempt at a handover. On the 11th, it turns to the next replica.
 
@@ -119,7 +153,8 @@ The script is the named file, or else standard input. Time passes in ticks. An o
 | `replicas 5` | Names the replicas r1 to r5. It comes first, and the default is 3. r1 leads at the start. |
 | `buy 100 at 10.25`, `sell 5 at 9` | Sends a limit order. |
 | `buy 100 at 10.25, lose r1 r2, delay r3 by 20` | The same, with faults for its first packet. |
-| `cancel 3`, `amend 3 to 60 at 10.05` | Cancels or amends #3, which has to be a buy or sell on an earlier line. Write the number without `#`. These may have faults too. |
+| `buy 20 at 10, lose all, timeout 80` | The same, but it's never sent more than 80 ticks after the first time. |
+| `cancel 3`, `amend 3 to 60 at 10.05` | Cancels or amends #3, which has to be a buy or sell on an earlier line. Write the number without `#`. These may have faults too, but no timeout. |
 | `restart` | Restarts the switch, which loses its counter. |
 | `stop r1`, `resume r1` | Freezes or wakes replicas. All that's sent to a stopped one is lost. |
 | `loss 20%` | From now on, loses that share of all deliveries, including votes and answers. |
@@ -130,7 +165,7 @@ The script is the named file, or else standard input. Time passes in ticks. An o
 
     printf 'loss 40%%\nsell 5 at 9\nbuy 3 at 9\nwait 100\n' | tmp/main --seed 7
 
-When the script ends, so do `loss` and `jitter`, and the replicas that are running finish what they can. If the leader and a majority are running, that includes every running replica recording every agreed empty slot. The exit code is 0 if every order was confirmed, 1 if some weren't, 2 for a bad script or option, and 3 if output was lost.
+When the script ends, so do `loss` and `jitter`, and the replicas that are running finish what they can. If the leader and a majority are running, that includes every running replica recording every agreed empty slot. The run waits for an order only until its timeout's ticks have passed. Without a majority it may stop sooner, and an order with time left is `unconfirmed`. The exit code is 0 if every order was confirmed or timed out, 1 if any is `unconfirmed`, 2 for a bad script or option, and 3 if output was lost.
 
 A group has 1 to 999 replicas, one wait, delay or jitter is at most 1,000,000 ticks, and a script may be any length. Those limits don't bound a run's time or memory, since each replica and tick is really simulated: `replicas 999`, `jitter 1000000` and `wait 1000000` together need more than 6 GB.
 
@@ -161,6 +196,11 @@ These are the claims at the end of src/cluster.stet. They rest on the invariant 
 - Once a cancel has been matched, its target never trades or rests again, whichever came first.
 - A resting order's shares and place only change by its trades, or by a cancel or amend that names it. `too late` and `superseded` leave every order as it was.
 
+**Of timeouts:**
+- An order is never sent after its timeout, which counts from its first sending. Giving the gateway another order, such as an amend, doesn't move it.
+- An order counts as timed out just if its ticks have passed, it's unconfirmed, and the last leader's log doesn't have it.
+- Such an order has no printed slot, has traded nothing and isn't in the book, whether that's the one that the report prints or the last leader's own. The words in its row, the summary and the exit code are only tested.
+
 **Of the script:** every `restart` begins a new session of the switch, and no other step does.
 
 **Where the proofs stop.** They say what can't go wrong, and a group that confirmed nothing would meet them. They only cover calls that return, so they don't rule out a panic or a run that never ends. That's also why `stet prove` lists `placed` and `applied` as assumed to return. They know an order by its id, and take it that a replica never loses its memory.
@@ -169,12 +209,13 @@ These are the claims at the end of src/cluster.stet. They rest on the invariant 
 The report matches the last leader's log afresh. It panics rather than print a confirmed order that has lost its slot or its result, or a slot that was announced as agreed to be empty and no longer is.
 
 ## What's only tested
-- That every order is confirmed in the end if a majority is running and the network mends, and that no run panics. src/adversary.tests checks this with up to five replicas, under loss, repeats, reordering, partitions and hasty timers. Its referee also checks the group's rules, without using the proofs.
+- That every order with no timeout is confirmed in the end if a majority is running and the network mends, and that no run panics. src/adversary.tests checks this with up to five replicas, under loss, repeats, reordering, partitions and hasty timers. Its referee also checks the group's rules, without using the proofs.
 - That every running replica comes to record each agreed empty slot, and that the run goes on until then. The adversary checks the first, and src/empties.tests both.
 - That a replica gets just one reminder a timer, and that a stopped follower holds up no order.
 - That the group as a whole sends no messages while nothing goes missing.
 - That a replica with a gap seeks a copy, and that the leader does so before it calls a vote.
 - When timers fire, and when an order is sent again or a leader is replaced.
+- That an order is still resent while it has time left, and that a run waits for it until its ticks have passed. test/large_timeouts.sh puts 100,000 such orders through an outage.
 - How long replicas wait, and that handovers finish and orders are confirmed on a network that stays slow. The tests go up to `jitter 600` with seven replicas.
 - Which result a cancel or amend gets, and where an amended order stands in its queue and whom it trades with. src/market.tests compares those with a slow model, with orders overtaken and repeated.
 - That a large book is quick to change. test/large_book.sh amends and cancels 100,000 orders at one price, in about a second each time.
