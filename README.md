@@ -129,7 +129,7 @@ Last leader: r1.
 
 **A timeout stops the sending, but can't call back a packet that was sent.**
 - An order can reach the leader and trade, and never be confirmed, as when its answers are lost or a handover comes first. If the last leader's log has it, it stays `unconfirmed` after its ticks have passed, and the exit code is 1. Don't place that one afresh. Its slot and trades are shown if it came before the last confirmed slot.
-- `timed out` is about the run as it ended. If the leader or a majority was stopped by then, other replicas may still hold the packet, and a longer script could bring it back. To replace an order within a script, cancel it as well.
+- `timed out` is about the run as it ended. If the leader or a majority was stopped by then, other replicas may still hold the packet, and a longer script could bring it back.
 
 ## How long replicas wait
 A timer fires every 4 ticks. A replica waits 10 timers for a silent leader, and 10 for the first attempt at a handover. On the 11th, it turns to the next replica.
