@@ -172,11 +172,11 @@ A group has 1 to 999 replicas, one wait, delay or jitter is at most 1,000,000 ti
 Each attempt at a handover copies whole logs, so it takes time in proportion to the log. 100,000 orders with 1,000 restarts take 10 to 20 s. On a slow network many copies are on their way at once, so a handover under `jitter 1000000` can take over 1 GB.
 
 ## What's proved
-**Of the whole group,** for any number of replicas, restarts and handovers, whenever timers fire, and however deliveries are lost, delayed, repeated or reordered. Here an order is a buy, a sell, a cancel or an amend, and its result includes its trades:
+**Of the whole group,** for any number of replicas, restarts and handovers, whenever timers fire, and however deliveries are lost, delayed, repeated or reordered. Here an order is a buy, a sell, a cancel or an amend, and its result is what its row shows under `trades`. A view is one leader's time in charge, up to the next handover:
 - An order is only confirmed on answers that more than half of the replicas really sent, for the same order, slot and view. One is the leader's, and the result is the one that it gave.
-- A confirmed order is never undone. Its leader's log, and every log of a later view, has it in the same slot, and matching that log gives it the same result.
+- A confirmed order is never undone. Its leader's log, and every log of a later view, has it in the same slot, and matching that log gives it the same result. If it rests, a later order's trade with it is only proved final once that order is confirmed too.
 - A slot that a majority recorded as empty in one view is empty in that leader's log, and in every log of a later view. A follower that missed the vote may have the order there until a reminder or a handover reaches it, but it can't be confirmed in that slot.
-- A leader passes a slot only if that holds an order, or a majority really recorded it as empty.
+- A leader only matches past a slot if the slot holds an order, or a majority really recorded it as empty.
 - Each order in a log is one that was given to the gateway.
 
 These are the claims at the end of src/cluster.stet. They rest on the invariant in src/history.stet, which is proved of the nodes' own code. They need a network that makes nothing up, and the simulated one is proved not to, so they cover each run of the command. The log that the report reads is proved to have every confirmed order and agreed empty slot.
@@ -184,26 +184,28 @@ These are the claims at the end of src/cluster.stet. They rest on the invariant 
 **Of one replica,** whatever reaches it:
 - Its answer is in its own name and view, and names the order in that slot of its own log, with no gap before it. The leader's has the result that its matcher gave, and a follower's has none.
 - A copy, a vote or a log that it sends is true of its own log.
-- A leader counts another replica as a member only on its `joined` from this view, and only counts its vote on a slot when that comes in this view. Joining is a vote for each empty slot that the view began with.
-- On each timer, a leader that a majority have joined reminds every replica that hasn't answered one of the view's passed votes. A follower empties each slot that its leader's reminder names. That's proved of the two roles' rules. That a replica passes its timer and messages on to them is only tested.
+- A leader only counts another replica as having joined, or as having voted on a slot, when that replica says so in the leader's own view. Joining is a vote for each empty slot that the view began with.
+- On each timer, a leader that a majority have joined reminds every replica that hasn't answered one of the view's passed votes. A follower empties each slot that its leader's reminder names. That a replica calls on these two rules at each timer and message is only tested.
 - It never returns to a view that it has left, and its log is frozen during a handover. A slot that it has recorded as empty stays empty until it adopts a later view's log.
 - A new replica sends the others nothing for as long as each packet is the next one for its log, none is a resend, and no replica writes to it.
 
-**Of matching:**
+**Of matching,** in the leader's own book:
 - The leader matches its log's orders in turn, and the book and the results depend only on that sequence. An order that was already matched gets the same answer and changes nothing, so a cancel or amend takes effect once.
 - A buy or sell goes to the book, unless its cancel came first. There the best price trades first, and then the earliest order, at the resting order's price. What's left of an order only rests if nothing more in the book is within its limit. No order gains or loses a share by it.
-- Counting all its trades, an order never trades past the total, or at a worse price than the limit, that's in force at that slot. Those are the terms of its amend that's latest in the script, of the ones matched so far, or else its own.
+- Counting all its trades, an order never trades past the total, or at a worse price than the limit, that's in force at that slot. Its own terms are in force until an amend of it is matched. If several have been, the one that's latest in the script counts.
 - Once a cancel has been matched, its target never trades or rests again, whichever came first.
 - A resting order's shares and place only change by its trades, or by a cancel or amend that names it. `too late` and `superseded` leave every order as it was.
 
 **Of timeouts:**
 - An order is never sent after its timeout, which counts from its first sending. Giving the gateway another order, such as an amend, doesn't move it.
-- An order counts as timed out just if its ticks have passed, it's unconfirmed, and the last leader's log doesn't have it.
-- Such an order has no printed slot, has traded nothing and isn't in the book, whether that's the one that the report prints or the last leader's own. The words in its row, the summary and the exit code are only tested.
+- An order counts as timed out exactly when its ticks have passed, it's unconfirmed, and the last leader's log doesn't have it.
+- When the run ends, such an order has no printed slot, has traded nothing, and is in neither the report's book nor the last leader's. It may not stay that way: if the run ends with the leader stopped or no majority running, a longer script could still make it trade.
 
 **Of the script:** every `restart` begins a new session of the switch, and no other step does.
 
 **Where the proofs stop.** They say what can't go wrong, and a group that confirmed nothing would meet them. They only cover calls that return, so they don't rule out a panic or a run that never ends. That's also why `stet prove` lists `placed` and `applied` as assumed to return. They know an order by its id, and take it that a replica never loses its memory.
+
+The report's rows, its summary and the exit code are only tested. Its book and results stop at the last confirmed slot, and the leader may have matched further. So if any order is `unconfirmed`, the printed book may show shares that the leader has already traded or cancelled.
 
 ## What's checked on every run
 The report matches the last leader's log afresh. It panics rather than print a confirmed order that has lost its slot or its result, or a slot that was announced as agreed to be empty and no longer is.
@@ -220,4 +222,4 @@ The report matches the last leader's log afresh. It panics rather than print a c
 - Which result a cancel or amend gets, and where an amended order stands in its queue and whom it trades with. src/market.tests compares those with a slow model, with orders overtaken and repeated.
 - That a large book is quick to change. test/large_book.sh amends and cancels 100,000 orders at one price, in about a second each time.
 - Reading the script, which gives each order its own id and checks each target, and that `loss`, `jitter`, `stop` and the other faults do what they say.
-- The report: its text, the sequence of the book's rows, and the account of who missed each packet, how the gap was resolved and who still holds the packet. src/missed.tests compares who missed each packet with the faults in random scripts.
+- The report: its text, how far it follows the log, the book's rows and their sequence, and the account of who missed each packet, how the gap was resolved and who still holds the packet. src/missed.tests compares who missed each packet with the faults in random scripts.
