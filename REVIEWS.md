@@ -49,3 +49,77 @@ Each statement in README.md was read against its claims. None is false, but thre
 - A confirmed order's result is proved final. That doesn't cover a later, unconfirmed order's trade with it.
 - The claims about matching are about the leader's book. None says that the printed book lists just its resting orders, or how much of the log the report matches.
 - A timed out order is proved to have had no effect when the run ends, but not to stay that way.
+
+## 2027-01-08, a second review, at 3dafb0e
+**Two bugs found.** Neither changes a trade or the book.
+
+### Bug 1: a restart after each order takes minutes
+    awk 'BEGIN { for (i = 0; i < 50000; i++) print "buy 1 at 1\nrestart" }' | tmp/main
+
+**The right answer** takes seconds at most, with a few messages for each order. There are three replicas, nothing is lost or late, and only one handover finishes. NOTES.md lets a handover cost time in proportion to the log, but that doesn't account for the messages, and the last two rows below have just as many restarts.
+
+**The program** confirms every order, but its time and its count of messages grow with the square of the script's length:
+
+| Script | Messages between replicas | Time, on a busy machine |
+|-|-|-|
+| 1,000 times an order and `restart` | 251,510 | 0.1 s |
+| 10,000 times | 25,015,010 | 7 s |
+| 20,000 times | 100,030,010 | 28 s |
+| 50,000 times | 625,075,010 | 213 s |
+| 100,000 times | - | stopped after 560 s |
+| 50,000 times two orders and `restart` | 300,008 | 0.6 s |
+| 50,000 times an order, `restart` and `wait 1` | 250,008 | 0.4 s |
+
+### Bug 2 (minor): a gap's resolution can name a copy that the replica gave up
+With the default seed:
+
+    replicas 7
+    restart
+    wait 10
+    buy 1 at 1, lose r2
+    loss 50%
+    jitter 3
+    buy 1 at 1, lose r1
+    wait 117
+
+**The right answer** for slot 3 has `r4 got it in a handover`. r4 gets that packet late at tick 63, gives it up when it adopts r2's log at tick 89, and gets it again with r3's log at tick 132. NOTES.md says that if a replica "then has to get it again, the gap's resolution says so".
+
+**The program** prints `r4 got it late`. The ticks are from a scratch copy with tracing, which prints the same report. This showed in 4 of 300,000 random scripts.
+
+### What was tried
+- 300,000 random scripts with 2 to 7 replicas. Each gap's resolution was compared with a trace of what reached each replica, and of its log after every step.
+- 3,000 random scripts with 8 to 40 replicas and bursts of 255 to 257 orders, each ending with a bare majority. Every order was confirmed.
+- 2,000 failures of a leader after a slow handover. None needed more resends than in a fresh group.
+- The "confirmed" column of README.md's table of slow networks, at every seed. It holds.
+- About 50 large scripts, with lasting jitter or loss, frequent restarts, a leader that keeps changing, and a follower that's a million slots behind.
+- A script through a link or a pipe, the report as a script, closed input and output, odd seeds, and odd numbers and spaces.
+
+### For the owner to decide
+The first review's four gaps still stand. These three don't count as bugs either.
+
+**5. A large order that waits through an outage can take gigabytes.** Give 10,000 lines of `sell 1 at 1`, and then:
+
+    wait 5
+    stop r2 r3
+    buy 10000 at 1
+    wait 300000
+    resume all
+
+That takes 2.9 GB, and grows in step with the wait. With `buy 1 at 1` it takes 18 MB. NOTES.md says that the limits needn't bound memory, but README.md only warns of large groups and slow networks. Is this acceptable with three replicas and no jitter?
+
+**6. A gap can stay unresolved with a majority running, and the exit code is 0.**
+
+    buy 1 at 1, lose all, timeout 0
+    wait 15
+    stop r1
+    wait 10000
+
+The gap is `unresolved: no leader has heard from a majority`. NOTES.md only tells of that where every follower got the packet, and here none did. Should the followers replace a leader that stops during a vote?
+
+**7. A replica can be said to have `ignored the late packet` that the script lost.**
+
+    buy 1 at 1, lose r1
+    jitter 10
+    wait 26
+
+What r1 ignored was a follower's late copy. A reader could take it that `lose` had failed. Should the report tell the two apart?
