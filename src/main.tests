@@ -707,3 +707,17 @@ test "an order that traded isn't timed out, though its answers were lost" with s
     expect run_command("", input: input) == CommandResult { exit_code: 1, stdout: expected }
   })
 }
+
+test "a slip in a price or a second `replicas` line is refused, with its line" with scenarios {
+  (input, message) = each(
+    ("sell 5 at 10\nbuy 1 at 1e2\n", "2: a price can't have an exponent"),
+    (
+      "replicas 5\n# a smaller group\nreplicas 1\nbuy 1 at 1\n",
+      "3: a script can have only one `replicas` line",
+    ),
+  )
+  with_tool(() => {
+    expect run_command("", input: input)
+      == CommandResult { exit_code: 2, stderr: "gaps: line {message}\n" }
+  })
+}
