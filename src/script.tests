@@ -108,3 +108,34 @@ test "a timeout is one number of ticks, on a buy or sell" {
 }
 
 expect parse("stop r3\n\nreplicas 2") fails BadLine { number: 3, problem: :late_group_size }
+
+test "no number in a script is read if a letter has slipped into it" {
+  line = each(
+    "replicas N",
+    "wait N",
+    "jitter N",
+    "loss N%",
+    "buy N at 1",
+    "buy 1 at N",
+    "sell 1 at N",
+    "sell 1 at 1.N",
+    "buy 1 at 1, timeout N",
+    "buy 1 at 1, delay r1 by N",
+    "buy 1 at 1\ncancel N",
+    "buy 1 at 1\namend 1 to N at 1",
+    "buy 1 at 1\namend 1 to 1 at N",
+  )
+  expect problem_with(line.replace("N", "1")) is none
+  for letter in "abcdefghijklmnopqrstuvwxyzABCDEFGHIJKLMNOPQRSTUVWXYZ".chars {
+    for rest in ["", "0", "2", "+1", "-1"] {
+      expect problem_with(line.replace("N", "1{letter}{rest}")) is not none
+    }
+  }
+}
+
+test "a `replicas` line is a slip after anything but blanks and comments" {
+  lines = ["", "# replicas 2", "replicas 1", "replicas 3", "replicas 5", "wait 0"]
+  (first, second) = (lines[each(0..6)], lines[each(0..6)])
+  expect (problem_with("{first}\n{second}\nreplicas {each(3, 5)}") is none)
+    == (lines[..2].has(first) and lines[..2].has(second))
+}
