@@ -150,8 +150,8 @@ The script is the named file, or else standard input. Time passes in ticks. An o
 
 | Line | What it does |
 |-|-|
-| `replicas 5` | Names the replicas r1 to r5. It comes first, and the default is 3. r1 leads at the start. |
-| `buy 100 at 10.25`, `sell 5 at 9` | Sends a limit order. |
+| `replicas 5` | Names the replicas r1 to r5. It comes first, and only once. The default is 3. r1 leads at the start. |
+| `buy 100 at 10.25`, `sell 5 at 9` | Sends a limit order. A price is written in full, and not as `1e2`. |
 | `buy 100 at 10.25, lose r1 r2, delay r3 by 20` | The same, with faults for its first packet. |
 | `buy 20 at 10, lose all, timeout 80` | The same, but it's never sent more than 80 ticks after the first time. |
 | `cancel 3`, `amend 3 to 60 at 10.05` | Cancels or amends #3, which has to be a buy or sell on an earlier line. Write the number without `#`. These may have faults too, but no timeout. |

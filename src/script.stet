@@ -20,7 +20,12 @@ pub type Step =
   | jitter(ticks: Size)
 
 // An order's id is its position in `orders`.
-pub data Script { group_size: GroupSize = 3, steps: List<Step> = [], orders: List<Order> = [] }
+pub data Script {
+  group_size: GroupSize = 3,
+  has_replicas_line: Bool = false,
+  steps: List<Step> = [],
+  orders: List<Order> = [],
+}
 
 pub table Problem | message: LogLine {
   unknown_step    | "expected buy, sell, cancel, amend, wait, restart, stop, resume, loss, jitter or replicas"
@@ -30,6 +35,7 @@ pub table Problem | message: LogLine {
   bad_target      | "the number has to name a buy or sell on an earlier line"
   bad_quantity    | "a quantity is a whole number above 0"
   bad_price       | "a price is above 0, with at most two decimal places"
+  price_exponent  | "a price can't have an exponent"
   bad_fault       | "expected a fault such as `lose r1 r2` or `delay all by 20`"
   two_faults      | "a packet can have only one fault for each replica"
   bad_timeout     | "expected a timeout such as `timeout 80`"
@@ -41,6 +47,7 @@ pub table Problem | message: LogLine {
   bad_restart     | "expected nothing after `restart`"
   bad_group_size  | "expected a number of replicas from 1 to 999"
   late_group_size | "`replicas` has to come before the other steps"
+  two_group_sizes | "a script can have only one `replicas` line"
 }
 
 pub data BadLine { number: Int, problem: Problem }
@@ -61,6 +68,8 @@ fn Script.add_line(edit self, line: Str) {
   rest = line.trim_prefix(verb).trim()
   if verb == "replicas" {
     if not @steps.is_empty() { fail Problem.late_group_size }
+    if @has_replicas_line { fail Problem.two_group_sizes }
+    @has_replicas_line = true
     @group_size = number_in(rest, 1, max_replicas) else fail Problem.bad_group_size
     return
   }
@@ -133,6 +142,7 @@ fn Script.read_target(self, number: Int) -> OrderId {
 fn read_terms(shares: Str, price: Str) -> Terms {
   quantity: Quantity = number_in(shares, 1, Int.max_value()) else fail Problem.bad_quantity
   limit = read_price(price) else fail Problem.bad_price
+  if price.has('e') or price.has('E') { fail Problem.price_exponent }
   Terms { quantity, limit }
 }
 
