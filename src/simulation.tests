@@ -184,6 +184,12 @@ test "after a slow handover, two stopped leaders are passed over as quickly as b
   expect run.cluster.confirmations.size == 1
 }
 
+test "a restart after each order costs under 10 messages an order" {
+  run = finished("buy 1 at 1; restart;".repeat(200))
+  expect run.cluster.confirmations.size == 200
+  expect run.message_count < 10 * 200
+}
+
 type Few = Int where 1 <= it <= 5
 type Pause = Int where 0 <= it <= 60
 
