@@ -1,3 +1,4 @@
+import random
 import ./samples { answered_slots, order, packet }
 import ./sequencer { Request, Stamp }
 
@@ -203,6 +204,25 @@ test "a new leader's wait is 10 timers again once a majority has joined" {
 
   replica.hear(3, term: 3, :invite)
   expect replica.time_out() == wait
+}
+
+// Only timers may keep talk going, or each timer would add to the messages that are going round.
+test "replies die out, even while restarts keep making them outdated" (seed: u32) {
+  var trio = Trio(), rng = random.new(seed)
+  reach = each(0.5, 1.0)
+  for session in 1..=30 {
+    for id in 0..3 {
+      if rng.chance(reach) { trio.send(:beacon(Stamp { session }), [id]) }
+    }
+
+    for message in replace(edit trio.out.messages, []) {
+      trio.replicas[message.to].receive(message, edit trio.out)
+    }
+
+    if session <= 20 { trio.replicas[rng.below(3)].on_timer(edit trio.out) }
+  }
+
+  expect trio.out.messages.size == 0
 }
 
 type Lag = Int where 1 <= it <= 100
