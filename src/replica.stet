@@ -129,7 +129,8 @@ pub fn Replica.receive(edit self, message: Message, edit out: Outbox) {
     }
 
     // Without this, a leader that was replaced while it was stopped could wait for votes forever.
-    @send(message.from, :outdated, edit out)
+    // The reply gets none itself, or two replicas would trade them for as long as restarts go on.
+    if message.body is not :outdated { @send(message.from, :outdated, edit out) }
     return
   }
 
