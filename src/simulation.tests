@@ -1,4 +1,5 @@
 import random
+import sim
 import ./journal { Resolution }
 import ./orders { Order, OrderId }
 import ./report
@@ -188,6 +189,24 @@ test "a restart after each order costs under 10 messages an order" {
   run = finished("buy 1 at 1; restart;".repeat(200))
   expect run.cluster.confirmations.size == 200
   expect run.message_count < 10 * 200
+}
+
+test "an outage takes no more memory for a waiting order with many trades than for one with few" {
+  order = each("buy N at 2", "amend 1 to N at 2")
+
+  // In the second, the resends queue up behind a gap. In the third, some answers are lost too.
+  outage = each("wait 400", "loss 100%; wait 60; loss 0%; wait 400", "loss 50%; wait 400")
+  book = "buy 1 at 1" + "; sell 1 at 2".repeat(200)
+  costs = ["1", "200"].map(shares => {
+    var run = midway("{book}; wait 5; stop r2 r3; {order.replace("N", shares)}")
+    steps = scripts.parse("{outage}; resume all".replace(";", "\n")).steps
+    sim.bytes_allocated(() => {
+      for step in steps { run.perform(step) }
+      run.settle()
+    })
+  })
+
+  expect costs[1] == costs[0]
 }
 
 type Few = Int where 1 <= it <= 5
