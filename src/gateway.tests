@@ -5,7 +5,7 @@ import ./samples { order }
 const here = Placement { order: 0, view: View { term: 1 }, slot: 4 }
 
 fn answer(from: Size, placement: Placement = here) -> Answer {
-  Answer { from, placement, outcome: if from == 1 { Outcome.traded([]) } else { none } }
+  Answer { from, placement, outcome: if from == 1 { Outcome.of_fills([]) } else { none } }
 }
 
 fn waiting_gateway(group_size: GroupSize) -> Gateway {

@@ -34,7 +34,7 @@ pub fn Market.apply(edit self, order: Order) -> Outcome {
     placed(old @book, LimitOrder(order.id, side, @amends.get(order.id)?.terms else terms))
         is some((book, fills))
       and identical(@book, book)
-      and result == :traded(fills)
+      and result == Outcome.of_fills(fills)
   }
 
   claim if result is :too_late | :superseded {
@@ -46,7 +46,7 @@ pub fn Market.apply(edit self, order: Order) -> Outcome {
       some(cancel) => :cancelled_by(cancel)
       none => {
         latest = @amends.get(order.id)?.terms else terms
-        :traded(@book.place(LimitOrder(order.id, side, latest)))
+        Outcome.of_fills(@book.place(LimitOrder(order.id, side, latest)))
       }
     }
     :cancel(target) => @cancel(order.id, target)
@@ -100,5 +100,5 @@ fn Market.amend(edit self, id: OrderId, target: OrderId, terms: Terms) -> Outcom
 
   @book.withdraw(target)
   fills = @book.place(LimitOrder(target, resting.order.side, terms), resting.traded())
-  if fills.is_empty() { :lost_its_place } else { :traded(fills) }
+  if fills.is_empty() { :lost_its_place } else { Outcome.of_fills(fills) }
 }

@@ -60,7 +60,7 @@ fn Model.apply(edit self, order: Order) -> Outcome {
     :place(_, _) => {
       @orders[order.id].is_matched = true
       if @orders[order.id].cancelled_by is some(cancel) { return :cancelled_by(cancel) }
-      :traded(@trade(order.id))
+      Outcome.of_fills(@trade(order.id))
     }
     :cancel(target) => @change(order.id, target, none)
     :amend(target, terms) => @change(order.id, target, terms)
@@ -83,7 +83,7 @@ fn Model.change(edit self, id: OrderId, target: OrderId, amended: Terms?) -> Out
 
       @queue.retain(other => other != target)
       fills = @trade(target)
-      return if fills.is_empty() { :lost_its_place } else { :traded(fills) }
+      return if fills.is_empty() { :lost_its_place } else { Outcome.of_fills(fills) }
     }
   }
 

@@ -103,8 +103,8 @@ test "a repeated order gets its first answer, and doesn't trade again" {
   maker = LimitOrder { id: 1, side: :sell, quantity: 10, limit: 5.00 }
   var matcher = Matcher()
   for _ in 0..2 {
-    expect matcher.offer(ask) == :traded([])
-    expect matcher.offer(bid) == :traded([Fill { maker, quantity: 4, price: 5.00 }])
+    expect matcher.offer(ask) == Outcome.of_fills([])
+    expect matcher.offer(bid) == Outcome.of_fills([Fill { maker, quantity: 4, price: 5.00 }])
     expect matcher.market.book.queue(:sell).map(resting => resting.left) == [6]
   }
 }

@@ -24,9 +24,9 @@ pub data LimitOrder { id: OrderId, side: Side, quantity: Quantity, limit: Price 
 // A trade between an incoming order and `maker`, which was resting in the book.
 pub data Fill { maker: LimitOrder, quantity: Quantity, price: Price }
 
-// What came of matching an order.
+// What came of matching an order. The fills are shared, since the answer to each resend has them.
 pub type Outcome =
-  | traded(List<Fill>)
+  | traded(Frozen<List<Fill>>)
   | cancelled_by(OrderId)  // A buy or sell whose cancel came first.
   | too_late
   | superseded
@@ -35,6 +35,8 @@ pub type Outcome =
   | cancelled(shares: Quantity)
   | kept_its_place
   | lost_its_place
+
+pub fn Outcome.of_fills(take fills: List<Fill>) -> Outcome { :traded(Frozen.of(fills)) }
 
 pub fn LimitOrder.new(id: OrderId, side: Side, terms: Terms) -> LimitOrder {
   LimitOrder { id, side, quantity: terms.quantity, limit: terms.limit }

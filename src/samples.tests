@@ -28,7 +28,7 @@ pub fn random_order(earlier: [Order], edit rng: random.Rng) -> Order {
 // The outcome of buying an even order's share.
 pub fn bought_from(id: OrderId) -> Outcome {
   maker = LimitOrder { id, side: :sell, quantity: 1, limit: 1.00 }
-  :traded([Fill { maker, quantity: 1, price: 1.00 }])
+  Outcome.of_fills([Fill { maker, quantity: 1, price: 1.00 }])
 }
 
 // A packet whose order's id is its number.
