@@ -721,3 +721,45 @@ test "a slip in a price or a second `replicas` line is refused, with its line" w
       == CommandResult { exit_code: 2, stderr: "gaps: line {message}\n" }
   })
 }
+
+test "a replica that gave up a late packet and regained it got it in a handover" with scenarios {
+  input = """
+    stop r1
+    sell 5 at 9
+    wait 120
+    resume r1
+    buy 1 at 9, lose r2, delay r1 by 2
+    buy 2 at 9, lose r2
+    wait 4
+    stop r1
+    wait 10
+    restart
+    resume r1
+    """
+  expected = """
+    Orders
+      id  order           sent  slot  confirmed by  trades
+      #1  sell 5 at 9.00  3     1     r2 r3         -
+      #2  buy 1 at 9.00   1     4     r2 r3         1 at 9.00 with #1
+      #3  buy 2 at 9.00   1     5     r2 r3         2 at 9.00 with #1
+
+    Book
+      side  price  shares  order
+      sell  9.00   2       #1
+
+    Gaps
+      slot  stamp  order  missed by  resolution
+      1     1.1    #1     r1         recovered: r1 got it in a handover
+      2     1.2    #1     r1         recovered: r1 got it in a handover
+      3     1.3    #1     r1         recovered: r1 got it in a handover
+      4     1.4    #2     r1 r2      recovered: r1 got it in a handover, r2 copied it from r3
+      5     1.5    #3     r2         recovered: r2 copied it from r3
+
+    3 of 3 orders confirmed. 5 gaps, 2 handovers, 79 messages between replicas.
+    Last leader: r2.
+
+    """
+  with_tool(() => {
+    expect run_command("", input: input) == CommandResult { stdout: expected }
+  })
+}
