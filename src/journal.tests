@@ -1,5 +1,6 @@
 import ./group { Seat }
-import ./samples { packet }
+import ./messages { Body, Message, Outbox }
+import ./samples { order, packet }
 
 const first = Stamp { number: 0 }
 const second = Stamp { number: 1 }
@@ -48,4 +49,73 @@ test "a replica that gave up a packet in a handover has a gap, but didn't miss t
   replicas = List.filled_by(3, id => Replica(Seat { id, group_size: 3 }))
   expect journal.outcomes(log, replicas).map(gap => (gap.missed_by, gap.resolution))
     == [([], :recovered([(1, :received(:replica(0)))]))]
+}
+
+// What a new leader's log has of the first packet.
+type Offer = no_slot | gap | empty_slot | the_order
+
+fn Offer.log(self, view: View) -> Log {
+  var log = Log.merge(view, [Log()]) else panic("one of one")
+  var events = List<Event>()
+  match self {
+    :no_slot => {}
+    :gap => log.extend_to(1, edit events)
+    :empty_slot => log.record_empty(0, edit events)
+    :the_order => log.receive(packet(0), edit events)
+  }
+
+  log
+}
+
+type Turn = late_packet | leaders_copy | vote | invitation | handover(Offer)
+type Turns = List<Turn> where it.size <= 12
+
+// One follower, which has too high a number for any of the turns to make it the leader.
+const watched = 19
+
+type Watch { replica: Replica, journal: Journal }
+
+fn Watch.receive_packet(edit self, arrival: Packet) {
+  var out = Outbox {}
+  @journal.note_arrival(watched, arrival)
+  @replica.receive_packet(arrival, edit out)
+  for event in out.events { @journal.note(watched, event) }
+}
+
+fn Watch.hear(edit self, view: View, body: Body) {
+  var out = Outbox {}
+  @replica.receive(Message { from: view.term, to: watched, view, body }, edit out)
+  for event in out.events { @journal.note(watched, event) }
+}
+
+test "a resolution says how a replica last got the packet, or that it lacks it" (turns: Turns) {
+  var watch = Watch { replica: Replica(Seat { id: watched, group_size: 20 }), journal: Journal(20) }
+  watch.journal.note_stamp(first, 0)
+  watch.receive_packet(:beacon(second))
+
+  var expected = Repair.still_missing
+  for turn in turns {
+    view = watch.replica.view()
+    next_view = View { term: view.term + 1 }
+    match turn {
+      :late_packet => watch.receive_packet(packet(0))
+      :leaders_copy => watch.hear(view, :found(0, order(0)))
+      :vote => watch.hear(view, :record_empty(0))
+      :invitation => watch.hear(next_view, :invite)
+      :handover(offer) => watch.hear(next_view, :start(offer.log(next_view)))
+    }
+
+    was_lacking = expected is :still_missing
+    expected = match turn {
+      _ if watch.replica.log().entries != [:order(order(0))] => :still_missing
+      :late_packet if was_lacking => :received(:switch)
+      :leaders_copy if was_lacking => :received(:replica(view.term))
+      :handover(:the_order) => if was_lacking { :handed_over } else { expected }
+      // The packet came during the handover, and was held until it ended.
+      :handover(_) => :received(:switch)
+      else => expected
+    }
+
+    expect watch.journal.gaps[first].repair(watch.replica, first) == expected
+  }
 }
