@@ -38,7 +38,7 @@
 - After a handover, the leader invites each replica that hasn't joined on every timer, so a stopped one adds to the count of messages. Joining answers for the empty slots that the view began with. Reminders are for the view's own votes, and are sent as well as the invitation.
 - A handover leaves a slot empty if none of the merged logs has its packet. After a restart, a gap beyond those logs is dropped, and has no slot.
 - A replica has missed a packet if it hears of a later one or a restart from the switch, or has a gap there, before the packet reaches it. Each such packet is listed as a gap, even if a handover mends it first. A stopped replica is only listed for what it lost once it's resumed.
-- A replica can give up its copy of an unconfirmed order when it adopts a new leader's log. If it then has to get it again, the gap's resolution says so, but it isn't listed as having missed the packet.
+- A replica can give up its copy of an unconfirmed order when it votes, or adopts a new leader's log. A resolution says how each replica that it names last got the packet, or that it `still lacks it`. One whose packet came on time is only named if it later finds a gap there, and isn't listed as having missed the packet.
 - The printed book and results go as far as the last confirmed slot. An unconfirmed order isn't refused: it has taken effect if it came before that slot, and otherwise still might if the group came back.
 - An order's printed slot is the one where it was matched, even if a resend in a later slot got the confirmation. "Confirmed by" and "voted empty by" name those who had been heard when it was decided.
 - "Still held by" is about the slot's own packet. A stopped replica that has an earlier session's dropped packet in that slot isn't named.

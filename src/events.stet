@@ -7,6 +7,8 @@ pub type Source = switch | replica(ReplicaId)
 pub type Event =
   | missed(Stamp)
   | recovered(Stamp, Source)
+  | appended(Stamp, Source)  // A log that came from a handover has grown by this packet.
+  | gave_up(Stamp)           // A vote or a handover has taken this packet out of the log.
   | agreed_empty(Stamp, voters: List<ReplicaId>)
   | kept_empty(Stamp)  // The packet turned up after its slot was recorded as empty.
   | established(View)  // A majority has adopted this view's log.

@@ -27,8 +27,8 @@ pub data GapOutcome {
 type GapHistory {
   // Each replica that knew of a later packet, or had a gap here, before this packet reached it.
   missed_by: Set<ReplicaId> = Set(),
-  // Where each replica last got the packet from, after a gap. That may be one that didn't miss it,
-  // since a handover can take a packet out of a log.
+  // For each replica that has had a gap here, who sent it the copy that it has now. That may be one
+  // that didn't miss the packet, since a handover can take a packet out of a log.
   sources: Map<ReplicaId, Source?> = Map(),
   voters: List<ReplicaId>? = none,
   turned_up_at: Set<ReplicaId> = Set(),
@@ -72,8 +72,12 @@ pub fn Journal.note(edit self, replica: ReplicaId, event: Event) {
   match event {
     :missed(stamp) => @note_gap(replica, stamp, none)
     // A packet that was held during a handover is logged late, though it came on time.
-    :recovered(stamp, :switch) | :kept_empty(stamp) if @came_on_time(replica, stamp) => {}
-    :recovered(stamp, source) => @note_gap(replica, stamp, source)
+    :recovered(stamp, :switch) | :appended(stamp, :switch) | :kept_empty(stamp)
+      if @came_on_time(replica, stamp) => {}
+    :recovered(stamp, source) | :appended(stamp, source) => @note_gap(replica, stamp, source)
+    :gave_up(stamp) => if edit @gaps.get(stamp) is some(history) and history.sources.has(replica) {
+      history.sources[replica] = none
+    }
     :kept_empty(stamp) => @history(stamp).turned_up_at.add(replica)
     // Every later view agrees again, but the first vote is the one that decided.
     :agreed_empty(stamp, voters) => if @history(stamp).voters is none {

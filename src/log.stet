@@ -2,7 +2,7 @@
 part log_merge
 
 import ./events { Event, Source }
-import ./group { View, Votes, majorities_overlap }
+import ./group { Session, View, Votes, majorities_overlap }
 import ./orders { Order, OrderId }
 import ./sequencer { Packet, Stamp }
 
@@ -108,7 +108,12 @@ pub fn Log.fill(edit self, slot: Slot, order: Order, source: Source, edit events
 
   @extend_to(slot, edit events)
   match @entries.get(slot) {
-    none => @entries.push(:order(order))
+    none => {
+      @entries.push(:order(order))
+
+      // A handover can cut a gap off the end of a log, so this packet may have been missed too.
+      if @view != View {} { events.push(:appended(@stamp_of(slot), source)) }
+    }
     some(:missing) => {
       @entries[slot] = :order(order)
       events.push(:recovered(@stamp_of(slot), source))
@@ -124,7 +129,24 @@ pub fn Log.record_empty(edit self, slot: Slot, edit events: List<Event>) {
   claim @entries.get(slot) == :empty
 
   @extend_to(slot + 1, edit events)
+  if @entries[slot] is :order(_) { events.push(:gave_up(@stamp_of(slot))) }
   @entries[slot] = :empty
+}
+
+// Tells of each packet that a replica gives up by adopting `next` in place of this log.
+pub fn Log.note_replacement(self, next: Log, edit events: List<Event>) {
+  for session in 0..@starts.size {
+    kept = next.entries_of(session)
+    for number, entry in @entries_of(session) {
+      if entry is :order(_) and kept.get(number) is not some(:order(_)) {
+        events.push(:gave_up(Stamp { session, number }))
+      }
+    }
+  }
+}
+
+fn Log.entries_of(self, session: Session) -> [Entry] {
+  @entries[(@starts.get(session) else @entries.size)..(@starts.get(session + 1) else @entries.size)]
 }
 
 pub fn Log.lacks_empty_slot_of(self, other: Log) -> Bool {

@@ -51,5 +51,19 @@ test "a new session starts after the merged log, and closes the ones before it" 
   var events = List<Event>()
   for session in 0..=2 { log.receive(packet(1, session), edit events) }
   expect log.entries == [:order(order(0)), :missing, :order(order(1))]
-  expect events == [:missed(Stamp { session: 2, number: 0 })]
+  expect events == [
+    :missed(Stamp { session: 2, number: 0 }),
+    :appended(Stamp { session: 2, number: 1 }, :switch),
+  ]
+}
+
+test "a packet is given up even if a later session has its order in the same slot" {
+  var log = Log(), events = List<Event>()
+  var next = Log.merge(View { session: 1 }, [log]) else panic("one of one")
+  log.receive(packet(0), edit events)
+  next.receive(packet(0, session: 1), edit events)
+
+  events.clear()
+  log.note_replacement(next, edit events)
+  expect events == [:gave_up(first_gap)]
 }

@@ -264,6 +264,7 @@ fn Replica.adopt(edit self, take log: Log, edit out: Outbox) {
 
   :changing(handover) = @role else panic("only a handover gives a new log")
   held = handover.held
+  handover.log.note_replacement(log, edit out.events)
   @origin = proof_only(Origin { log, reports: handover.reports })
   leader_id = log.view.leader(@seat.group_size)
   (@timers_waited, @timers_since_adoption) = (0, 0)
