@@ -763,3 +763,63 @@ test "a replica that gave up a late packet and regained it got it in a handover"
     expect run_command("", input: input) == CommandResult { stdout: expected }
   })
 }
+
+test "the book shows an unconfirmed order's trade if the leader and a majority are running"
+    with scenarios {
+  input = """
+    sell 8 at 10
+    wait 5
+    buy 5 at 10, lose r1, timeout 10
+    restart
+    """
+  expected = """
+    Orders
+      id  order            sent  slot  confirmed by  trades
+      #1  sell 8 at 10.00  1     1     r1 r2         -
+      #2  buy 5 at 10.00   1     2     unconfirmed   5 at 10.00 with #1
+
+    Book
+      side  price  shares  order
+      sell  10.00  3       #1
+
+    Gaps
+      slot  stamp  order  missed by  resolution
+      2     1.2    #2     r1         recovered: r1 got it in a handover
+
+    1 of 2 orders confirmed. 1 gap, 1 handover, 14 messages between replicas.
+    Last leader: r1.
+
+    """
+  with_tool(() => {
+    expect run_command("", input: input) == CommandResult { exit_code: 1, stdout: expected }
+  })
+}
+
+test "without a majority, the book stops at the last confirmed slot" with scenarios {
+  input = """
+    sell 8 at 10
+    wait 5
+    stop r2 r3
+    buy 5 at 10, timeout 10
+    """
+  expected = """
+    Orders
+      id  order            sent  slot  confirmed by  trades
+      #1  sell 8 at 10.00  1     1     r1 r2         -
+      #2  buy 5 at 10.00   1     -     unconfirmed   -
+
+    Book
+      side  price  shares  order
+      sell  10.00  8       #1
+
+    Gaps
+      none
+
+    1 of 2 orders confirmed. 0 gaps, 0 handovers, 0 messages between replicas.
+    Last leader: r1. Stopped: r2 r3.
+
+    """
+  with_tool(() => {
+    expect run_command("", input: input) == CommandResult { exit_code: 1, stdout: expected }
+  })
+}
