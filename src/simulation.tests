@@ -340,6 +340,54 @@ fn is_change_of(order: Order, id: OrderId) -> Bool {
   order.action is :cancel(target) | :amend(target, _) and target == id
 }
 
+// Most of its orders have too short a timeout for a resend, and get through to some replicas.
+fn draw_script(edit rng: random.Rng) -> Script {
+  group_size = rng.between(1, 5)
+  var text = "replicas {group_size}"
+  for _ in 0..rng.below(25) {
+    name = if rng.chance(0.2) { "all" } else { "r{rng.between(1, group_size)}" }
+    faults = ["", "", ", lose {name}", ", delay {name} by {rng.below(30)}"]
+    order = "{rng.between(1, 5)} at {rng.between(1, 2)}{faults[rng.below(faults.size)]}"
+    text.add(match rng.below(16) {
+      0 | 1 => "\nrestart"
+      2 | 3 => "\nstop {name}"
+      4 => "\nresume {name}"
+      5 => "\nloss {rng.below(3) * 50}%"
+      6 => "\njitter {rng.below(6)}"
+      7 => "\nwait {rng.below(8)}"
+      8 => "\nwait {rng.below(120)}"
+      9 => "\nsell {order}"
+      10 | 11 | 12 => "\nsell {order}, timeout {rng.below(70)}"
+      else => "\nbuy {order}, timeout {rng.below(70)}"
+    })
+  }
+
+  scripts.parse(text)
+}
+
+test "if the last leader and a majority are running, the slots and the book are its own" (
+  seed: u64,
+) {
+  var rng = random.new(seed)
+  script = draw_script(edit rng)
+  run = play(script, seed: 1)
+  id = run.cluster.latest_log().view.leader(script.group_size)
+  if not run.running.is_majority() or not run.running.flags[id] { return }
+
+  :leading(leader) = run.cluster.replicas[id].role else panic("the run ended in a handover")
+  sections = report.describe(run, script.orders).split_text("\n\n").map(part => "{part}")
+  book = leader.matcher.market.book
+  expect sections[1].lines()[2..].map(row => row.words().list().join(" "))
+    == (book.queue(:sell).reversed() + book.queue(:buy)).map(
+      each => "{each.order.side.name} {each.order.limit} {each.left} #{each.order.id + 1}"
+    )
+
+  for order in script.orders {
+    slot = leader.log.entries.find(:order(order)).map(at => "{at + 1}") else "-"
+    expect sections[0].lines()[order.id + 2].words().get(6) == slot
+  }
+}
+
 test "a majority confirms every order without waiting for a slow network to mend" (seed: u32) {
   var rng = random.new(seed)
   group_size = rng.between(3, 7)
