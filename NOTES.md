@@ -18,6 +18,7 @@
 11. A cancel or amend takes effect once, however often it's sent. Once it's confirmed, no loss, restart or change of leader changes its result.
 12. My order is never sent after its timeout.
 13. If my order is shown as timed out, it has traded nothing and isn't in the book.
+14. If the run ends with the last leader and a majority running, the printed book is that leader's own.
 
 ## Other rules
 - The leader can fail, and the next replica then takes over. A stopped replica keeps its memory, whether it led or followed.
@@ -39,7 +40,7 @@
 - A handover leaves a slot empty if none of the merged logs has its packet. After a restart, a gap beyond those logs is dropped, and has no slot.
 - A replica has missed a packet if it hears of a later one or a restart from the switch, or has a gap there, before the packet reaches it. Each such packet is listed as a gap, even if a handover mends it first. A stopped replica is only listed for what it lost once it's resumed.
 - A replica can give up its copy of an unconfirmed order when it votes, or adopts a new leader's log. A resolution says how each replica that it names last got the packet, or that it `still lacks it`. One whose packet came on time is only named if it later finds a gap there, and isn't listed as having missed the packet.
-- The printed book and results go as far as the last confirmed slot. An unconfirmed order isn't refused: it has taken effect if it came before that slot, and otherwise still might if the group came back.
+- The printed slots, results and book cover the last leader's whole log if the run ends with that leader and a majority running. Otherwise they stop at the last confirmed slot. An unconfirmed order isn't refused: it has taken effect if it has a printed slot, and otherwise still might.
 - An order's printed slot is the one where it was matched, even if a resend in a later slot got the confirmation. "Confirmed by" and "voted empty by" name those who had been heard when it was decided.
 - "Still held by" is about the slot's own packet. A stopped replica that has an earlier session's dropped packet in that slot isn't named.
 - A stopped leader reminds nobody, and isn't replaced while the others are idle. So if it's stopped when the script ends, a running replica may still hold a packet.

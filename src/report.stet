@@ -3,13 +3,14 @@ import unicode
 import ./gateway { Confirmation }
 import ./group { ReplicaId }
 import ./journal { GapOutcome, Repair, Resolution }
+import ./leader { orders_in }
 import ./log { Log, Slot }
 import ./matcher { Matcher }
 import ./orders { Action, Fill, Order, OrderId, Outcome }
 import ./simulation { Simulation }
 
 pub fn describe(run: Simulation, orders: [Order]) -> Text {
-  settled = settled_part(run.cluster.latest_log(), run.cluster.confirmations)
+  settled = printed_part(run)
   gaps = run.journal.outcomes(run.cluster.latest_log(), run.cluster.replicas)
   timed_out = run.cluster.timed_out(run.now)
   sections = [
@@ -31,15 +32,33 @@ spec fn Settled.has_no_trace_of(self, id: OrderId) -> Bool {
   not @slots.has(id) and @matcher.has_no_trace_of(id)
 }
 
-// Matches the log as far as the last confirmed order. The leader may have gone further, but a
-// handover could still undo that.
-fn settled_part(log: Log, confirmations: Map<OrderId, Confirmation>) -> Settled {
-  claim every id: OrderId { log.has_order(id) or result.has_no_trace_of(id) }
+fn printed_part(run: Simulation) -> Settled {
+  // The book and the results are a working leader's own. `play` claims that it has matched its log.
+  claim if run.has_working_leader()
+      and run.cluster.replicas[run.cluster.latest_leader()].role is :leading(leader)
+      and leader.next == leader.log.entries.size {
+    identical(result.matcher.market, leader.matcher.market)
+  }
 
-  end = confirmations.map((_, confirmation) => confirmation.placement.slot + 1).max() else 0
+  settled_part(run.cluster.latest_log(), run.cluster.confirmations, run.has_working_leader())
+}
+
+// Matches all of a working leader's log. Any other is matched as far as the last confirmed order,
+// since a handover is likely to come, and could undo the rest.
+fn settled_part(
+  log: Log,
+  confirmations: Map<OrderId, Confirmation>,
+  has_working_leader: Bool,
+) -> Settled {
+  claim every id: OrderId { log.has_order(id) or result.has_no_trace_of(id) }
+  claim if has_working_leader { result.matcher.offered == orders_in(log.entries) }
+
+  confirmed = confirmations.map((_, confirmation) => confirmation.placement.slot + 1).max() else 0
+  end = if has_working_leader { log.entries.size } else { confirmed }
   entries = log.entries[..end]
   var settled = Settled {}
   for slot, entry in entries {
+    invariant settled.matcher.offered == orders_in(entries[..slot])
     invariant every order in settled.matcher.offered { log.has_order(order.id) }
     invariant every id, _ in settled.slots { log.has_order(id) }
 
@@ -171,7 +190,7 @@ fn describe_repair(repair: Repair) -> Text {
 }
 
 fn summary(run: Simulation, order_count: Int, timed_out_count: Int, gap_count: Int) -> Text {
-  leader = replica_name(run.cluster.latest_log().view.leader(run.cluster.replicas.size))
+  leader = replica_name(run.cluster.latest_leader())
   stopped = run.running.absentees()
   counts = [
     gap_count.with_noun("gap", "gaps"),

@@ -41,15 +41,16 @@ test "an order that was cancelled in advance has no result until it has a slot" 
 }
 
 test "an order that the leader matched past the last confirmed slot isn't timed out" {
-  lines = each(
-    "buy 1 at 1, delay all by 1, timeout 0; loss 100%; wait 1",
-    "stop r2 r3; buy 1 at 1, timeout 0",
+  (lines, slot, trades) = each(
+    ("buy 1 at 1, delay all by 1, timeout 0; loss 100%; wait 1", "2", "1 at 1.00 with #1"),
+    ("stop r2 r3; buy 1 at 1, timeout 0", "-", "-"),
+    ("buy 1 at 1, delay all by 1, timeout 0; loss 100%; wait 1; stop r1", "-", "-"),
   )
   expect printed("Orders", "sell 1 at 1; {lines}") == """
     Orders
       id  order           sent  slot  confirmed by  trades
       #1  sell 1 at 1.00  1     1     r1 r2         -
-      #2  buy 1 at 1.00   1     -     unconfirmed   -
+      #2  buy 1 at 1.00   1     {slot}     unconfirmed   {trades}
     """
 }
 
@@ -170,9 +171,10 @@ expect printed("Book", "buy 1 at 1; sell 1 at 1") == "Book\n  none"
 fn complaint(lines: Str, other_lines: Str) -> Text? {
   run = play(scripts.parse(lines.replace(";", "\n")), seed: 1)
   other = play(scripts.parse(other_lines.replace(";", "\n")), seed: 1)
+  has_working_leader = each(false, true)
   sim.allow_panics(1)
   tasks.isolated(() => {
-    _ = settled_part(other.cluster.latest_log(), run.cluster.confirmations)
+    _ = settled_part(other.cluster.latest_log(), run.cluster.confirmations, has_working_leader)
     _ = run.journal.outcomes(other.cluster.latest_log(), run.cluster.replicas)
   }) catch _ {
     return runtime.last_stop()?.message

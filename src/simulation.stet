@@ -36,6 +36,12 @@ spec fn was_sent(cluster: Cluster, delivery: Delivery) -> Bool {
 }
 
 pub fn play(script: Script, seed: Int) -> Simulation {
+  // If it's running with a majority, the last leader has matched its whole log.
+  claim if result.has_working_leader() {
+    result.cluster.replicas[result.cluster.latest_leader()].role is :leading(leader)
+      and leader.next == leader.log.entries.size
+  }
+
   var simulation = Simulation(script.group_size, seed)
   for step in script.steps { simulation.perform(step) }
   simulation.settle()
@@ -49,6 +55,11 @@ fn Simulation.new(group_size: GroupSize, seed: Int) -> Simulation {
     journal: Journal(group_size),
     network: Network(seed),
   }
+}
+
+// The latest leader and a majority are running.
+pub fn Simulation.has_working_leader(self) -> Bool {
+  @running.is_majority() and @running.flags[@cluster.latest_leader()]
 }
 
 fn Simulation.perform(edit self, step: Step) {
@@ -82,6 +93,10 @@ fn Simulation.perform(edit self, step: Step) {
 
 // Mends the network, and lets the group finish what it can.
 fn Simulation.settle(edit self) {
+  claim if @running.is_majority() {
+    every id, replica in @cluster.replicas { replica.is_idle() or @running.flags.get(id) != true }
+  }
+
   (@network.loss, @network.jitter) = (0, 0)
   if @running.is_majority() {
     for id in @cluster.gateway.unconfirmed() {
@@ -106,7 +121,7 @@ fn Simulation.is_quiet(self) -> Bool {
 // A stopped leader can't tell anyone, and isn't replaced while the others are idle.
 fn Simulation.has_empty_slot_to_tell(self) -> Bool {
   log = @cluster.latest_log()
-  @running.flags[log.view.leader(@cluster.replicas.size)]
+  @running.flags[@cluster.latest_leader()]
     and @running.voters().any(id => @cluster.replicas[id].log().lacks_empty_slot_of(log))
 }
 
