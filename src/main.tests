@@ -823,3 +823,97 @@ test "without a majority, the book stops at the last confirmed slot" with scenar
     expect run_command("", input: input) == CommandResult { exit_code: 1, stdout: expected }
   })
 }
+
+test "an order that stopped followers have logged isn't timed out" with scenarios {
+  input = """
+    sell 10 at 10
+    wait 5
+    stop r1
+    buy 5 at 10, timeout 10
+    buy 2 at 10, lose all, timeout 10
+    stop all
+    """
+  expected = """
+    Orders
+      id  order             sent  slot  confirmed by  trades
+      #1  sell 10 at 10.00  1     1     r1 r2         -
+      #2  buy 5 at 10.00    1     -     unconfirmed   -
+      #3  buy 2 at 10.00    1     -     timed out     -
+
+    Book
+      side  price  shares  order
+      sell  10.00  10      #1
+
+    Gaps
+      none
+
+    1 of 3 orders confirmed, 1 timed out. 0 gaps, 0 handovers, 0 messages between replicas.
+    Last leader: r1. Stopped: r1 r2 r3.
+
+    """
+  with_tool(() => {
+    expect run_command("", input: input) == CommandResult { exit_code: 1, stdout: expected }
+  })
+}
+
+test "an order whose packet is held for a handover isn't timed out" with scenarios {
+  input = """
+    sell 10 at 10
+    wait 5
+    restart
+    buy 5 at 10, timeout 40
+    stop all
+    """
+  expected = """
+    Orders
+      id  order             sent  slot  confirmed by  trades
+      #1  sell 10 at 10.00  1     1     r1 r2         -
+      #2  buy 5 at 10.00    1     -     unconfirmed   -
+
+    Book
+      side  price  shares  order
+      sell  10.00  10      #1
+
+    Gaps
+      none
+
+    1 of 2 orders confirmed. 0 gaps, 0 handovers, 0 messages between replicas.
+    Last leader: r1. Stopped: r1 r2 r3.
+
+    """
+  with_tool(() => {
+    expect run_command("", input: input) == CommandResult { exit_code: 1, stdout: expected }
+  })
+}
+
+test "an order is timed out if its packet is only held in a slot that was agreed empty"
+    with scenarios {
+  input = """
+    sell 5 at 9
+    buy 5 at 9, lose r1 r2, timeout 40
+    stop r3
+    wait 20
+    stop all
+    """
+  expected = """
+    Orders
+      id  order           sent  slot  confirmed by  trades
+      #1  sell 5 at 9.00  1     1     r1 r2         -
+      #2  buy 5 at 9.00   1     -     timed out     -
+
+    Book
+      side  price  shares  order
+      sell  9.00   5       #1
+
+    Gaps
+      slot  stamp  order  missed by  resolution
+      2     1.2    #2     r1 r2      voted empty by r1 r2; still held by r3
+
+    1 of 2 orders confirmed, 1 timed out. 1 gap, 0 handovers, 15 messages between replicas.
+    Last leader: r1. Stopped: r1 r2 r3.
+
+    """
+  with_tool(() => {
+    expect run_command("", input: input) == CommandResult { stdout: expected }
+  })
+}
