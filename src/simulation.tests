@@ -3,6 +3,7 @@ import sim
 import ./journal { Resolution }
 import ./orders { Order, OrderId }
 import ./report
+import ./samples
 import ./script as scripts
 
 // Plays lines that are separated by semicolons.
@@ -385,6 +386,42 @@ test "if the last leader and a majority are running, the slots and the book are 
   for order in script.orders {
     slot = leader.log.entries.find(:order(order)).map(at => "{at + 1}") else "-"
     expect sections[0].lines()[order.id + 2].words().get(6) == slot
+  }
+}
+
+// Goes on from the end of the run with the replicas of `first`, and later with all of them.
+fn check_timeouts_are_final(script: Script, first: Votes) {
+  var run = play(script, seed: 1)
+  rows = report.describe(run, script.orders).lines().map(row => "{row}")
+  timed_out = script.orders.filter(order => rows[order.id + 2].contains("timed out"))
+
+  for at, running in [first, Votes.everyone(script.group_size)] {
+    run.running = running
+    run.perform(:submit(samples.order(script.orders.size + at), Map(), none))
+    run.settle()
+    for order in timed_out {
+      expect not run.cluster.latest_log().entries.has(:order(order))
+    }
+  }
+}
+
+test "an order that's shown as timed out never comes back, whichever replicas carry on" (
+  seed: u64,
+) {
+  var rng = random.new(seed)
+  script = draw_script(edit rng)
+  for _ in 0..3 {
+    first = Votes { flags: List.filled_by(script.group_size, _ => rng.chance(0.7)) }
+    check_timeouts_are_final(script, first)
+  }
+}
+
+test "an order that's shown as timed out never comes back, however soon after a resend the run ends" {
+  for lead in 0..timer_period {
+    for ticks in 45..55 {
+      script = scripts.parse("stop all\nwait {lead}\nbuy 1 at 1, timeout 250\nwait {ticks}")
+      check_timeouts_are_final(script, Votes.everyone(3))
+    }
   }
 }
 
