@@ -1,8 +1,7 @@
 # Notes
 
 ## Open questions
-1. **What should an order show if its ticks have passed and it's unconfirmed, but the leader has it?** The timeout ticket calls it timed out, and says that it neither trades nor rests. But it may have traded already, even with a confirmed order, since its answers can be lost and a new leader doesn't answer for what it inherits. Undoing that would break rule 4, and calling it timed out would break rule 13. So an order in the last leader's log stays `unconfirmed`, with any printed slot and trades, and the exit code is 1. That goes for one past the last confirmed slot too, since the leader's own book runs ahead of the printed one.
-2. **Should an order that only followers hold be shown as timed out?** It is, as the ticket says, since it has traded nothing and isn't in the book. But take `stop r1` and then `buy 1 at 1, timeout 10`. If that script went on to place the order afresh, the handover would bring back the first one too. The same can happen if a run ends without a majority. Showing `unconfirmed` there would be more cautious.
+None.
 
 ## Rules that must always hold
 1. My order is confirmed only when a majority of the replicas, with the leader among them, give matching answers.
@@ -17,7 +16,7 @@
 10. Once my cancel has been matched, its target never trades or rests again, whichever came first.
 11. A cancel or amend takes effect once, however often it's sent. Once it's confirmed, no loss, restart or change of leader changes its result.
 12. My order is never sent after its timeout.
-13. If my order is shown as timed out, it has traded nothing and isn't in the book.
+13. If my order is shown as timed out, it hasn't traded or rested, and never could, whatever the group did after the run's end.
 14. If the run ends with the last leader and a majority running, the printed book is that leader's own.
 
 ## Other rules
@@ -34,6 +33,7 @@
 - A reminder names up to 256 of the slots that its replica hasn't answered, and one message answers them all.
 - The gateway sends an order again after 50 ticks without a confirmation, and at most one such order in a tick. Nothing is lost between the gateway and the switch.
 - A timeout's ticks have passed at the end of its last tick, in which the order may still be resent. An order that's past its timeout doesn't use up a tick's one resend.
+- An order isn't timed out while a packet of it is on its way, or any replica has one, running or stopped, logged or not. A packet doesn't count once a leader has heard a majority agree that its slot is empty, or join the view that dropped it after a restart.
 - There are no heartbeats. A follower checks on the leader only when it has a gap or sees a resend.
 - For the waits, a handover has succeeded for the leader once a majority has joined, and for a follower once it has adopted the new log. But if another replica calls that follower to a later view of the same session within one wait, it takes the attempt to have failed. An attempt that a restart cuts short has failed too.
 - After a handover, the leader invites each replica that hasn't joined on every timer, so a stopped one adds to the count of messages. Joining answers for the empty slots that the view began with. Reminders are for the view's own votes, and are sent as well as the invitation.

@@ -170,7 +170,7 @@ pub fn Cluster.latest_log(self) -> read Log {
 
 // The unconfirmed orders whose ticks have passed, apart from those in the latest leader's log. One
 // of those may have traded, even with a confirmed order, though the gateway never heard so.
-pub fn Cluster.timed_out(self, now: Int) -> Set<OrderId> {
+pub fn Cluster.expired(self, now: Int) -> Set<OrderId> {
   claim every id: OrderId {
     result.has(id)
       == (@gateway.cutoffs.get(id) is some(cutoff)
@@ -243,14 +243,14 @@ pub proof fn logged_order_was_submitted(cluster: Cluster, id: ReplicaId, slot: S
   has_only_stamped_orders(cluster.history, cluster.replicas[id].log(), slot, order)
 }
 
-// An order that has timed out has traded nothing and isn't in the latest leader's own book, which
-// may be ahead of the printed one.
+// An order only times out if it has expired. Then it has traded nothing and isn't in the latest
+// leader's own book, which may be ahead of the printed one.
 pub proof fn timed_out_order_had_no_effect(
   cluster: Cluster,
   now: Int,
   id: OrderId,
   leader: Leader,
 ) {
-  require cluster.timed_out(now).has(id), leader.log == cluster.latest_log()
+  require cluster.expired(now).has(id), leader.log == cluster.latest_log()
   claim leader.matcher.has_no_trace_of(id)
 }

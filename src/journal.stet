@@ -127,11 +127,17 @@ fn Journal.resolution(self, stamp: Stamp, log: Log, replicas: [Replica]) -> Reso
     return :recovered(ids.map(id => (id, history.repair(replicas[id], stamp))))
   }
 
-  if log.slot_of(stamp) is none and stamp.session < @established.session {
-    :dropped
-  } else {
-    :unresolved
-  }
+  if @is_dropped(stamp, log) { :dropped } else { :unresolved }
+}
+
+// No leader that a majority follows will ever have this packet. `log` is the latest leader's.
+pub fn Journal.is_void(self, stamp: Stamp, log: Log) -> Bool {
+  (@gaps.get(stamp) is some(history) and history.voters is not none) or @is_dropped(stamp, log)
+}
+
+// Until a majority has joined the view that closed a session, a handover could reopen it.
+fn Journal.is_dropped(self, stamp: Stamp, log: Log) -> Bool {
+  log.slot_of(stamp) is none and stamp.session < @established.session
 }
 
 // Who has the packet in the slot that `log` gives it. An outdated log may use that for another.

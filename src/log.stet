@@ -4,7 +4,7 @@ part log_merge
 import ./events { Event, Source }
 import ./group { Session, View, Votes, majorities_overlap }
 import ./orders { Order, OrderId }
-import ./sequencer { Packet, Stamp }
+import ./sequencer { Packet, Sending, Stamp }
 
 // How many slots a replica works on at once, so that a long outage doesn't flood the network.
 pub const repair_window = 256
@@ -147,6 +147,17 @@ pub fn Log.note_replacement(self, next: Log, edit events: List<Event>) {
 
 fn Log.entries_of(self, session: Session) -> [Entry] {
   @entries[(@starts.get(session) else @entries.size)..(@starts.get(session + 1) else @entries.size)]
+}
+
+pub fn Log.sendings(self) -> List<Sending> {
+  var sendings = List<Sending>()
+  for slot, entry in @entries {
+    if entry is :order(order) {
+      sendings.push(Sending { stamp: @stamp_of(slot), order: order.id })
+    }
+  }
+
+  sendings
 }
 
 pub fn Log.lacks_empty_slot_of(self, other: Log) -> Bool {

@@ -32,6 +32,6 @@ fn main() -> u8 {
     return io.report(3, "gaps: output was lost: {e}")
   }
 
-  decided = run.cluster.confirmations.size + run.cluster.timed_out(run.now).size
+  decided = run.cluster.confirmations.size + run.timed_out().size
   if decided == script.orders.size { 0 } else { 1 }
 }

@@ -2,7 +2,7 @@
 import random
 import ./group { ReplicaId }
 import ./messages { Answer, Message }
-import ./sequencer { Packet }
+import ./sequencer { Packet, Sending }
 
 pub type Percent = Int where 0 <= it <= 100
 
@@ -26,6 +26,12 @@ pub fn Network.new(seed: Int) -> Network { Network { rng: random.new(seed) } }
 pub fn Network.is_empty(self) -> Bool { @in_flight.is_empty() }
 
 pub fn Network.last_due(self) -> Int? { @in_flight.unordered().map(item => item.due).max() }
+
+// The switch's packets that are still on their way.
+pub fn Network.sendings(self) -> List<Sending> {
+  @in_flight.unordered()
+    .flat_map(item => if item.delivery is :packet(_, packet) { packet.sendings() } else { [] })
+}
 
 pub fn Network.send(edit self, take delivery: Delivery, leaves_at: Int) {
   claim every each in @on_the_way() { each == delivery or (old self).on_the_way().has(each) }

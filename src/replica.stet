@@ -8,7 +8,7 @@ import ./leader { Leader }
 import ./log { Log, Slot, keeps_empties, only_fills_gaps }
 import ./messages { Answer, Body, Message, Outbox }
 import ./patience { Patience, first_wait }
-import ./sequencer { Packet }
+import ./sequencer { Packet, Sending }
 
 pub type Role = leading(Leader) | following(Follower) | changing(Handover)
 
@@ -65,6 +65,18 @@ pub fn Replica.is_idle(self) -> Bool {
     :following(follower) => follower.is_idle()
     :changing(_) => false
   }
+}
+
+// Every packet that it has, logged or not.
+pub fn Replica.sendings(self) -> List<Sending> {
+  var sendings = @log().sendings()
+  :changing(handover) = @role else return sendings
+  for packet in handover.held { sendings.append(packet.sendings()) }
+  for report in handover.reports {
+    if report is some(log) { sendings.append(log.sendings()) }
+  }
+
+  sendings
 }
 
 // An answer is from the replica's own log, in its own view. None is given during a handover.

@@ -12,7 +12,7 @@ import ./simulation { Simulation }
 pub fn describe(run: Simulation, orders: [Order]) -> Text {
   settled = printed_part(run)
   gaps = run.journal.outcomes(run.cluster.latest_log(), run.cluster.replicas)
-  timed_out = run.cluster.timed_out(run.now)
+  timed_out = run.timed_out()
   sections = [
     section(
       "Orders",

@@ -65,8 +65,19 @@ test "an order that a new leader inherits isn't timed out, but one whose slot it
     """
 }
 
-test "an order that only followers hold has timed out" {
-  expect printed("Orders", "stop r1; buy 1 at 1, timeout 10").contains("timed out")
+test "an order that only followers hold hasn't timed out" {
+  expect printed("Orders", "stop r1; buy 1 at 1, timeout 10").contains("unconfirmed")
+}
+
+test "a stopped replica's packet counts until a majority has dropped it or agreed its slot empty" {
+  (lines, status) = each(
+    ("restart; wait 20", "timed out"),
+    ("restart; wait 9", "unconfirmed"),
+    ("wait 20", "timed out"),
+    ("wait 15", "unconfirmed"),
+  )
+  expect printed("Orders", "buy 1 at 1, lose r1 r2, timeout 0; stop r3; {lines}; stop all")
+    .contains(status)
 }
 
 test "an order has timed out if its last tick is the run's last" {

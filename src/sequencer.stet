@@ -1,6 +1,6 @@
 // The stamping switch, which decides the order of the log by numbering each packet.
 import ./group { Session }
-import ./orders { Order, Terms }
+import ./orders { Order, OrderId, Terms }
 
 // Each session's packets are numbered from 0.
 pub data Stamp { session: Session = 0, number: Size = 0 }
@@ -13,6 +13,9 @@ pub data Request { order: Order, is_resend: Bool = false }
 // What the switch sends to every replica. A beacon has the stamp that will be used next, so that a
 // lost packet is noticed even if no other follows it.
 pub type Packet = stamped(Stamp, Request) | beacon(Stamp)
+
+// One sending of an order, whether its packet is on its way, held or logged.
+pub data Sending { stamp: Stamp, order: OrderId }
 
 pub type Sequencer { pub readonly next: Stamp = Stamp {} }
 
@@ -39,6 +42,11 @@ pub fn Packet.stamp(self) -> Stamp {
   match self {
     :stamped(stamp, _) | :beacon(stamp) => stamp
   }
+}
+
+pub fn Packet.sendings(self) -> List<Sending> {
+  :stamped(stamp, request) = self else return []
+  [Sending { stamp, order: request.order.id }]
 }
 
 test "a restart begins a new session from 0" {

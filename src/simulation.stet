@@ -4,9 +4,10 @@ import ./group { GroupSize, ReplicaId, Votes }
 import ./journal { Journal }
 import ./messages { Outbox }
 import ./network { Delivery, Network }
+import ./orders { OrderId }
 import ./replica { Replica }
 import ./script { Fault, Script, Step }
-import ./sequencer { Packet }
+import ./sequencer { Packet, Sending }
 
 // Ticks between the replicas' timers, and between the switch's beacons. A round trip takes two.
 const timer_period = 4
@@ -60,6 +61,43 @@ fn Simulation.new(group_size: GroupSize, seed: Int) -> Simulation {
 // The latest leader and a majority are running.
 pub fn Simulation.has_working_leader(self) -> Bool {
   @running.is_majority() and @running.flags[@cluster.latest_leader()]
+}
+
+// The expired orders that can't come back, since each packet that's left of them is void.
+pub fn Simulation.timed_out(self) -> Set<OrderId> {
+  claim every id: OrderId {
+    result.has(id)
+      == (@cluster.expired(@now).has(id) and every sending in @sendings() {
+        sending.order != id or @journal.is_void(sending.stamp, @cluster.latest_log())
+      })
+  }
+
+  var ids = @cluster.expired(@now)
+  if ids.is_empty() { return ids }
+
+  log = @cluster.latest_log()
+  sendings = @sendings()
+  spec expired = ids
+  for at, sending in sendings {
+    invariant every id: OrderId {
+      ids.has(id)
+        == (expired.has(id) and every each in sendings[..at] {
+          each.order != id or @journal.is_void(each.stamp, log)
+        })
+    }
+
+    if not @journal.is_void(sending.stamp, log) { ids.swap_remove(sending.order) }
+  }
+
+  ids
+}
+
+// Every packet that's on its way, or that a replica has, whether it's running or stopped. A copy or
+// a log that's on its way when a run ends has only just left a replica, which still has it.
+fn Simulation.sendings(self) -> List<Sending> {
+  var sendings = Set.of(@network.sendings())
+  for replica in @cluster.replicas { sendings.extend(replica.sendings()) }
+  sendings.keys()
 }
 
 fn Simulation.perform(edit self, step: Step) {

@@ -332,9 +332,17 @@ test "any script with timeouts ends, and an order that's shown as timed out had 
         == 1 + script.orders.count(other => is_change_of(other, order.id))
       if leader.role is :leading(own) { expect not own.matcher.market.outcomes.has(order.id) }
     } else if row.contains("unconfirmed") and run.running.is_majority() {
-      expect timeout is not none and leader.log().entries.has(:order(order))
+      holders = if run.running.flags[leader.seat.id] { [leader] } else { run.cluster.replicas }
+      expect timeout is not none and holders.any(replica => has_packet_of(replica, order))
     }
   }
+}
+
+fn has_packet_of(replica: Replica, order: Order) -> Bool {
+  if replica.log().entries.has(:order(order)) { return true }
+  :changing(handover) = replica.role else return false
+  handover.held.any(packet => packet is :stamped(_, request) and request.order == order)
+    or handover.reports.any(each => each is some(log) and log.entries.has(:order(order)))
 }
 
 fn is_change_of(order: Order, id: OrderId) -> Bool {
