@@ -165,6 +165,12 @@ test "a stopped leader isn't replaced for an order that's never resent, so it re
   expect resolutions("{lines}, timeout 50") == [:recovered([(1, :received(:switch))])]
 }
 
+test "a stopped leader is replaced in time for most of 1,000 orders that are never resent" {
+  run = finished("stop r1" + "; buy 1 at 1, timeout 20".repeat(1000))
+  expect run.cluster.confirmations.size >= 850
+  expect run.journal.stamped.size == 1000 and run.timed_out().is_empty()
+}
+
 test "an amend doesn't extend a timeout" {
   run = finished("buy 1 at 1, lose all, timeout 49; wait 40; amend 1 to 2 at 1; wait 200")
   expect run.journal.stamped.values() == [0, 1]
