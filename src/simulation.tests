@@ -439,6 +439,28 @@ test "an order that's shown as timed out never comes back, however soon after a 
   }
 }
 
+test "whatever came before, one order is enough to get a stopped leader replaced" (seed: u64) {
+  var rng = random.new(seed)
+  script = draw_script(edit rng)
+  if script.group_size < 3 { return }
+
+  var run = play(script, seed: 1)
+  run.running = Votes.everyone(script.group_size)
+  run.perform(:wait(200))
+  run.perform(:stop([run.cluster.latest_leader()]))
+  run.perform(:submit(samples.order(script.orders.size), Map(), rng.below(70)))
+
+  // The followers may hear nothing until long after the order's time has run out.
+  followers = run.running.voters()
+  outages: List<List<Step>> = [
+    [],
+    [:loss(100), :wait(rng.below(200)), :loss(0)],
+    [:stop(followers), :wait(rng.below(200)), :resume(followers)],
+  ]
+  for step in outages[rng.below(outages.size)] + [Step.wait(300)] { run.perform(step) }
+  expect run.has_working_leader()
+}
+
 test "a majority confirms every order without waiting for a slow network to mend" (seed: u32) {
   var rng = random.new(seed)
   group_size = rng.between(3, 7)
