@@ -18,6 +18,7 @@ None.
 12. My order is never sent after its timeout.
 13. If my order is shown as timed out, it hasn't traded or rested, and never could, whatever the group did after the run's end.
 14. If the run ends with the last leader and a majority running, the printed book is that leader's own.
+15. While a majority runs, a stopped leader that leaves an order unanswered is replaced, even if no order is ever resent. Nobody checks on it sooner than a resend would make them.
 
 ## Other rules
 - The leader can fail, and the next replica then takes over. A stopped replica keeps its memory, whether it led or followed.
@@ -34,7 +35,7 @@ None.
 - The gateway sends an order again after 50 ticks without a confirmation, and at most one such order in a tick. Nothing is lost between the gateway and the switch.
 - A timeout's ticks have passed at the end of its last tick, in which the order may still be resent. An order that's past its timeout doesn't use up a tick's one resend.
 - An order isn't timed out while a packet of it is on its way, or any replica has one, running or stopped, logged or not. A packet doesn't count once a leader has heard a majority agree that its slot is empty, or join the view that dropped it after a restart.
-- There are no heartbeats. A follower checks on the leader only when it has a gap or sees a resend.
+- There are no heartbeats. A follower checks on the leader only when it has a gap, sees a resend or hears of a lapse. An order lapses when it falls due for a resend after its time has run out. The switch announces the count of lapses with its next stamp, and a follower probes from the second timer after that count rises, until it gets a message that a leader sent after hearing that count. The end of a run doesn't wait for a lapse.
 - For the waits, a handover has succeeded for the leader once a majority has joined, and for a follower once it has adopted the new log. But if another replica calls that follower to a later view of the same session within one wait, it takes the attempt to have failed. An attempt that a restart cuts short has failed too.
 - After a handover, the leader invites each replica that hasn't joined on every timer, so a stopped one adds to the count of messages. Joining answers for the empty slots that the view began with. Reminders are for the view's own votes, and are sent as well as the invitation.
 - A handover leaves a slot empty if none of the merged logs has its packet. After a restart, a gap beyond those logs is dropped, and has no slot.
@@ -44,5 +45,4 @@ None.
 - An order's printed slot is the one where it was matched, even if a resend in a later slot got the confirmation. "Confirmed by" and "voted empty by" name those who had been heard when it was decided.
 - "Still held by" is about the slot's own packet. A stopped replica that has an earlier session's dropped packet in that slot isn't named.
 - A stopped leader reminds nobody, and isn't replaced while the others are idle. So if it's stopped when the script ends, a running replica may still hold a packet.
-- An order that's never resent doesn't make the followers check on a stopped leader. If they all get its packet, some of them late, and nothing else replaces that leader, its gap is listed as unresolved.
 - If no majority is running when the script ends, the run stops 200 ticks after the deliveries that were then on their way.

@@ -134,7 +134,7 @@ fn World.deliver(edit self, item: InFlight) {
 fn World.pass_time(edit self) {
   @now += 10
   if @gateway.next_resend(@now) is some(request) { @broadcast(@sequencer.stamp(request)) }
-  @broadcast(@sequencer.beacon())
+  @broadcast(@sequencer.beacon(@gateway.lapses))
 }
 
 fn World.fire_timer(edit self, id: ReplicaId) {

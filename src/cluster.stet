@@ -78,7 +78,7 @@ fn Cluster.stamp(edit self, request: Request) -> Packet {
 pub fn Cluster.beacon(edit self) -> Packet {
   claim @history.packets.has(result)
 
-  packet = @sequencer.beacon()
+  packet = @sequencer.beacon(@gateway.lapses)
   proof stamping_is_sound(@history, @replicas, packet)
   @history = proof_only(@history.with_packet(packet))
   packet

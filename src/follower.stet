@@ -9,7 +9,7 @@ pub type Follower {
   pub readonly log: Log,
   // The first slot that hasn't been answered.
   next: Slot,
-  // An order had to be sent again since the leader was last heard. This stands in for heartbeats.
+  // An order was resent or lapsed since the leader was last heard. This stands in for heartbeats.
   has_doubts: Bool = false,
 }
   claim @next <= @log.entries.size
@@ -32,6 +32,8 @@ pub fn Follower.new(seat: Seat, take log: Log) -> Follower {
 }
 
 pub fn Follower.is_idle(self) -> Bool { @next == @log.entries.size and not @has_doubts }
+
+pub fn Follower.doubt_leader(edit self) { @has_doubts = true }
 
 pub fn Follower.receive_packet(edit self, packet: Packet, edit out: Outbox) {
   claim every slot, entry in @log.entries {

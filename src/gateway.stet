@@ -67,6 +67,8 @@ pub type Gateway {
   deadlines: Deque<Deadline> = Deque(),
   // For each order that has a timeout, the last tick in which it may be sent.
   pub readonly cutoffs: Map<OrderId, Int> = Map(),
+  // How many orders have fallen due for a resend after their time had run out.
+  pub readonly lapses: Size = 0,
   // Every order that has been submitted, and every answer that has been received.
   pub readonly submitted: ProofOnly<List<Order>> = proof_only([]),
   pub readonly heard: ProofOnly<List<Answer>> = proof_only([]),
@@ -146,7 +148,11 @@ pub fn Gateway.next_resend(edit self, now: Int) -> Request? {
     pending = @pending.get(id) else continue
 
     // It stays pending, since answers that come later still count.
-    if not @may_send(id, now) { continue }
+    if not @may_send(id, now) {
+      @lapses += 1
+      continue
+    }
+
     @deadlines.push_back(Deadline { order: id, due: now + resend_after })
     return Request { order: pending.order, is_resend: true }
   }

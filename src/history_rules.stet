@@ -95,6 +95,9 @@ pub proof fn empty_stays_empty(history: History, view: View, slot: Slot, heir: L
     majorities_overlap(voters, voters)
     prove history.allows(view, slot, :empty)
     prove history.leaders.get(view) is some(leader)
+      and leader.log.view == view
+      and history.has_counted_fairly(leader)
+    prove history.leaders.get(view) is some(leader)
       and history.fits(leader.log)
       and leader.log.at(slot) is :empty
     if heir.view > view { survives(history, voters, view, slot, :empty, heir) }

@@ -275,7 +275,7 @@ pub spec fn History.with_packet(self, packet: Packet) -> History {
 pub proof fn stamping_is_sound(history: History, replicas: [Replica], packet: Packet) {
   require history.is_sound(), every replica in replicas { history.knows(replica) }
   require every earlier in history.packets {
-    earlier is :beacon(_) or packet is :beacon(_) or earlier.stamp() != packet.stamp()
+    earlier is :beacon(_, _) or packet is :beacon(_, _) or earlier.stamp() != packet.stamp()
   }
 
   spec now = history.with_packet(packet)

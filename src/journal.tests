@@ -91,7 +91,7 @@ fn Watch.hear(edit self, view: View, body: Body) {
 test "a resolution says how a replica last got the packet, or that it lacks it" (turns: Turns) {
   var watch = Watch { replica: Replica(Seat { id: watched, group_size: 20 }), journal: Journal(20) }
   watch.journal.note_stamp(first, 0)
-  watch.receive_packet(:beacon(second))
+  watch.receive_packet(:beacon(second, 0))
 
   var expected = Repair.still_missing
   for turn in turns {

@@ -20,6 +20,7 @@ pub type Leader {
   ballots: Map<Slot, Votes> = Map(),
   // For each replica, the slots whose votes have passed and that it has yet to answer.
   unanswered: List<Set<Slot>>,
+  lapses_heard: Size = 0,
   // The first slot that hasn't been matched.
   pub readonly next: Slot = 0,
   pub readonly matcher: Matcher = Matcher(),
@@ -151,6 +152,7 @@ pub fn Leader.receive_packet(edit self, packet: Packet, edit out: Outbox) {
 
   claim identical(@ballots, old @ballots)
 
+  if packet is :beacon(_, lapses) { @lapses_heard = max(@lapses_heard, lapses) }
   @log.receive(packet, edit out.events)
   @match_orders(edit out)
 }
@@ -390,5 +392,5 @@ fn Leader.send_to_each(self, ids: [ReplicaId], body: Body, edit out: Outbox) {
 }
 
 fn Leader.send(self, to: ReplicaId, take body: Body, edit out: Outbox) {
-  out.messages.push(Message { from: @seat.id, to, view: @log.view, body })
+  out.messages.push(Message { from: @seat.id, to, view: @log.view, body, lapses: @lapses_heard })
 }

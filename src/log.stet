@@ -89,7 +89,7 @@ pub fn Log.receive(edit self, packet: Packet, edit events: List<Event>) {
   slot = @slot_of(packet.stamp()) else return
   match packet {
     :stamped(_, request) => @fill(slot, request.order, :switch, edit events)
-    :beacon(_) => @extend_to(slot, edit events)
+    :beacon(_, _) => @extend_to(slot, edit events)
   }
 }
 

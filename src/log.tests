@@ -14,7 +14,7 @@ test "a skipped number leaves a gap, which its packet fills" {
 
 test "a beacon shows that the last packet was lost, and an old one changes nothing" {
   var log = Log(), events = List<Event>()
-  for number in [1, 0] { log.receive(:beacon(Stamp { number }), edit events) }
+  for number in [1, 0] { log.receive(:beacon(Stamp { number }, 0), edit events) }
   expect log.entries == [:missing]
   expect events == [:missed(first_gap)]
 }

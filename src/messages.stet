@@ -41,7 +41,14 @@ pub spec fn Body.is_vote_on(self, slot: Slot) -> Bool {
   self == :recorded_empty(slot) or (self is :reminded(slots) and slots.has(slot))
 }
 
-pub data Message { from: ReplicaId, to: ReplicaId, view: View, body: Body }
+pub data Message {
+  from: ReplicaId,
+  to: ReplicaId,
+  view: View,
+  body: Body,
+  // A leader says how many lapses it has heard of, which shows that it was running after them.
+  lapses: Size = 0,
+}
 
 // The message is from a replica with this seat, view and log, and says nothing that isn't so.
 pub spec fn Message.is_true_of(self, seat: Seat, view: View, log: Log) -> Bool {

@@ -17,6 +17,9 @@ pub type Replica {
   pub readonly role: Role,
   timers_waited: Size = 0,
   timers_since_adoption: Size = 0,
+  // How many lapses the switch has told of, and how many a leader is known to have outlasted.
+  lapses_heard: Size = 0,
+  lapses_outlasted: Size = 0,
   patience: Patience = Patience(),
   pub readonly origin: ProofOnly<Origin> = proof_only(Origin { log: Log(), reports: [] }),
 }
@@ -98,14 +101,19 @@ spec fn Replica.has_member(self, view: View, id: ReplicaId) -> Bool {
 }
 
 spec fn Replica.is_undisturbed(self) -> Bool {
-  @is_idle() and if @role is :leading(leader) { leader.has_heard_from_all() }
+  @is_idle()
+    and @lapses_heard <= @lapses_outlasted
+    and if @role is :leading(leader) { leader.has_heard_from_all() }
 }
 
-// The packet has the stamp that follows the log's last, and isn't a resend.
-spec fn is_next_for(log: Log, packet: Packet) -> Bool {
-  packet.stamp().session == log.view.session
-    and log.ends_at(packet.stamp())
-    and if packet is :stamped(_, request) { not request.is_resend }
+// The packet has the stamp that follows the log's last, and tells of no resend or new lapse.
+spec fn Replica.expects(self, packet: Packet) -> Bool {
+  packet.stamp().session == @log().view.session
+    and @log().ends_at(packet.stamp())
+    and match packet {
+      :stamped(_, request) => not request.is_resend
+      :beacon(_, lapses) => lapses <= @lapses_heard
+    }
 }
 
 pub fn Replica.receive_packet(edit self, packet: Packet, edit out: Outbox) {
@@ -114,13 +122,14 @@ pub fn Replica.receive_packet(edit self, packet: Packet, edit out: Outbox) {
   claim every answer in out.answers { (old out).answers.has(answer) or @stands_by(answer) }
 
   // While packets come in order, a replica has nothing to say to the others.
-  claim if (old self).is_undisturbed() and is_next_for((old self).log(), packet) {
+  claim if (old self).is_undisturbed() and (old self).expects(packet) {
     @is_undisturbed() and out.messages == old out.messages
   }
 
   // After a restart of the switch, the group has to agree on where the old session ended.
   @advance_to(View { ..@view(), session: packet.stamp().session })
   @deliver(packet, edit out)
+  if packet is :beacon(_, lapses) { @lapses_heard = max(@lapses_heard, lapses) }
 }
 
 pub fn Replica.receive(edit self, message: Message, edit out: Outbox) {
@@ -149,6 +158,7 @@ pub fn Replica.receive(edit self, message: Message, edit out: Outbox) {
   @advance_to(message.view)
   if message.body is :outdated { return }
 
+  @lapses_outlasted = max(@lapses_outlasted, message.lapses)
   match edit @role {
     :leading(leader) => leader.receive(message.from, message.body, edit out)
     :following(follower) => {
@@ -177,15 +187,18 @@ pub fn Replica.on_timer(edit self, edit out: Outbox) {
 
   match edit @role {
     :leading(leader) => leader.on_timer(edit out)
-    :following(follower) => follower.on_timer(edit out)
+    :following(follower) => {
+      follower.on_timer(edit out)
+
+      // The probe waits for the next timer, since the mending of a gap often makes it needless.
+      if @lapses_heard > @lapses_outlasted { follower.doubt_leader() }
+    }
     :changing(handover) => if handover.on_timer(edit out) is some(log) { @adopt(log, edit out) }
   }
 }
 
 fn Replica.deliver(edit self, packet: Packet, edit out: Outbox) {
-  claim if (old self).is_undisturbed() and is_next_for((old self).log(), packet) {
-    @is_undisturbed()
-  }
+  claim if (old self).is_undisturbed() and (old self).expects(packet) { @is_undisturbed() }
 
   claim Transition { before: old self, after: self, packet }.is_lawful()
   claim @origin == old @origin and only_fills_gaps((old self).log().entries, @log().entries)

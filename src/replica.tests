@@ -147,6 +147,26 @@ fn Replica.hear(edit self, from: ReplicaId, term: Size, body: Body) {
   @receive(Message { from, to: @seat.id, view: View { term }, body }, edit out)
 }
 
+test "after a lapse, only a message that the leader sent once it knew of that will reassure" {
+  (lapses, term) = each((0, 1), (1, 0))
+  view = View { session: 1 }
+  start = Body.start(Log.merge(view, [Log()]) else panic("one of one"))
+  var replica = Replica(Seat { id: 2, group_size: 3 }), out = Outbox {}
+
+  // The slow message either ends a handover, or comes while the follower is probing.
+  body = each(start, :alive)
+  if body is :alive {
+    replica.receive(Message { from: 0, to: 2, view, body: start }, edit out)
+  }
+
+  replica.receive_packet(:beacon(Stamp { session: 1 }, 1), edit out)
+  for _ in 0..each(0..4) { replica.on_timer(edit out) }
+  replica.receive(Message { from: 0, to: 2, view, body, lapses }, edit out)
+
+  for _ in 0..12 { replica.on_timer(edit out) }
+  expect replica.view().term == term
+}
+
 // This one of five has a gap. It has given up on the leader, and on the first attempt to replace
 // it.
 fn in_second_attempt(id: ReplicaId) -> Replica {
@@ -212,7 +232,7 @@ test "replies die out, even while restarts keep making them outdated" (seed: u32
   reach = each(0.5, 1.0)
   for session in 1..=30 {
     for id in 0..3 {
-      if rng.chance(reach) { trio.send(:beacon(Stamp { session }), [id]) }
+      if rng.chance(reach) { trio.send(:beacon(Stamp { session }, 0), [id]) }
     }
 
     for message in replace(edit trio.out.messages, []) {
@@ -239,7 +259,7 @@ test "a handover finishes, however many timers each message takes" (lag: Lag) {
     }
 
     for id in stopped..group_size {
-      replicas[id].receive_packet(:beacon(Stamp { session: 1 }), edit out)
+      replicas[id].receive_packet(:beacon(Stamp { session: 1 }, 0), edit out)
       replicas[id].on_timer(edit out)
     }
 

@@ -11,8 +11,9 @@ pub Stamp is Ordered
 pub data Request { order: Order, is_resend: Bool = false }
 
 // What the switch sends to every replica. A beacon has the stamp that will be used next, so that a
-// lost packet is noticed even if no other follows it.
-pub type Packet = stamped(Stamp, Request) | beacon(Stamp)
+// lost packet is noticed even if no other follows it. It also passes on the gateway's count of
+// lapses, so a replica learns of each one however many beacons it misses.
+pub type Packet = stamped(Stamp, Request) | beacon(Stamp, lapses: Size)
 
 // One sending of an order, whether its packet is on its way, held or logged.
 pub data Sending { stamp: Stamp, order: OrderId }
@@ -29,7 +30,7 @@ pub fn Sequencer.stamp(edit self, request: Request) -> Packet {
   packet
 }
 
-pub fn Sequencer.beacon(self) -> Packet { :beacon(@next) }
+pub fn Sequencer.beacon(self, lapses: Size) -> Packet { :beacon(@next, lapses) }
 
 // The switch forgets its counter, so nobody can tell how many packets the old session had.
 pub fn Sequencer.restart(edit self) {
@@ -40,7 +41,7 @@ pub fn Sequencer.restart(edit self) {
 
 pub fn Packet.stamp(self) -> Stamp {
   match self {
-    :stamped(stamp, _) | :beacon(stamp) => stamp
+    :stamped(stamp, _) | :beacon(stamp, _) => stamp
   }
 }
 
@@ -56,7 +57,7 @@ test "a restart begins a new session from 0" {
 
   var sequencer = Sequencer()
   expect sequencer.stamp(request) == :stamped(Stamp { session: 0, number: 0 }, request)
-  expect sequencer.beacon() == :beacon(Stamp { session: 0, number: 1 })
+  expect sequencer.beacon(lapses: 7) == :beacon(Stamp { session: 0, number: 1 }, 7)
 
   sequencer.restart()
   expect sequencer.stamp(request).stamp() == Stamp { session: 1, number: 0 }

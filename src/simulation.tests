@@ -159,10 +159,34 @@ test "the run still waits for the packets and the gap of an order that's out of 
   expect resolutions("buy 1 at 1, delay all by 500, timeout 0") == [:empty([0, 1], [0, 1, 2], [])]
 }
 
-test "a stopped leader isn't replaced for an order that's never resent, so it resolves no gap" {
+test "the end of a run doesn't wait for a check on the leader to begin, so a gap may stay open" {
   lines = "stop r1; buy 1 at 1, delay r2 by 5"
   expect resolutions("{lines}, timeout 49") == [:unresolved]
   expect resolutions("{lines}, timeout 50") == [:recovered([(1, :received(:switch))])]
+  expect resolutions("{lines}, timeout 49; wait 60") == [:recovered([(1, :received(:switch))])]
+}
+
+test "nobody checks on the leader sooner than a resend would make them" {
+  lines = "wait {each(0..timer_period)}; stop r1; buy 1 at 1"
+  var resent = midway(lines), lapsed = midway("{lines}, timeout {each(0, 20, 49)}")
+  while resent.message_count == 0 {
+    expect lapsed.message_count == 0
+    resent.tick()
+    lapsed.tick()
+  }
+}
+
+test "a lapse costs each follower one probe, and none after a later handover" {
+  lines = "buy 1 at 1, lose all, timeout 0"
+  checked = midway("{lines}; wait 45").message_count + 4
+  expect midway("{lines}; wait 999").message_count == checked
+  expect midway("{lines}; wait 999; restart; wait 999").message_count
+    == checked + midway("restart; wait 999").message_count
+}
+
+test "a lapse during an outage costs no probe, since the followers ask about its gap" {
+  expect midway("stop all; buy 1 at 1, timeout 0; wait 400; resume all; wait 30").message_count
+    == midway("stop all; buy 1 at 1, timeout 0; wait 4; resume all; wait 30").message_count
 }
 
 test "a stopped leader is replaced in time for most of 1,000 orders that are never resent" {
