@@ -67,7 +67,7 @@ pub fn Simulation.has_working_leader(self) -> Bool {
 pub fn Simulation.timed_out(self) -> Set<OrderId> {
   claim every id: OrderId {
     result.has(id)
-      == (@cluster.expired(@now).has(id) and every sending in @sendings() {
+      == (@cluster.expired(@now).has(id) and every sending in @sendings_of(@cluster.expired(@now)) {
         sending.order != id or @journal.is_void(sending.stamp, @cluster.latest_log())
       })
   }
@@ -76,7 +76,7 @@ pub fn Simulation.timed_out(self) -> Set<OrderId> {
   if ids.is_empty() { return ids }
 
   log = @cluster.latest_log()
-  sendings = @sendings()
+  sendings = @sendings_of(ids)
   spec expired = ids
   for at, sending in sendings {
     invariant every id: OrderId {
@@ -92,12 +92,11 @@ pub fn Simulation.timed_out(self) -> Set<OrderId> {
   ids
 }
 
-// Every packet that's on its way, or that a replica has, whether it's running or stopped. A copy or
-// a log that's on its way when a run ends has only just left a replica, which still has it.
-fn Simulation.sendings(self) -> List<Sending> {
-  var sendings = Set.of(@network.sendings())
-  for replica in @cluster.replicas { sendings.extend(replica.sendings()) }
-  sendings.keys()
+// Each packet of these orders that's on its way, or that a replica has, running or stopped. A copy
+// or a log that's on its way when a run ends has only just left a replica, which still has it.
+fn Simulation.sendings_of(self, ids: Set<OrderId>) -> List<Sending> {
+  @network.sendings().filter(each => ids.has(each.order))
+    + @cluster.replicas.flat_map(replica => replica.sendings().filter(each => ids.has(each.order)))
 }
 
 fn Simulation.perform(edit self, step: Step) {
