@@ -50,6 +50,7 @@ Stamp 1.4 is the fourth packet of the switch's first session. If some logs still
 - **The gateway** confirms an order when a majority that includes the leader name the same slot and view. Until then it keeps sending it, up to any timeout.
 - **At a gap,** a follower asks the leader for a copy, and the leader asks the followers. If the leader gets none, it records the slot as empty, and waits until a majority has too. Then it matches on.
 - **A reminder** goes from the leader on each timer to every replica that hasn't answered a vote that has passed. A silent replica gets one a timer, however many slots it has missed.
+- **A follower checks on its leader** when it has a gap, or an order is still unconfirmed after 50 ticks. If it's too late to resend that order, it *lapses*, and the switch tells the replicas so instead.
 - **A handover** begins a new view when the switch restarts or the leader falls silent. The new view's leader merges a majority's logs, and matches nothing until a majority has adopted the result.
 
 The nodes' rules are in src/replica.stet, which uses leader, follower, handover and patience, and in src/gateway.stet. They use no clock or network. src/cluster.stet puts them together, and src/simulation.stet drives that. What an order does to the book is in src/market.stet.
@@ -98,9 +99,9 @@ Book
 **An order can still trade while its cancel is being resent.** If the cancel's slot is voted empty, it only takes effect in its new slot, and any order before that can trade with the target. The same goes for an amend.
 
 ## Timeouts
-A buy or sell may have one `timeout` clause, anywhere among its faults. It's a number of ticks from 0 to 1,000,000. The gateway resends the order as usual up to that many ticks after the first sending, and never later. So `timeout 50` allows one resend, and `timeout 49` none. An amend doesn't extend it. Answers that come later still count, and a confirmed order rests for as long as any other.
+A buy or sell may have one `timeout` clause, anywhere among its faults. It's a number of ticks from 0 to 1,000,000. The gateway resends the order as usual up to that many ticks after the first sending, and never later. So `timeout 50` allows one resend, and `timeout 49` none. It promises none: the gateway resends one order in a tick, and the longest overdue goes first, even if another is running out of time. An amend doesn't extend a timeout. Answers that come later still count, and a confirmed order rests for as long as any other.
 
-An order has timed out if, when the run ends, its ticks have passed, it's unconfirmed, and the last leader's log doesn't have it. It has traded nothing and isn't in the book, and a cancel or amend of it is "in advance". In examples/timeout.txt:
+An order has timed out if, when the run ends, its ticks have passed, it's unconfirmed, and no packet of it is on its way or held by any replica, running or stopped. A packet doesn't count if its slot was agreed empty, or it was dropped when the switch restarted. `timed out` is final: the order hasn't traded or rested, and never could, so you can place it afresh. A cancel or amend of it is "in advance". In examples/timeout.txt:
 
 ```
 sell 50 at 10
@@ -128,8 +129,15 @@ Last leader: r1.
 ```
 
 **A timeout stops the sending, but can't call back a packet that was sent.**
-- An order can reach the leader and trade, and never be confirmed, as when its answers are lost or a handover comes first. If the last leader's log has it, it stays `unconfirmed` after its ticks have passed, and the exit code is 1. Don't place that one afresh. Its slot and trades are shown if it came before the last confirmed slot.
-- `timed out` is about the run as it ended. If the leader or a majority was stopped by then, other replicas may still hold the packet, and a longer script could bring it back.
+- An order can reach the leader and trade, and never be confirmed, as when its answers are lost or a handover comes first. If the last leader's log has it, it stays `unconfirmed` after its ticks have passed, even if it traded, and the exit code is 1. Don't place that one afresh.
+- The same goes for an order that only other replicas hold, since a handover could bring it back.
+- A stopped leader is replaced even if no order is resent, about 100 ticks after the first order that it leaves unanswered. The new leader matches the orders from those ticks, but only a resend could confirm them. So of 1,000 orders with `timeout 20` after `stop r1`, 900 are confirmed and 100 are `unconfirmed`. The end of a run doesn't wait for the followers' check to begin.
+
+## Reading the report
+- If the run ends with the last leader and a majority running, the slots, results and book cover that leader's whole log, unconfirmed orders included. Otherwise they stop at the last confirmed slot, and the book may show shares that the leader has already traded or cancelled.
+- A recovered gap says how each replica last got the packet. One that gave up its copy and hasn't regained it `still lacks it`.
+- `ignored the late packet` also covers a late copy from another replica, so it can be said of a packet that the script lost.
+- A gap may stay unresolved if the run ends with the leader stopped. That alone doesn't change the exit code.
 
 ## How long replicas wait
 A timer fires every 4 ticks. A replica waits 10 timers for a silent leader, and 10 for the first attempt at a handover. On the 11th, it turns to the next replica.
@@ -187,7 +195,7 @@ These are the claims at the end of src/cluster.stet. They rest on the invariant 
 - A leader only counts another replica as having joined, or as having voted on a slot, when that replica says so in the leader's own view. Joining is a vote for each empty slot that the view began with.
 - On each timer, a leader that a majority have joined reminds every replica that hasn't answered one of the view's passed votes. A follower empties each slot that its leader's reminder names. That a replica calls on these two rules at each timer and message is only tested.
 - It never returns to a view that it has left, and its log is frozen during a handover. A slot that it has recorded as empty stays empty until it adopts a later view's log.
-- A new replica sends the others nothing for as long as each packet is the next one for its log, none is a resend, and no replica writes to it.
+- A new replica sends the others nothing for as long as each packet is the next one for its log, none is a resend or tells of a lapse, and no replica writes to it.
 
 **Of matching,** in the leader's own book:
 - The leader matches its log's orders in turn, and the book and the results depend only on that sequence. An order that was already matched gets the same answer and changes nothing, so a cancel or amend takes effect once.
@@ -198,14 +206,16 @@ These are the claims at the end of src/cluster.stet. They rest on the invariant 
 
 **Of timeouts:**
 - An order is never sent after its timeout, which counts from its first sending. Giving the gateway another order, such as an amend, doesn't move it.
-- An order counts as timed out exactly when its ticks have passed, it's unconfirmed, and the last leader's log doesn't have it.
-- When the run ends, such an order has no printed slot, has traded nothing, and is in neither the report's book nor the last leader's. It may not stay that way: if the run ends with the leader stopped or no majority running, a longer script could still make it trade.
+- An order counts as timed out exactly when its ticks have passed, it's unconfirmed, the last leader's log doesn't have it, and each packet of it that's found was noted as voted empty or dropped. Finding the packets and noting their fate are only tested.
+- When the run ends, such an order has no printed slot, has traded nothing, and is in neither the report's book nor the last leader's. That it stays that way is only tested.
+
+**Of the report:** if the run ends with the last leader and a majority running, that leader has matched its whole log, and the book and results that the report's rows are made from are its own.
 
 **Of the script:** every `restart` begins a new session of the switch, and no other step does.
 
-**Where the proofs stop.** They say what can't go wrong, and a group that confirmed nothing would meet them. They only cover calls that return, so they don't rule out a panic or a run that never ends. That's also why `stet prove` lists `placed` and `applied` as assumed to return. They know an order by its id, and take it that a replica never loses its memory.
+**Where the proofs stop.** They say what can't go wrong, and a group that confirmed nothing would meet them. They only cover calls that return, so they don't rule out a panic or a run that never ends. That's also why `stet prove` lists `placed`, `applied` and a few other functions as assumed to return. They know an order by its id, and take it that a replica never loses its memory.
 
-The report's rows, its summary and the exit code are only tested. Its book and results stop at the last confirmed slot, and the leader may have matched further. So if any order is `unconfirmed`, the printed book may show shares that the leader has already traded or cancelled.
+The report's rows, its summary and the exit code are only tested.
 
 ## What's checked on every run
 The report matches the last leader's log afresh. It panics rather than print a confirmed order that has lost its slot or its result, or a slot that was announced as agreed to be empty and no longer is.
@@ -218,8 +228,10 @@ The report matches the last leader's log afresh. It panics rather than print a c
 - That a replica with a gap seeks a copy, and that the leader does so before it calls a vote.
 - When timers fire, and when an order is sent again or a leader is replaced.
 - That an order is still resent while it has time left, and that a run waits for it until its ticks have passed. test/large_timeouts.sh puts 100,000 such orders through an outage.
+- That a timed out order never comes back. src/simulation.tests carries random runs on past their end, first with some of the replicas and then with all. It also checks that one order that's never resent gets a stopped leader replaced.
+- That a restart after each of 100,000 orders takes a second or two and 3 messages an order, and that an order with 10,000 trades waits out 1,000,000 ticks in 40 to 70 MB. test/many_restarts.sh allows under 10 messages, and test/large_trade.sh under 200 MB.
 - How long replicas wait, and that handovers finish and orders are confirmed on a network that stays slow. The tests go up to `jitter 600` with seven replicas.
 - Which result a cancel or amend gets, and where an amended order stands in its queue and whom it trades with. src/market.tests compares those with a slow model, with orders overtaken and repeated.
 - That a large book is quick to change. test/large_book.sh amends and cancels 100,000 orders at one price, in about a second each time.
 - Reading the script, which gives each order its own id and checks each target, and that `loss`, `jitter`, `stop` and the other faults do what they say.
-- The report: its text, how far it follows the log, the book's rows and their sequence, and the account of who missed each packet, how the gap was resolved and who still holds the packet. src/missed.tests compares who missed each packet with the faults in random scripts.
+- The report: its text, where it stops if the leader or a majority is stopped, the book's rows and their sequence, and the account of who missed each packet, how the gap was resolved and who still holds the packet. src/missed.tests compares who missed each packet with the faults in random scripts, and src/journal.tests checks how a replica last got one.
