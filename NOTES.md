@@ -36,7 +36,7 @@ None.
 - A timeout's ticks have passed at the end of its last tick, in which the order may still be resent. An order that's past its timeout doesn't use up a tick's one resend.
 - An order isn't timed out while a packet of it is on its way, or any replica has one, running or stopped, logged or not. A packet doesn't count once a leader has heard a majority agree that its slot is empty, or join the view that dropped it after a restart.
 - There are no heartbeats. A follower checks on the leader only when it has a gap, sees a resend or hears of a lapse. An order lapses when it falls due for a resend after its time has run out. The switch announces the count of lapses with its next stamp, and a follower probes from the second timer after that count rises, until it gets a message that a leader sent after hearing that count. The end of a run doesn't wait for a lapse.
-- For the waits, a handover has succeeded for the leader once a majority has joined, and for a follower once it has adopted the new log. But if another replica calls that follower to a later view of the same session within one wait, it takes the attempt to have failed. An attempt that a restart cuts short has failed too.
+- For the waits, a handover has succeeded for the leader once a majority has joined, and for a follower once it has adopted the new log. But if another replica calls that follower to a later view of the same session within one wait, it takes the attempt to have failed. An attempt that a restart cuts short has failed too. Each restart begins the wait afresh, so a stopped leader is only passed over once the switch has stayed up for one wait.
 - After a handover, the leader invites each replica that hasn't joined on every timer, so a stopped one adds to the count of messages. Joining answers for the empty slots that the view began with. Reminders are for the view's own votes, and are sent as well as the invitation.
 - A handover leaves a slot empty if none of the merged logs has its packet. After a restart, a gap beyond those logs is dropped, and has no slot.
 - A replica has missed a packet if it hears of a later one or a restart from the switch, or has a gap there, before the packet reaches it. Each such packet is listed as a gap, even if a handover mends it first. A stopped replica is only listed for what it lost once it's resumed.
