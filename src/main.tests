@@ -16,6 +16,13 @@ fn with_tool(scene: fn()) {
   scenarios.run(main, autostart: false, files: [("losses.txt", losses)], scene)
 }
 
+// Checks all that the command prints for a script on its standard input.
+pub fn expect_report(input: Str, expected: Str, exit_code: u8 = 0, args: Str = "") {
+  with_tool(() => {
+    expect run_command(args, input: input) == CommandResult { exit_code, stdout: expected }
+  })
+}
+
 test "the examples print their reports" with scenarios {
   with_tool(() => {
     expect run_command("losses.txt") == CommandResult { stdout: losses_report }
@@ -500,6 +507,7 @@ test "cancels and amends outlast a restart and a change of leader" with scenario
 test "a bad cancel or amend is refused, with its line and what's expected" with scenarios {
   (lines, message) = each(
     ("cancel 1\namend 2 to 3 at 9", "3: the number has to name a buy or sell on an earlier line"),
+    ("amend 1 to 4 at 9\ncancel 2", "3: the number has to name a buy or sell on an earlier line"),
     ("cancel #1", "2: expected a cancel such as `cancel 3`, with no `#`"),
     ("amend #1 to 3 at 9", "2: expected an amend such as `amend 3 to 60 at 10.05`, with no `#`"),
   )
@@ -711,6 +719,7 @@ test "an order that traded isn't timed out, though its answers were lost" with s
 test "a slip in a price or a second `replicas` line is refused, with its line" with scenarios {
   (input, message) = each(
     ("sell 5 at 10\nbuy 1 at 1e2\n", "2: a price can't have an exponent"),
+    ("sell 5 at 9\namend 1 to 4 at 1E1\n", "2: a price can't have an exponent"),
     (
       "replicas 5\n# a smaller group\nreplicas 1\nbuy 1 at 1\n",
       "3: a script can have only one `replicas` line",
@@ -916,4 +925,188 @@ test "an order is timed out if its packet is only held in a slot that was agreed
   with_tool(() => {
     expect run_command("", input: input) == CommandResult { stdout: expected }
   })
+}
+
+test "an order that a new leader inherits trades, though it's never confirmed" with scenarios {
+  input = """
+    sell 10 at 10
+    wait 5
+    stop r1
+    buy 4 at 10, timeout 10
+    wait 120
+    buy 3 at 10, timeout 0
+    """
+  expected = """
+    Orders
+      id  order             sent  slot  confirmed by  trades
+      #1  sell 10 at 10.00  1     1     r1 r2         -
+      #2  buy 4 at 10.00    1     2     unconfirmed   4 at 10.00 with #1
+      #3  buy 3 at 10.00    1     3     r2 r3         3 at 10.00 with #1
+
+    Book
+      side  price  shares  order
+      sell  10.00  3       #1
+
+    Gaps
+      none
+
+    2 of 3 orders confirmed. 0 gaps, 1 handover, 36 messages between replicas.
+    Last leader: r2. Stopped: r1.
+
+    """
+  expect_report(input, expected, exit_code: 1)
+}
+
+test "an order that lapses after its slot was voted empty has timed out" with scenarios {
+  input = """
+    sell 5 at 9
+    buy 2 at 9, lose all, timeout 0
+    wait 100
+    """
+  expected = """
+    Orders
+      id  order           sent  slot  confirmed by  trades
+      #1  sell 5 at 9.00  1     1     r1 r2         -
+      #2  buy 2 at 9.00   1     -     timed out     -
+
+    Book
+      side  price  shares  order
+      sell  9.00   5       #1
+
+    Gaps
+      slot  stamp  order  missed by  resolution
+      2     1.2    #2     r1 r2 r3   voted empty by r1 r2
+
+    1 of 2 orders confirmed, 1 timed out. 1 gap, 0 handovers, 26 messages between replicas.
+    Last leader: r1.
+
+    """
+  expect_report(input, expected)
+}
+
+test "an order isn't timed out while its last resend is on its way" with scenarios {
+  input = """
+    stop all
+    buy 1 at 9, delay all by 49, timeout 250
+    buy 2 at 9, timeout 200
+    """
+  expected = """
+    Orders
+      id  order          sent  slot  confirmed by  trades
+      #1  buy 1 at 9.00  6     -     unconfirmed   -
+      #2  buy 2 at 9.00  5     -     timed out     -
+
+    Book
+      none
+
+    Gaps
+      none
+
+    0 of 2 orders confirmed, 1 timed out. 0 gaps, 0 handovers, 0 messages between replicas.
+    Last leader: r1. Stopped: r1 r2 r3.
+
+    """
+  expect_report(input, expected, exit_code: 1)
+}
+
+test "an order that nobody holds has timed out, even if its gap is unresolved" with scenarios {
+  input = """
+    sell 5 at 9
+    buy 2 at 9, lose all, timeout 0
+    wait 15
+    stop r1
+    """
+  expected = """
+    Orders
+      id  order           sent  slot  confirmed by  trades
+      #1  sell 5 at 9.00  1     1     r1 r2         -
+      #2  buy 2 at 9.00   1     -     timed out     -
+
+    Book
+      side  price  shares  order
+      sell  9.00   5       #1
+
+    Gaps
+      slot  stamp  order  missed by  resolution
+      2     1.2    #2     r1 r2 r3   unresolved: no leader has heard from a majority
+
+    1 of 2 orders confirmed, 1 timed out. 1 gap, 0 handovers, 22 messages between replicas.
+    Last leader: r1. Stopped: r1.
+
+    """
+  expect_report(input, expected)
+}
+
+test "two of four replicas aren't a majority" with scenarios {
+  input = """
+    replicas 4
+    sell 5 at 9
+    wait 5
+    stop r4
+    buy 2 at 9
+    wait 5
+    stop r3
+    buy 1 at 9, timeout 20
+    """
+  expected = """
+    Orders
+      id  order           sent  slot  confirmed by  trades
+      #1  sell 5 at 9.00  1     1     r1 r2 r3      -
+      #2  buy 2 at 9.00   1     2     r1 r2 r3      2 at 9.00 with #1
+      #3  buy 1 at 9.00   1     -     unconfirmed   -
+
+    Book
+      side  price  shares  order
+      sell  9.00   3       #1
+
+    Gaps
+      none
+
+    2 of 3 orders confirmed. 0 gaps, 0 handovers, 2 messages between replicas.
+    Last leader: r1. Stopped: r3 r4.
+
+    """
+  expect_report(input, expected, exit_code: 1)
+}
+
+test "a script with every kind of fault is played the same way at its seed" with scenarios {
+  input = """
+    loss 30%
+    jitter 3
+    sell 30 at 10
+    buy 10 at 10, timeout 20
+    amend 1 to 25 at 9.95
+    restart
+    buy 10 at 10, timeout 20
+    wait 150
+    stop r1
+    buy 2 at 10, timeout 20
+    wait 150
+    """
+  expected = """
+    Orders
+      id  order                   sent  slot  confirmed by  trades
+      #1  sell 30 at 10.00        1     1     r1 r2         -
+      #2  buy 10 at 10.00         1     2     unconfirmed   10 at 10.00 with #1
+      #3  amend #1 to 25 at 9.95  2     4     r1 r2         lost its place
+      #4  buy 10 at 10.00         1     3     r1 r3         10 at 10.00 with #1
+      #5  buy 2 at 10.00          1     5     unconfirmed   2 at 9.95 with #1
+
+    Book
+      side  price  shares  order
+      sell  9.95   3       #1
+
+    Gaps
+      slot  stamp  order  missed by  resolution
+      1     1.1    #1     r3         recovered: r3 got it late
+      2     1.2    #2     r1 r2      recovered: r1 got it in a handover, r2 got it in a handover
+      -     1.3    #3     r1 r3      dropped when the switch restarted
+      3     2.1    #4     r2 r3      recovered: r2 got it in a handover, r3 got it in a handover
+      4     2.2    #3     r2         recovered: r2 got it late
+
+    3 of 5 orders confirmed. 5 gaps, 2 handovers, 113 messages between replicas.
+    Last leader: r2. Stopped: r1.
+
+    """
+  expect_report(input, expected, exit_code: 1, args: "--seed 7")
 }
