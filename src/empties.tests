@@ -1,7 +1,7 @@
 // Checks each replica's log after random scripts in which replicas miss votes.
 import random
-import ./script as scripts
-import ./simulation { Simulation, play }
+import ./runs { finished }
+import ./simulation { Simulation }
 
 fn draw_order(edit rng: random.Rng, group_size: Int) -> Text {
   var line = "buy 1 at 1"
@@ -30,7 +30,7 @@ fn draw_run(seed: u64, group_size: Int) -> Simulation {
     )
   }
 
-  play(scripts.parse(text), seed: 1)
+  finished(text)
 }
 
 test "if the leader and a majority run, every running replica ends with each agreed slot empty" (

@@ -2,7 +2,7 @@
 import random
 import ./group { ReplicaId }
 import ./journal { GapOutcome }
-import ./script as scripts
+import ./runs { gaps_of, script_of }
 import ./script { Script }
 import ./simulation { play }
 
@@ -76,9 +76,9 @@ test "a replica is said to have missed each packet that it lost, and none that c
 ) {
   var rng = random.new(seed), text = "replicas {group_size}\n"
   for _ in 0..rng.below(30) { text.add("{draw_line(edit rng, group_size)}\n") }
-  script = scripts.parse(text)
+  script = script_of(text)
   run = play(script, seed: 1)
-  gaps = run.journal.outcomes(run.cluster.latest_log(), run.cluster.replicas)
+  gaps = gaps_of(run)
 
   for id in 0..group_size {
     first_fates = fates(script, id)

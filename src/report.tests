@@ -1,16 +1,8 @@
 import runtime
 import sim
 import tasks
-import ./script as scripts
+import ./runs { finished, printed }
 import ./sequencer { Stamp }
-import ./simulation { play }
-
-// Plays lines that are separated by semicolons, and returns one section of the report.
-fn printed(title: Str, lines: Str) -> Text {
-  script = scripts.parse(lines.replace(";", "\n"))
-  report = describe(play(script, seed: 1), script.orders)
-  report.split_text("\n\n").first_where(part => part.starts_with(title)) else panic("no {title}")
-}
 
 test "an order's row has each of its trades, in turn" {
   expect printed("Orders", "sell 6 at 2; sell 7 at 1; sell 8 at 2; buy 15 at 3") == """
@@ -180,8 +172,7 @@ expect printed("Book", "buy 1 at 1; sell 1 at 1") == "Book\n  none"
 
 // Reports on one run as if it had ended with another's log, and returns the message of its panic.
 fn complaint(lines: Str, other_lines: Str) -> Text? {
-  run = play(scripts.parse(lines.replace(";", "\n")), seed: 1)
-  other = play(scripts.parse(other_lines.replace(";", "\n")), seed: 1)
+  (run, other) = (finished(lines), finished(other_lines))
   has_working_leader = each(false, true)
   sim.allow_panics(1)
   tasks.isolated(() => {

@@ -2,14 +2,11 @@ import random
 import sim
 import ./journal { Resolution }
 import ./orders { Order, OrderId }
-import ./report
+import ./runs { finished, gaps_of, script_of, section_of }
 import ./samples
-import ./script as scripts
 
-// Plays lines that are separated by semicolons.
 fn resolutions(lines: Str) -> List<Resolution> {
-  run = play(scripts.parse(lines.replace(";", "\n")), seed: 1)
-  run.journal.outcomes(run.cluster.latest_log(), run.cluster.replicas).map(gap => gap.resolution)
+  gaps_of(finished(lines)).map(gap => gap.resolution)
 }
 
 test "a gap is recovered if any replica that's asked has the packet" {
@@ -46,9 +43,9 @@ test "a gap stays unresolved without a majority" {
   expect resolutions("stop r2 r3; buy 1 at 1, lose all; wait 20; restart") == [:unresolved]
 }
 
-// Plays lines that are separated by semicolons, and stops before the network is mended.
+// Plays the lines, and stops before the network is mended.
 fn midway(lines: Str) -> Simulation {
-  script = scripts.parse(lines.replace(";", "\n"))
+  script = script_of(lines)
   var run = Simulation(script.group_size, seed: 1)
   for step in script.steps { run.perform(step) }
   run
@@ -142,11 +139,8 @@ test "stop and resume apply to each replica that they name, and to no other" {
 }
 
 test "without a majority, the run stops 200 ticks after the last delivery that was on its way" {
-  script = scripts.parse("stop r2 r3\nbuy 1 at 1, delay r1 by 999, delay r2 by 9")
-  expect play(script, seed: 1).now == 1200
+  expect finished("stop r2 r3; buy 1 at 1, delay r1 by 999, delay r2 by 9").now == 1200
 }
-
-fn finished(lines: Str) -> Simulation { play(scripts.parse(lines.replace(";", "\n")), seed: 1) }
 
 test "with a majority, the run waits for an order until it's confirmed or its ticks have passed" {
   expect finished("wait 7; buy 1 at 1, lose all, timeout 43").now == 50
@@ -230,7 +224,7 @@ test "an outage takes no more memory for a waiting order with many trades than f
   book = "buy 1 at 1" + "; sell 1 at 2".repeat(200)
   costs = ["1", "200"].map(shares => {
     var run = midway("{book}; wait 5; stop r2 r3; {order.replace("N", shares)}")
-    steps = scripts.parse("{outage}; resume all".replace(";", "\n")).steps
+    steps = script_of("{outage}; resume all").steps
     sim.bytes_allocated(() => {
       for step in steps { run.perform(step) }
       run.settle()
@@ -296,11 +290,11 @@ test "any script ends, with every order confirmed if a majority is running" (
   actions: List<Action>,
 ) {
   lines = List.filled_by(actions.size, at => line_for(actions[at], actions[..at], group_size))
-  script = scripts.parse("replicas {group_size}\n{lines.join("\n")}")
+  script = script_of("replicas {group_size}\n{lines.join("\n")}")
   run = play(script, seed: 1)
 
   // This panics if a confirmation or an agreed slot was undone.
-  _ = report.describe(run, script.orders)
+  _ = section_of(run, script, "Orders")
   if run.running.is_majority() { expect run.cluster.confirmations.size == script.orders.size }
   expect run.cluster.sequencer.next.session == actions.count(action => action is :restart)
 }
@@ -319,7 +313,7 @@ fn timed_script(group_size: Few, timed: [(Action, Timeout?)]) -> Script {
     }
   }
 
-  scripts.parse(text)
+  script_of(text)
 }
 
 test "the switch never gets an order after its timeout" (
@@ -348,8 +342,7 @@ test "any script with timeouts ends, and an order that's shown as timed out had 
 ) {
   script = timed_script(group_size, timed)
   run = play(script, seed: 1)
-  sections = report.describe(run, script.orders).split_text("\n\n").map(part => "{part}")
-  (rows, book) = (sections[0].lines(), sections[1].lines())
+  (rows, book) = (section_of(run, script, "Orders"), section_of(run, script, "Book"))
   leader = run.cluster.replicas[run.cluster.latest_log().view.leader(group_size)]
 
   for step in script.steps {
@@ -401,7 +394,7 @@ fn draw_script(edit rng: random.Rng) -> Script {
     })
   }
 
-  scripts.parse(text)
+  script_of(text)
 }
 
 test "if the last leader and a majority are running, the slots and the book are its own" (
@@ -414,23 +407,23 @@ test "if the last leader and a majority are running, the slots and the book are 
   if not run.running.is_majority() or not run.running.flags[id] { return }
 
   :leading(leader) = run.cluster.replicas[id].role else panic("the run ended in a handover")
-  sections = report.describe(run, script.orders).split_text("\n\n").map(part => "{part}")
   book = leader.matcher.market.book
-  expect sections[1].lines()[2..].map(row => row.words().list().join(" "))
+  expect section_of(run, script, "Book")[2..].map(row => row.words().list().join(" "))
     == (book.queue(:sell).reversed() + book.queue(:buy)).map(
       each => "{each.order.side.name} {each.order.limit} {each.left} #{each.order.id + 1}"
     )
 
+  rows = section_of(run, script, "Orders")
   for order in script.orders {
     slot = leader.log.entries.find(:order(order)).map(at => "{at + 1}") else "-"
-    expect sections[0].lines()[order.id + 2].words().get(6) == slot
+    expect rows[order.id + 2].words().get(6) == slot
   }
 }
 
 // Goes on from the end of the run with the replicas of `first`, and later with all of them.
 fn check_timeouts_are_final(script: Script, first: Votes) {
   var run = play(script, seed: 1)
-  rows = report.describe(run, script.orders).lines().map(row => "{row}")
+  rows = section_of(run, script, "Orders")
   timed_out = script.orders.filter(order => rows[order.id + 2].contains("timed out"))
 
   for at, running in [first, Votes.everyone(script.group_size)] {
@@ -457,7 +450,7 @@ test "an order that's shown as timed out never comes back, whichever replicas ca
 test "an order that's shown as timed out never comes back, however soon after a resend the run ends" {
   for lead in 0..timer_period {
     for ticks in 45..55 {
-      script = scripts.parse("stop all\nwait {lead}\nbuy 1 at 1, timeout 250\nwait {ticks}")
+      script = script_of("stop all\nwait {lead}\nbuy 1 at 1, timeout 250\nwait {ticks}")
       check_timeouts_are_final(script, Votes.everyone(3))
     }
   }
@@ -489,7 +482,7 @@ test "a majority confirms every order without waiting for a slow network to mend
   var rng = random.new(seed)
   group_size = rng.between(3, 7)
   faults = ["restart", "stop r1", "restart\nstop r{rng.between(1, group_size)}", ""]
-  script = scripts.parse("""
+  script = script_of("""
     replicas {group_size}
     jitter {rng.between(0, 600)}
     sell 1 at 1
@@ -509,7 +502,7 @@ test "with no fault, each order is confirmed in its turn, and the replicas send 
 ) {
   lines =
     orders.map(((is_buy, pause)) => "{if is_buy { "buy" } else { "sell" }} 1 at 1\nwait {pause}")
-  run = play(scripts.parse("replicas {group_size}\n{lines.join("\n")}"), seed: 1)
+  run = finished("replicas {group_size}\n{lines.join("\n")}")
   expect run.message_count == 0 and run.journal.stamped.size == orders.size
   expect every id in 0..orders.size { run.cluster.confirmations[id].placement.slot == id }
 }
