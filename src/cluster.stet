@@ -168,29 +168,6 @@ pub fn Cluster.latest_log(self) -> read Log {
   @replicas[latest.leader(@replicas.size)].log()
 }
 
-// The unconfirmed orders whose ticks have passed, apart from those in the latest leader's log. One
-// of those may have traded, even with a confirmed order, though the gateway never heard so.
-pub fn Cluster.expired(self, now: Int) -> Set<OrderId> {
-  claim every id: OrderId {
-    result.has(id)
-      == (@gateway.cutoffs.get(id) is some(cutoff)
-        and cutoff <= now
-        and not @confirmations.has(id)
-        and not @latest_log().has_order(id))
-  }
-
-  var ids = Set<OrderId>()
-  for id, cutoff in @gateway.cutoffs {
-    if cutoff <= now and not @confirmations.has(id) { ids.add(id) }
-  }
-
-  for entry in @latest_log().entries {
-    if entry is :order(order) { ids.swap_remove(order.id) }
-  }
-
-  ids
-}
-
 // The replica leads this view or did, or has adopted the log of a later one.
 spec fn is_successor(replica: Replica, view: View) -> Bool {
   replica.log().view > view
@@ -241,16 +218,4 @@ pub proof fn logged_order_was_submitted(cluster: Cluster, id: ReplicaId, slot: S
   claim cluster.gateway.submitted.has(order)
 
   has_only_stamped_orders(cluster.history, cluster.replicas[id].log(), slot, order)
-}
-
-// An order only times out if it has expired. Then it has traded nothing and isn't in the latest
-// leader's own book, which may be ahead of the printed one.
-pub proof fn timed_out_order_had_no_effect(
-  cluster: Cluster,
-  now: Int,
-  id: OrderId,
-  leader: Leader,
-) {
-  require cluster.expired(now).has(id), leader.log == cluster.latest_log()
-  claim leader.matcher.has_no_trace_of(id)
 }

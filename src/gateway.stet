@@ -59,15 +59,17 @@ fn confirm(placement: Placement, answers: [Answer], group_size: GroupSize) -> Co
 }
 
 type Pending { order: Order, answers: Map<Placement, List<Answer>> = Map() }
-type Deadline { order: OrderId, due: Int }
+
+// The tick in which an order is next sent, unless it's confirmed or past its cutoff by then.
+type Resend { order: OrderId, due: Int }
 
 pub type Gateway {
   pub readonly group_size: GroupSize,
   pending: Map<OrderId, Pending> = Map(),
-  deadlines: Deque<Deadline> = Deque(),
+  resends: Deque<Resend> = Deque(),
   // For each order that has a timeout, the last tick in which it may be sent.
   pub readonly cutoffs: Map<OrderId, Int> = Map(),
-  // How many orders have fallen due for a resend after their time had run out.
+  // How many orders have fallen due for a resend after their cutoff.
   pub readonly lapses: Size = 0,
   // Every order that has been submitted, and every answer that has been received.
   pub readonly submitted: ProofOnly<List<Order>> = proof_only([]),
@@ -111,7 +113,7 @@ pub fn Gateway.submit(edit self, order: Order, now: Int, timeout: Size? = none) 
   @submitted = proof_only(@submitted + [order])
   @pending[order.id] = Pending { order }
   if timeout is some(ticks) { @cutoffs[order.id] = now + ticks }
-  @deadlines.push_back(Deadline { order: order.id, due: now + resend_after })
+  @resends.push_back(Resend { order: order.id, due: now + resend_after })
   Request { order }
 }
 
@@ -142,9 +144,9 @@ pub fn Gateway.next_resend(edit self, now: Int) -> Request? {
     now <= cutoff
   }
 
-  while @deadlines.first() is some(deadline) and deadline.due <= now {
-    id = deadline.order
-    @deadlines.pop_front()
+  while @resends.first() is some(resend) and resend.due <= now {
+    id = resend.order
+    @resends.pop_front()
     pending = @pending.get(id) else continue
 
     // It stays pending, since answers that come later still count.
@@ -153,7 +155,7 @@ pub fn Gateway.next_resend(edit self, now: Int) -> Request? {
       continue
     }
 
-    @deadlines.push_back(Deadline { order: id, due: now + resend_after })
+    @resends.push_back(Resend { order: id, due: now + resend_after })
     return Request { order: pending.order, is_resend: true }
   }
 

@@ -130,13 +130,12 @@ fn Journal.resolution(self, stamp: Stamp, log: Log, replicas: [Replica]) -> Reso
   if @is_dropped(stamp, log) { :dropped } else { :unresolved }
 }
 
-// No leader that a majority follows will ever have this packet. `log` is the latest leader's.
-pub fn Journal.is_void(self, stamp: Stamp, log: Log) -> Bool {
-  (@gaps.get(stamp) is some(history) and history.voters is not none) or @is_dropped(stamp, log)
+pub fn Journal.is_agreed_empty(self, stamp: Stamp) -> Bool {
+  @gaps.get(stamp) is some(history) and history.voters is not none
 }
 
 // Until a majority has joined the view that closed a session, a handover could reopen it.
-fn Journal.is_dropped(self, stamp: Stamp, log: Log) -> Bool {
+pub fn Journal.is_dropped(self, stamp: Stamp, log: Log) -> Bool {
   log.slot_of(stamp) is none and stamp.session < @established.session
 }
 

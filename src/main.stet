@@ -3,6 +3,7 @@ import io
 import ./report
 import ./script as scripts
 import ./simulation
+import ./timeouts
 
 // Plays a script of orders, packet losses and switch restarts on a group of trading replicas, and
 // prints the order book and how each gap was resolved.
@@ -28,10 +29,11 @@ fn main() -> u8 {
   }
 
   run = simulation.play(script, options.seed)
-  io.write_stdout(report.describe(run, script.orders)) catch e {
+  timed_out = timeouts.timed_out(run)
+  io.write_stdout(report.describe(run, script.orders, timed_out)) catch e {
     return io.report(3, "gaps: output was lost: {e}")
   }
 
-  decided = run.cluster.confirmations.size + run.timed_out().size
+  decided = run.cluster.confirmations.size + timed_out.size
   if decided == script.orders.size { 0 } else { 1 }
 }

@@ -9,10 +9,13 @@ import ./matcher { Matcher }
 import ./orders { Action, Fill, Order, OrderId, Outcome }
 import ./simulation { Simulation }
 
-pub fn describe(run: Simulation, orders: [Order]) -> Text {
+pub fn describe(run: Simulation, orders: [Order], timed_out: Set<OrderId>) -> Text {
+  proved require every id: OrderId {
+    if timed_out.has(id) { not run.cluster.latest_log().has_order(id) }
+  }
+
   settled = printed_part(run)
   gaps = run.journal.outcomes(run.cluster.latest_log(), run.cluster.replicas)
-  timed_out = run.timed_out()
   sections = [
     section(
       "Orders",

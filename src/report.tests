@@ -57,26 +57,6 @@ test "an order that a new leader inherits isn't timed out, but one whose slot it
     """
 }
 
-test "an order that only followers hold hasn't timed out" {
-  expect printed("Orders", "stop r1; buy 1 at 1, timeout 10").contains("unconfirmed")
-}
-
-test "a stopped replica's packet counts until a majority has dropped it or agreed its slot empty" {
-  (lines, status) = each(
-    ("restart; wait 20", "timed out"),
-    ("restart; wait 9", "unconfirmed"),
-    ("wait 20", "timed out"),
-    ("wait 15", "unconfirmed"),
-  )
-  expect printed("Orders", "buy 1 at 1, lose r1 r2, timeout 0; stop r3; {lines}; stop all")
-    .contains(status)
-}
-
-test "an order has timed out if its last tick is the run's last" {
-  (ticks, status) = each((201, "timed out"), (202, "unconfirmed"))
-  expect printed("Orders", "stop all; buy 1 at 1, timeout {ticks}").contains(status)
-}
-
 test "prices fall down the book, and the next orders to trade are in the middle" {
   lines = "sell 1 at 5; sell 2 at 6; sell 3 at 5; buy 4 at 3; buy 5 at 4; buy 6 at 4; sell 2 at 4"
   expect printed("Book", lines) == """

@@ -3,6 +3,7 @@ import ./journal { GapOutcome }
 import ./report
 import ./script { Script, parse }
 import ./simulation { Simulation, play }
+import ./timeouts { timed_out }
 
 // Semicolons may separate the lines, so that a script fits on one line of a test.
 pub fn script_of(lines: Str) -> Script { parse(lines.replace(";", "\n")) }
@@ -15,7 +16,7 @@ pub fn gaps_of(run: Simulation) -> List<GapOutcome> {
 
 // The lines of the report's section that has this title, which is the first of them.
 pub fn section_of(run: Simulation, script: Script, title: Str) -> List<Text> {
-  text = report.describe(run, script.orders)
+  text = report.describe(run, script.orders, timed_out(run))
   part =
     text.split_text("\n\n").first_where(each => each.starts_with(title)) else panic("no {title}")
   part.lines().map(line => "{line}")

@@ -4,10 +4,9 @@ import ./group { GroupSize, ReplicaId, Votes }
 import ./journal { Journal }
 import ./messages { Outbox }
 import ./network { Delivery, Network }
-import ./orders { OrderId }
 import ./replica { Replica }
 import ./script { Fault, Script, Step }
-import ./sequencer { Packet, Sending }
+import ./sequencer { Packet }
 
 // Ticks between the replicas' timers, and between the switch's beacons. A round trip takes two.
 const timer_period = 4
@@ -22,7 +21,7 @@ pub type Simulation {
   pub readonly journal: Journal,
   // How many messages the replicas have sent to each other.
   pub readonly message_count: Int = 0,
-  network: Network,
+  pub readonly network: Network,
 }
   // The network makes nothing up, which is all that the cluster's proofs ask of it.
   claim every delivery in @network.on_the_way() { was_sent(@cluster, delivery) }
@@ -61,42 +60,6 @@ fn Simulation.new(group_size: GroupSize, seed: Int) -> Simulation {
 // The latest leader and a majority are running.
 pub fn Simulation.has_working_leader(self) -> Bool {
   @running.is_majority() and @running.flags[@cluster.latest_leader()]
-}
-
-// The expired orders that can't come back, since each packet that's left of them is void.
-pub fn Simulation.timed_out(self) -> Set<OrderId> {
-  claim every id: OrderId {
-    result.has(id)
-      == (@cluster.expired(@now).has(id) and every sending in @sendings_of(@cluster.expired(@now)) {
-        sending.order != id or @journal.is_void(sending.stamp, @cluster.latest_log())
-      })
-  }
-
-  var ids = @cluster.expired(@now)
-  if ids.is_empty() { return ids }
-
-  log = @cluster.latest_log()
-  sendings = @sendings_of(ids)
-  spec expired = ids
-  for at, sending in sendings {
-    invariant every id: OrderId {
-      ids.has(id)
-        == (expired.has(id) and every each in sendings[..at] {
-          each.order != id or @journal.is_void(each.stamp, log)
-        })
-    }
-
-    if not @journal.is_void(sending.stamp, log) { ids.swap_remove(sending.order) }
-  }
-
-  ids
-}
-
-// Each packet of these orders that's on its way, or that a replica has, running or stopped. A copy
-// or a log that's on its way when a run ends has only just left a replica, which still has it.
-fn Simulation.sendings_of(self, ids: Set<OrderId>) -> List<Sending> {
-  @network.sendings().filter(each => ids.has(each.order))
-    + @cluster.replicas.flat_map(replica => replica.sendings().filter(each => ids.has(each.order)))
 }
 
 fn Simulation.perform(edit self, step: Step) {

@@ -4,6 +4,7 @@ import ./journal { Resolution }
 import ./orders { Order, OrderId }
 import ./runs { finished, gaps_of, script_of, section_of }
 import ./samples
+import ./timeouts
 
 fn resolutions(lines: Str) -> List<Resolution> {
   gaps_of(finished(lines)).map(gap => gap.resolution)
@@ -186,7 +187,7 @@ test "a lapse during an outage costs no probe, since the followers ask about its
 test "a stopped leader is replaced in time for most of 1,000 orders that are never resent" {
   run = finished("stop r1" + "; buy 1 at 1, timeout 20".repeat(1000))
   expect run.cluster.confirmations.size >= 850
-  expect run.journal.stamped.size == 1000 and run.timed_out().is_empty()
+  expect run.journal.stamped.size == 1000 and timeouts.timed_out(run).is_empty()
 }
 
 test "an amend doesn't extend a timeout" {
