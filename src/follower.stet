@@ -9,8 +9,6 @@ pub type Follower {
   pub readonly log: Log,
   // The first slot that hasn't been answered.
   next: Slot,
-  // An order was resent or lapsed since the leader was last heard. This stands in for heartbeats.
-  has_doubts: Bool = false,
 }
   claim @next <= @log.entries.size
   // An answer vouches for every earlier slot too, since the order's outcome depends on them.
@@ -31,9 +29,7 @@ pub fn Follower.new(seat: Seat, take log: Log) -> Follower {
   Follower { seat, next: log.inherited, log }
 }
 
-pub fn Follower.is_idle(self) -> Bool { @next == @log.entries.size and not @has_doubts }
-
-pub fn Follower.doubt_leader(edit self) { @has_doubts = true }
+pub fn Follower.is_idle(self) -> Bool { @next == @log.entries.size }
 
 pub fn Follower.receive_packet(edit self, packet: Packet, edit out: Outbox) {
   claim every slot, entry in @log.entries {
@@ -44,7 +40,6 @@ pub fn Follower.receive_packet(edit self, packet: Packet, edit out: Outbox) {
   claim only_fills_gaps(old @log.entries, @log.entries)
   claim every answer in out.answers { (old out).answers.has(answer) or @stands_by(answer) }
 
-  if packet is :stamped(_, request) and request.is_resend { @has_doubts = true }
   @log.receive(packet, edit out.events)
   @answer_orders(edit out)
 }
@@ -68,7 +63,6 @@ pub fn Follower.receive(edit self, body: Body, edit out: Outbox) {
   claim every message in out.messages { (old out).messages.has(message) or @means(message) }
   claim every answer in out.answers { (old out).answers.has(answer) or @stands_by(answer) }
 
-  @has_doubts = false
   match body {
     :seek(slot) => if @log.entries.get(slot) is some(:order(order)) {
       @send(:found(slot, order), edit out)
@@ -97,7 +91,6 @@ pub fn Follower.on_timer(self, edit out: Outbox) {
   claim out.answers == old out.answers
   claim if @is_idle() { identical(out, old out) }
 
-  if @has_doubts { @send(:probe, edit out) }
   for slot in @next..@log.window_end(@next) {
     if @log.entries[slot] is :missing { @send(:seek(slot), edit out) }
   }

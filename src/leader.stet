@@ -20,7 +20,10 @@ pub type Leader {
   ballots: Map<Slot, Votes> = Map(),
   // For each replica, the slots whose votes have passed and that it has yet to answer.
   unanswered: List<Set<Slot>>,
-  lapses_heard: Size = 0,
+  // How many lapses the switch has told of since this view's handover began. Each message says so,
+  // to end the followers' doubts. This can be behind the count in the replica's own Patience, which
+  // is for doubting other leaders, and sending that instead would change which probes are made.
+  lapses_outlasted: Size = 0,
   // The first slot that hasn't been matched.
   pub readonly next: Slot = 0,
   pub readonly matcher: Matcher = Matcher(),
@@ -152,7 +155,7 @@ pub fn Leader.receive_packet(edit self, packet: Packet, edit out: Outbox) {
 
   claim identical(@ballots, old @ballots)
 
-  if packet is :beacon(_, lapses) { @lapses_heard = max(@lapses_heard, lapses) }
+  if packet is :beacon(_, lapses) { @lapses_outlasted = max(@lapses_outlasted, lapses) }
   @log.receive(packet, edit out.events)
   @match_orders(edit out)
 }
@@ -392,5 +395,11 @@ fn Leader.send_to_each(self, ids: [ReplicaId], body: Body, edit out: Outbox) {
 }
 
 fn Leader.send(self, to: ReplicaId, take body: Body, edit out: Outbox) {
-  out.messages.push(Message { from: @seat.id, to, view: @log.view, body, lapses: @lapses_heard })
+  out.messages.push(Message {
+    from: @seat.id,
+    to,
+    view: @log.view,
+    body,
+    lapses_outlasted: @lapses_outlasted,
+  })
 }

@@ -47,7 +47,7 @@ pub data Message {
   view: View,
   body: Body,
   // A leader says how many lapses it has heard of, which shows that it was running after them.
-  lapses: Size = 0,
+  lapses_outlasted: Size = 0,
 }
 
 // The message is from a replica with this seat, view and log, and says nothing that isn't so.

@@ -7,19 +7,13 @@ import ./handover { Handover }
 import ./leader { Leader }
 import ./log { Log, Slot, keeps_empties, only_fills_gaps }
 import ./messages { Answer, Body, Message, Outbox }
-import ./patience { Patience, first_wait }
+import ./patience { Patience }
+import ./role { Role }
 import ./sequencer { Packet, Sending }
-
-pub type Role = leading(Leader) | following(Follower) | changing(Handover)
 
 pub type Replica {
   pub readonly seat: Seat,
   pub readonly role: Role,
-  timers_waited: Size = 0,
-  timers_since_adoption: Size = 0,
-  // How many lapses the switch has told of, and how many a leader is known to have outlasted.
-  lapses_heard: Size = 0,
-  lapses_outlasted: Size = 0,
   patience: Patience = Patience(),
   pub readonly origin: ProofOnly<Origin> = proof_only(Origin { log: Log(), reports: [] }),
 }
@@ -65,7 +59,7 @@ pub fn Replica.view(self) -> View {
 pub fn Replica.is_idle(self) -> Bool {
   match @role {
     :leading(leader) => leader.is_idle()
-    :following(follower) => follower.is_idle()
+    :following(follower) => follower.is_idle() and not @patience.has_doubts
     :changing(_) => false
   }
 }
@@ -102,7 +96,7 @@ spec fn Replica.has_member(self, view: View, id: ReplicaId) -> Bool {
 
 spec fn Replica.is_undisturbed(self) -> Bool {
   @is_idle()
-    and @lapses_heard <= @lapses_outlasted
+    and @patience.lapses_heard <= @patience.lapses_outlasted
     and if @role is :leading(leader) { leader.has_heard_from_all() }
 }
 
@@ -112,7 +106,7 @@ spec fn Replica.expects(self, packet: Packet) -> Bool {
     and @log().ends_at(packet.stamp())
     and match packet {
       :stamped(_, request) => not request.is_resend
-      :beacon(_, lapses) => lapses <= @lapses_heard
+      :beacon(_, lapses) => lapses <= @patience.lapses_heard
     }
 }
 
@@ -129,7 +123,6 @@ pub fn Replica.receive_packet(edit self, packet: Packet, edit out: Outbox) {
   // After a restart of the switch, the group has to agree on where the old session ended.
   @advance_to(View { ..@view(), session: packet.stamp().session })
   @deliver(packet, edit out)
-  if packet is :beacon(_, lapses) { @lapses_heard = max(@lapses_heard, lapses) }
 }
 
 pub fn Replica.receive(edit self, message: Message, edit out: Outbox) {
@@ -158,13 +151,10 @@ pub fn Replica.receive(edit self, message: Message, edit out: Outbox) {
   @advance_to(message.view)
   if message.body is :outdated { return }
 
-  @lapses_outlasted = max(@lapses_outlasted, message.lapses)
+  @patience.note_message(message, @role)
   match edit @role {
     :leading(leader) => leader.receive(message.from, message.body, edit out)
-    :following(follower) => {
-      follower.receive(message.body, edit out)
-      @timers_waited = 0
-    }
+    :following(follower) => follower.receive(message.body, edit out)
     :changing(handover) => if handover.receive(message.from, message.body, edit out) is some(log) {
       @adopt(log, edit out)
     }
@@ -179,20 +169,15 @@ pub fn Replica.on_timer(edit self, edit out: Outbox) {
 
   claim if (old self).is_undisturbed() { @is_undisturbed() and out.messages == old out.messages }
 
-  @timers_since_adoption += 1
-  is_waiting = @role is not :leading(_) and not @is_idle()
-  @timers_waited = if is_waiting { @timers_waited + 1 } else { 0 }
-  wait = if @role is :changing(_) { @patience.timers } else { first_wait }
-  if @timers_waited > wait { @advance_to(View { ..@view(), term: @view().term + 1 }) }
+  match @patience.on_timer(@role) {
+    :carry_on => {}
+    :probe => @send(@view().leader(@seat.group_size), :probe, edit out)
+    :give_up => @advance_to(View { ..@view(), term: @view().term + 1 })
+  }
 
   match edit @role {
     :leading(leader) => leader.on_timer(edit out)
-    :following(follower) => {
-      follower.on_timer(edit out)
-
-      // The probe waits for the next timer, since the mending of a gap often makes it needless.
-      if @lapses_heard > @lapses_outlasted { follower.doubt_leader() }
-    }
+    :following(follower) => follower.on_timer(edit out)
     :changing(handover) => if handover.on_timer(edit out) is some(log) { @adopt(log, edit out) }
   }
 }
@@ -221,24 +206,11 @@ fn Replica.deliver(edit self, packet: Packet, edit out: Outbox) {
     @has_member(@view(), id) == (old self).has_member(@view(), id)
   }
 
+  @patience.note_packet(packet)
   match edit @role {
     :leading(leader) => leader.receive_packet(packet, edit out)
     :following(follower) => follower.receive_packet(packet, edit out)
     :changing(handover) => handover.hold(packet)
-  }
-}
-
-// Whether the last handover is over, so that moving to this view begins another. A leader knows
-// when a majority has joined, but a follower is never told. If it's called away soon after it
-// joined, with no restart and no silence from the leader, some replica has given up on that
-// attempt.
-fn Replica.begins_handover(self, view: View) -> Bool {
-  match @role {
-    :leading(leader) => leader.members.is_majority()
-    :following(_) => @timers_since_adoption > @patience.timers
-      or view.session > @view().session
-      or @timers_waited > first_wait
-    :changing(_) => false
   }
 }
 
@@ -247,13 +219,7 @@ fn Replica.advance_to(edit self, view: View) {
   claim if view <= (old self).view() { identical(self, old self) }
 
   if view <= @view() { return }
-  if @begins_handover(view) {
-    @patience = Patience()
-  } else {
-    @patience.note_failure(@timers_waited)
-  }
-
-  @timers_waited = 0
+  @patience.note_departure(@role, view)
   if edit @role is :changing(handover) {
     handover.skip_to(view)
   } else {
@@ -292,7 +258,7 @@ fn Replica.adopt(edit self, take log: Log, edit out: Outbox) {
   handover.log.note_replacement(log, edit out.events)
   @origin = proof_only(Origin { log, reports: handover.reports })
   leader_id = log.view.leader(@seat.group_size)
-  (@timers_waited, @timers_since_adoption) = (0, 0)
+  @patience.note_adoption()
   if leader_id == @seat.id {
     var leader = Leader(@seat, log, Votes(@seat.group_size))
     leader.receive(@seat.id, :joined, edit out)

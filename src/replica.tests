@@ -148,7 +148,7 @@ fn Replica.hear(edit self, from: ReplicaId, term: Size, body: Body) {
 }
 
 test "after a lapse, only a message that the leader sent once it knew of that will reassure" {
-  (lapses, term) = each((0, 1), (1, 0))
+  (lapses_outlasted, term) = each((0, 1), (1, 0))
   view = View { session: 1 }
   start = Body.start(Log.merge(view, [Log()]) else panic("one of one"))
   var replica = Replica(Seat { id: 2, group_size: 3 }), out = Outbox {}
@@ -161,7 +161,7 @@ test "after a lapse, only a message that the leader sent once it knew of that wi
 
   replica.receive_packet(:beacon(Stamp { session: 1 }, 1), edit out)
   for _ in 0..each(0..4) { replica.on_timer(edit out) }
-  replica.receive(Message { from: 0, to: 2, view, body, lapses }, edit out)
+  replica.receive(Message { from: 0, to: 2, view, body, lapses_outlasted }, edit out)
 
   for _ in 0..12 { replica.on_timer(edit out) }
   expect replica.view().term == term
