@@ -1,6 +1,6 @@
 import ./group { Seat }
 import ./messages { Body, Message, Outbox }
-import ./samples { order, packet }
+import ./samples { merged_alone, order, packet }
 
 const first = Stamp { number: 0 }
 const second = Stamp { number: 1 }
@@ -34,7 +34,7 @@ test "gaps and replicas are listed in order, whichever was heard of first" {
 
 test "a gap is only dropped once a majority has joined the view that closed its session" {
   view = View { session: 1 }
-  closed = Log.merge(view, [Log()]) else panic("one of one")
+  closed = merged_alone(view)
   expect journal_of([(0, :missed(first))]).resolution(first, closed, []) == :unresolved
   expect journal_of([(0, :missed(first)), (0, :established(view))]).resolution(first, closed, [])
     == :dropped
@@ -55,7 +55,7 @@ test "a replica that gave up a packet in a handover has a gap, but didn't miss t
 type Offer = no_slot | gap | empty_slot | the_order
 
 fn Offer.log(self, view: View) -> Log {
-  var log = Log.merge(view, [Log()]) else panic("one of one")
+  var log = merged_alone(view)
   var events = List<Event>()
   match self {
     :no_slot => {}

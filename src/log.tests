@@ -1,4 +1,4 @@
-import ./samples { order, packet }
+import ./samples { merged_alone, order, packet }
 
 const first_gap = Stamp {}
 
@@ -47,7 +47,7 @@ test "a merge ignores logs from older views, however long they are" {
 }
 
 test "a new session starts after the merged log, and closes the ones before it" {
-  var log = Log.merge(View { session: 2 }, [report([:order(order(0))])]) else panic("one of one")
+  var log = merged_alone(View { session: 2 }, Log { entries: [:order(order(0))] })
   var events = List<Event>()
   for session in 0..=2 { log.receive(packet(1, session), edit events) }
   expect log.entries == [:order(order(0)), :missing, :order(order(1))]
@@ -59,7 +59,7 @@ test "a new session starts after the merged log, and closes the ones before it" 
 
 test "a packet is given up even if a later session has its order in the same slot" {
   var log = Log(), events = List<Event>()
-  var next = Log.merge(View { session: 1 }, [log]) else panic("one of one")
+  var next = merged_alone(View { session: 1 }, log)
   log.receive(packet(0), edit events)
   next.receive(packet(0, session: 1), edit events)
 

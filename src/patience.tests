@@ -3,7 +3,7 @@ import ./group { ReplicaId, Seat }
 import ./log { Log }
 import ./messages { Body, Outbox }
 import ./replica { Replica }
-import ./samples { packet }
+import ./samples { merged_alone, packet }
 import ./sequencer { Stamp }
 
 test "a follower with a gap waits for 10 timers after it last heard from its leader" {
@@ -50,7 +50,7 @@ fn Replica.hear(edit self, from: ReplicaId, term: Size, body: Body) {
 test "after a lapse, only a message that the leader sent once it knew of that will reassure" {
   (lapses_outlasted, term) = each((0, 1), (1, 0))
   view = View { session: 1 }
-  start = Body.start(Log.merge(view, [Log()]) else panic("one of one"))
+  start = Body.start(merged_alone(view))
   var replica = Replica(Seat { id: 2, group_size: 3 }), out = Outbox {}
 
   // The slow message either ends a handover, or comes while the follower is probing.
@@ -109,7 +109,7 @@ test "late messages from an attempt's leader make the wait twice as long as that
 fn patient_follower() -> Replica {
   var replica = in_second_attempt(4)
   replica.hear(1, term: 1, :invite)
-  replica.hear(2, term: 2, :start(Log.merge(View { term: 2 }, [Log()]) else panic("one of one")))
+  replica.hear(2, term: 2, :start(merged_alone(View { term: 2 })))
   expect replica.role is :following(_)
   replica
 }

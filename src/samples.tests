@@ -1,7 +1,7 @@
 // Values that several modules' tests share.
 import random
-import ./group { ReplicaId }
-import ./log { Slot }
+import ./group { ReplicaId, View }
+import ./log { Log, Slot }
 import ./messages { Body, Outbox }
 import ./orders { Action, Fill, LimitOrder, Order, OrderId, Outcome, Price, Side, Terms }
 import ./sequencer { Packet, Request, Stamp }
@@ -34,6 +34,11 @@ pub fn bought_from(id: OrderId) -> Outcome {
 // A packet whose order's id is its number.
 pub fn packet(number: Size, session: Size = 0) -> Packet {
   :stamped(Stamp { session, number }, Request { order: order(number) })
+}
+
+// The log that a view begins with, if this is the only one that's reported for it.
+pub fn merged_alone(view: View, log: Log = Log()) -> Log {
+  Log.merge(view, [log]) else panic("one of one")
 }
 
 pub fn sent(out: Outbox) -> List<(ReplicaId, Body)> {
