@@ -2,36 +2,10 @@
 import random
 import ./group { ReplicaId }
 import ./journal { GapOutcome }
-import ./runs { gaps_of, script_of }
+import ./random_scripts { Few, draw_missed_packets }
+import ./runs { gaps_of }
 import ./script { Script }
 import ./simulation { play }
-
-// Short waits put the orders close to the restarts, and long ones let a leader be replaced.
-fn draw_line(edit rng: random.Rng, group_size: Int) -> Text {
-  match rng.below(16) {
-    0 | 1 => "restart"
-    2 | 3 => "wait {rng.below(8)}"
-    4 => "wait {rng.below(120)}"
-    5 => "stop r{rng.between(1, group_size)}"
-    6 | 7 => "resume r{rng.between(1, group_size)}"
-    8 => "loss {if rng.chance(0.3) { 100 } else { 0 }}%"
-    else => {
-      var line = "buy 1 at 1"
-      for number in 1..=group_size {
-        if rng.chance(0.6) { continue }
-        line.add(
-          if rng.chance(0.6) {
-            ", lose r{number}"
-          } else {
-            ", delay r{number} by {rng.between(1, 40)}"
-          }
-        )
-      }
-
-      line
-    }
-  }
-}
 
 type Fate = on_time | lost | delayed(ticks: Size)
 
@@ -68,15 +42,12 @@ fn is_called_late(gap: GapOutcome, id: ReplicaId) -> Bool {
   }
 }
 
-type SmallGroup = Int where 1 <= it <= 5
-
 test "a replica is said to have missed each packet that it lost, and none that came on time" (
   seed: u64,
-  group_size: SmallGroup,
+  group_size: Few,
 ) {
-  var rng = random.new(seed), text = "replicas {group_size}\n"
-  for _ in 0..rng.below(30) { text.add("{draw_line(edit rng, group_size)}\n") }
-  script = script_of(text)
+  var rng = random.new(seed)
+  script = draw_missed_packets(edit rng, group_size)
   run = play(script, seed: 1)
   gaps = gaps_of(run)
 

@@ -2,6 +2,7 @@ import random
 import sim
 import ./journal { Resolution }
 import ./orders { Order, OrderId }
+import ./random_scripts { Action, Few, Pause, Timeout, draw_timeouts, timed_script }
 import ./runs { finished, gaps_of, script_of, section_of }
 import ./samples
 import ./timeouts
@@ -235,86 +236,19 @@ test "an outage takes no more memory for a waiting order with many trades than f
   expect costs[1] == costs[0]
 }
 
-type Few = Int where 1 <= it <= 5
-type Pause = Int where 0 <= it <= 60
-
-// A target counts back through the buys and sells before it.
-type Verb = buy | sell | cancel(back: Few) | amend(back: Few)
-
-type Action =
-  | order(Verb, shares: Few, price: Few, delays: [Pause?; 5])
-  | wait(Pause)
-  | restart
-  | stop(Few)
-  | resume(Few)
-  | loss(Pause)
-  | jitter(Few)
-
-// `verbs` are those of the earlier orders. The first order has no target, so it's a buy or a sell.
-fn order_text(verb: Verb, terms: Str, verbs: [Verb]) -> Text {
-  var targets = List<Int>()
-  for id, earlier in reverse verbs {
-    if id == 0 or earlier is :buy | :sell { targets.push(id + 1) }
-  }
-
-  match verb {
-    :cancel(back) if not targets.is_empty() => "cancel {targets[(back - 1) % targets.size]}"
-    :amend(back) if not targets.is_empty() =>
-      "amend {targets[(back - 1) % targets.size]} to {terms}"
-    :buy => "buy {terms}"
-    else => "sell {terms}"
-  }
-}
-
-fn line_for(action: Action, earlier: [Action], group_size: Few) -> Text {
-  match action {
-    :order(verb, shares, price, delays) => {
-      verbs = earlier.filter_map(each => if each is :order(other, _, _, _) { other } else { none })
-      var line = order_text(verb, "{shares} at {price}", verbs)
-      for id, delay in delays[..group_size] {
-        line.add(delay.map(ticks => ", delay r{id + 1} by {ticks}") else ", lose r{id + 1}")
-      }
-
-      line
-    }
-    :wait(ticks) => "wait {ticks}"
-    :restart => "restart"
-    :stop(number) => "stop r{min(number, group_size)}"
-    :resume(number) => "resume r{min(number, group_size)}"
-    :loss(percent) => "loss {percent}%"
-    :jitter(ticks) => "jitter {ticks}"
-  }
-}
+// The rest of these tests play random scripts.
 
 test "any script ends, with every order confirmed if a majority is running" (
   group_size: Few,
   actions: List<Action>,
 ) {
-  lines = List.filled_by(actions.size, at => line_for(actions[at], actions[..at], group_size))
-  script = script_of("replicas {group_size}\n{lines.join("\n")}")
+  script = timed_script(group_size, actions.map(action => (action, none)))
   run = play(script, seed: 1)
 
   // This panics if a confirmation or an agreed slot was undone.
   _ = section_of(run, script, "Orders")
   if run.running.is_majority() { expect run.cluster.confirmations.size == script.orders.size }
   expect run.cluster.sequencer.next.session == actions.count(action => action is :restart)
-}
-
-type Timeout = Int where 0 <= it <= 110
-
-// Gives each buy or sell its timeout, if it has one.
-fn timed_script(group_size: Few, timed: [(Action, Timeout?)]) -> Script {
-  actions = timed.map(((action, _)) => action)
-  var text = "replicas {group_size}"
-  for at, (action, timeout) in timed {
-    line = line_for(action, actions[..at], group_size)
-    text.add("\n{line}")
-    if timeout is some(ticks) and (line.starts_with("buy") or line.starts_with("sell")) {
-      text.add(", timeout {ticks}")
-    }
-  }
-
-  script_of(text)
 }
 
 test "the switch never gets an order after its timeout" (
@@ -373,36 +307,11 @@ fn is_change_of(order: Order, id: OrderId) -> Bool {
   order.action is :cancel(target) | :amend(target, _) and target == id
 }
 
-// Most of its orders have too short a timeout for a resend, and get through to some replicas.
-fn draw_script(edit rng: random.Rng) -> Script {
-  group_size = rng.between(1, 5)
-  var text = "replicas {group_size}"
-  for _ in 0..rng.below(25) {
-    name = if rng.chance(0.2) { "all" } else { "r{rng.between(1, group_size)}" }
-    faults = ["", "", ", lose {name}", ", delay {name} by {rng.below(30)}"]
-    order = "{rng.between(1, 5)} at {rng.between(1, 2)}{faults[rng.below(faults.size)]}"
-    text.add(match rng.below(16) {
-      0 | 1 => "\nrestart"
-      2 | 3 => "\nstop {name}"
-      4 => "\nresume {name}"
-      5 => "\nloss {rng.below(3) * 50}%"
-      6 => "\njitter {rng.below(6)}"
-      7 => "\nwait {rng.below(8)}"
-      8 => "\nwait {rng.below(120)}"
-      9 => "\nsell {order}"
-      10 | 11 | 12 => "\nsell {order}, timeout {rng.below(70)}"
-      else => "\nbuy {order}, timeout {rng.below(70)}"
-    })
-  }
-
-  script_of(text)
-}
-
 test "if the last leader and a majority are running, the slots and the book are its own" (
   seed: u64,
 ) {
   var rng = random.new(seed)
-  script = draw_script(edit rng)
+  script = draw_timeouts(edit rng)
   run = play(script, seed: 1)
   id = run.cluster.latest_log().view.leader(script.group_size)
   if not run.running.is_majority() or not run.running.flags[id] { return }
@@ -441,7 +350,7 @@ test "an order that's shown as timed out never comes back, whichever replicas ca
   seed: u64,
 ) {
   var rng = random.new(seed)
-  script = draw_script(edit rng)
+  script = draw_timeouts(edit rng)
   for _ in 0..3 {
     first = Votes { flags: List.filled_by(script.group_size, _ => rng.chance(0.7)) }
     check_timeouts_are_final(script, first)
@@ -459,7 +368,7 @@ test "an order that's shown as timed out never comes back, however soon after a 
 
 test "whatever came before, one order is enough to get a stopped leader replaced" (seed: u64) {
   var rng = random.new(seed)
-  script = draw_script(edit rng)
+  script = draw_timeouts(edit rng)
   if script.group_size < 3 { return }
 
   var run = play(script, seed: 1)
