@@ -12,6 +12,8 @@ const cancel_report: Str = embed "../examples/cancel.out"
 const timeout: Str = embed "../examples/timeout.txt"
 const timeout_report: Str = embed "../examples/timeout.out"
 
+with scenarios
+
 fn with_tool(scene: fn()) {
   scenarios.run(main, autostart: false, files: [("losses.txt", losses)], scene)
 }
@@ -23,7 +25,14 @@ pub fn expect_report(input: Str, expected: Str, exit_code: u8 = 0, args: Str = "
   })
 }
 
-test "the examples print their reports" with scenarios {
+fn expect_refusal(input: Str, message: Str) {
+  with_tool(() => {
+    expect run_command("", input: input)
+      == CommandResult { exit_code: 2, stderr: "gaps: line {message}\n" }
+  })
+}
+
+test "the examples print their reports" {
   with_tool(() => {
     expect run_command("losses.txt") == CommandResult { stdout: losses_report }
     expect run_command("", input: restart) == CommandResult { stdout: restart_report }
@@ -33,7 +42,13 @@ test "the examples print their reports" with scenarios {
   })
 }
 
-test "a trade that only the leader knows of isn't shown, and the exit code is 1" with scenarios {
+test "without a majority, the leader's last trade isn't shown, and the exit code is 1" {
+  input = """
+    buy 1 at 2
+    stop r2 r3
+    sell 1 at 2
+    buy 3 at 1, lose all
+    """
   expected = """
     Orders
       id  order           sent  slot  confirmed by  trades
@@ -53,13 +68,10 @@ test "a trade that only the leader knows of isn't shown, and the exit code is 1"
     Last leader: r1. Stopped: r2 r3.
 
     """
-  with_tool(() => {
-    expect run_command("", input: "buy 1 at 2\nstop r2 r3\nsell 1 at 2\nbuy 3 at 1, lose all")
-      == CommandResult { exit_code: 1, stdout: expected }
-  })
+  expect_report(input, expected, exit_code: 1)
 }
 
-test "a script that can't be read exits with 2, and plays nothing" with scenarios {
+test "a script that can't be read exits with 2, and plays nothing" {
   with_tool(() => {
     expect run_command("x")
       == CommandResult { exit_code: 2, stderr: "gaps: \"x\": no such file or folder\n" }
@@ -70,7 +82,7 @@ test "a script that can't be read exits with 2, and plays nothing" with scenario
   })
 }
 
-test "the seed decides the random faults" with scenarios {
+test "the seed decides the random faults" {
   input = "loss 30%\njitter 3\n" + "buy 1 at 1\n".repeat(10)
   with_tool(() => {
     expect run_command("--seed 7", input: input) == run_command("--seed 7", input: input)
@@ -78,7 +90,7 @@ test "the seed decides the random faults" with scenarios {
   })
 }
 
-test "the fourth restart begins the fifth session" with scenarios {
+test "the fourth restart begins the fifth session" {
   input = """
     sell 5 at 9
     wait 20
@@ -110,12 +122,10 @@ test "the fourth restart begins the fifth session" with scenarios {
     Last leader: r1.
 
     """
-  with_tool(() => {
-    expect run_command("", input: input) == CommandResult { stdout: expected }
-  })
+  expect_report(input, expected)
 }
 
-test "a follower that missed a vote is reminded until it answers" with scenarios {
+test "a follower that missed a vote is reminded until it answers" {
   input = """
     sell 5 at 9
     buy 5 at 9, lose r1 r2
@@ -145,12 +155,10 @@ test "a follower that missed a vote is reminded until it answers" with scenarios
     Last leader: r1.
 
     """
-  with_tool(() => {
-    expect run_command("", input: input) == CommandResult { stdout: expected }
-  })
+  expect_report(input, expected)
 }
 
-test "a stopped follower is shown to still hold an empty slot's packet" with scenarios {
+test "a stopped follower is shown to still hold an empty slot's packet" {
   input = """
     sell 5 at 9
     buy 5 at 9, lose r1 r2
@@ -177,13 +185,10 @@ test "a stopped follower is shown to still hold an empty slot's packet" with sce
     Last leader: r1. Stopped: r3.
 
     """
-  with_tool(() => {
-    expect run_command("", input: input) == CommandResult { stdout: expected }
-  })
+  expect_report(input, expected)
 }
 
-test "silent replicas get one reminder a timer, and are named for each packet they hold"
-    with scenarios {
+test "silent replicas get one reminder a timer, and are named for each packet they hold" {
   input = """
     replicas 5
     sell 5 at 9, delay r1 by 30, lose r2 r3
@@ -210,17 +215,15 @@ test "silent replicas get one reminder a timer, and are named for each packet th
     Last leader: r1. Stopped: r4 r5.
 
     """
-  with_tool(() => {
-    expect run_command("", input: input) == CommandResult { stdout: expected }
-  })
+  expect_report(input, expected)
 }
 
-test "orders are confirmed across a restart while the network is slow" with scenarios {
+test "orders are confirmed across a restart while the network is slow" {
   input = "jitter 200\nsell 5 at 9\nrestart\nbuy 3 at 9\nwait 100000\nstop all"
   with_tool(() => { expect run_command("--seed 2", input: input).exit_code == 0 })
 }
 
-test "a silent leader and a first attempt at a handover each get 10 timers" with scenarios {
+test "a silent leader and a first attempt at a handover each get 10 timers" {
   input = """
     replicas 5
     sell 5 at 9
@@ -245,12 +248,10 @@ test "a silent leader and a first attempt at a handover each get 10 timers" with
     Last leader: r3. Stopped: r1 r2.
 
     """
-  with_tool(() => {
-    expect run_command("", input: input) == CommandResult { stdout: expected }
-  })
+  expect_report(input, expected)
 }
 
-test "an order can still trade while its cancel is being resent" with scenarios {
+test "an order can still trade while its cancel is being resent" {
   input = """
     sell 100 at 10
     cancel 1, delay all by 30
@@ -278,13 +279,10 @@ test "an order can still trade while its cancel is being resent" with scenarios 
     Last leader: r1.
 
     """
-  with_tool(() => {
-    expect run_command("", input: input) == CommandResult { stdout: expected }
-  })
+  expect_report(input, expected)
 }
 
-test "a cancel that only the leader knows of has no result, and its target still rests"
-    with scenarios {
+test "without a majority, an unconfirmed cancel has no result, and its target is still in the book" {
   input = """
     sell 100 at 10
     wait 5
@@ -308,12 +306,10 @@ test "a cancel that only the leader knows of has no result, and its target still
     Last leader: r1. Stopped: r2 r3.
 
     """
-  with_tool(() => {
-    expect run_command("", input: input) == CommandResult { exit_code: 1, stdout: expected }
-  })
+  expect_report(input, expected, exit_code: 1)
 }
 
-test "a cancel takes what's left out of the book, unless it's too late" with scenarios {
+test "a cancel takes what's left out of the book, unless it's too late" {
   input = """
     sell 100 at 10.10
     sell 50 at 10.10
@@ -347,12 +343,10 @@ test "a cancel takes what's left out of the book, unless it's too late" with sce
     Last leader: r1.
 
     """
-  with_tool(() => {
-    expect run_command("", input: input) == CommandResult { stdout: expected }
-  })
+  expect_report(input, expected)
 }
 
-test "an amend keeps its place, loses it, trades or cancels" with scenarios {
+test "an amend keeps its place, loses it, trades or cancels" {
   input = """
     sell 100 at 10.10
     sell 50 at 10.10
@@ -392,12 +386,10 @@ test "an amend keeps its place, loses it, trades or cancels" with scenarios {
     Last leader: r1.
 
     """
-  with_tool(() => {
-    expect run_command("", input: input) == CommandResult { stdout: expected }
-  })
+  expect_report(input, expected)
 }
 
-test "a cancel can overtake its target" with scenarios {
+test "a cancel can overtake its target" {
   input = """
     sell 50 at 10
     buy 20 at 10, delay all by 30
@@ -426,12 +418,10 @@ test "a cancel can overtake its target" with scenarios {
     Last leader: r1.
 
     """
-  with_tool(() => {
-    expect run_command("", input: input) == CommandResult { stdout: expected }
-  })
+  expect_report(input, expected)
 }
 
-test "an amend can overtake its target and an earlier amend" with scenarios {
+test "an amend can overtake its target and an earlier amend" {
   input = """
     sell 30 at 10.05
     buy 50 at 10, lose all
@@ -460,12 +450,10 @@ test "an amend can overtake its target and an earlier amend" with scenarios {
     Last leader: r1.
 
     """
-  with_tool(() => {
-    expect run_command("", input: input) == CommandResult { stdout: expected }
-  })
+  expect_report(input, expected)
 }
 
-test "cancels and amends outlast a restart and a change of leader" with scenarios {
+test "cancels and amends outlast a restart and a change of leader" {
   input = """
     sell 100 at 10
     buy 10 at 10, lose all
@@ -499,25 +487,20 @@ test "cancels and amends outlast a restart and a change of leader" with scenario
     Last leader: r2. Stopped: r1.
 
     """
-  with_tool(() => {
-    expect run_command("", input: input) == CommandResult { stdout: expected }
-  })
+  expect_report(input, expected)
 }
 
-test "a bad cancel or amend is refused, with its line and what's expected" with scenarios {
+test "a bad cancel or amend is refused, with its line and what's expected" {
   (lines, message) = each(
     ("cancel 1\namend 2 to 3 at 9", "3: the number has to name a buy or sell on an earlier line"),
     ("amend 1 to 4 at 9\ncancel 2", "3: the number has to name a buy or sell on an earlier line"),
     ("cancel #1", "2: expected a cancel such as `cancel 3`, with no `#`"),
     ("amend #1 to 3 at 9", "2: expected an amend such as `amend 3 to 60 at 10.05`, with no `#`"),
   )
-  with_tool(() => {
-    expect run_command("", input: "sell 5 at 9\n{lines}\n")
-      == CommandResult { exit_code: 2, stderr: "gaps: line {message}\n" }
-  })
+  expect_refusal("sell 5 at 9\n{lines}\n", message)
 }
 
-test "a timeout of 50 allows one resend" with scenarios {
+test "a timeout of 50 allows one resend" {
   input = """
     sell 50 at 10
     buy 20 at 10, lose all, timeout 50
@@ -542,12 +525,10 @@ test "a timeout of 50 allows one resend" with scenarios {
     Last leader: r1.
 
     """
-  with_tool(() => {
-    expect run_command("", input: input) == CommandResult { stdout: expected }
-  })
+  expect_report(input, expected)
 }
 
-test "an order that's confirmed after its timeout rests like any other" with scenarios {
+test "an order that's confirmed after its timeout rests like any other" {
   input = """
     buy 20 at 10, timeout 0, lose r1
     wait 100
@@ -571,12 +552,10 @@ test "an order that's confirmed after its timeout rests like any other" with sce
     Last leader: r1.
 
     """
-  with_tool(() => {
-    expect run_command("", input: input) == CommandResult { stdout: expected }
-  })
+  expect_report(input, expected)
 }
 
-test "a cancel or amend of an order that timed out is in advance" with scenarios {
+test "a cancel or amend of an order that timed out is in advance" {
   input = """
     buy 20 at 10, delay all by 30, timeout 20
     amend 1 to 30 at 10
@@ -603,12 +582,10 @@ test "a cancel or amend of an order that timed out is in advance" with scenarios
     Last leader: r1.
 
     """
-  with_tool(() => {
-    expect run_command("", input: input) == CommandResult { stdout: expected }
-  })
+  expect_report(input, expected)
 }
 
-test "orders that a restart dropped time out" with scenarios {
+test "orders that a restart dropped time out" {
   input = """
     replicas 5
     sell 50 at 10
@@ -638,12 +615,10 @@ test "orders that a restart dropped time out" with scenarios {
     Last leader: r1.
 
     """
-  with_tool(() => {
-    expect run_command("", input: input) == CommandResult { stdout: expected }
-  })
+  expect_report(input, expected)
 }
 
-test "without a majority, an order with time left is unconfirmed" with scenarios {
+test "without a majority, an order with time left is unconfirmed" {
   input = """
     stop all
     buy 20 at 10, timeout 100
@@ -667,12 +642,10 @@ test "without a majority, an order with time left is unconfirmed" with scenarios
     Last leader: r1. Stopped: r1 r2 r3.
 
     """
-  with_tool(() => {
-    expect run_command("", input: input) == CommandResult { exit_code: 1, stdout: expected }
-  })
+  expect_report(input, expected, exit_code: 1)
 }
 
-test "a bad timeout is refused, with its line" with scenarios {
+test "a bad timeout is refused, with its line" {
   (input, message) = each(
     ("sell 5 at 9, timeout 20\ncancel 1, timeout 20\n", "2: only a buy or sell can have a timeout"),
     (
@@ -680,13 +653,10 @@ test "a bad timeout is refused, with its line" with scenarios {
       "3: an order can have only one timeout",
     ),
   )
-  with_tool(() => {
-    expect run_command("", input: input)
-      == CommandResult { exit_code: 2, stderr: "gaps: line {message}\n" }
-  })
+  expect_refusal(input, message)
 }
 
-test "an order that traded isn't timed out, though its answers were lost" with scenarios {
+test "an order that traded isn't timed out, though its answers were lost" {
   input = """
     sell 50 at 10, delay all by 1, timeout 10
     loss 100%
@@ -711,12 +681,10 @@ test "an order that traded isn't timed out, though its answers were lost" with s
     Last leader: r1.
 
     """
-  with_tool(() => {
-    expect run_command("", input: input) == CommandResult { exit_code: 1, stdout: expected }
-  })
+  expect_report(input, expected, exit_code: 1)
 }
 
-test "a slip in a price or a second `replicas` line is refused, with its line" with scenarios {
+test "a slip in a price or a second `replicas` line is refused, with its line" {
   (input, message) = each(
     ("sell 5 at 10\nbuy 1 at 1e2\n", "2: a price can't have an exponent"),
     ("sell 5 at 9\namend 1 to 4 at 1E1\n", "2: a price can't have an exponent"),
@@ -725,13 +693,10 @@ test "a slip in a price or a second `replicas` line is refused, with its line" w
       "3: a script can have only one `replicas` line",
     ),
   )
-  with_tool(() => {
-    expect run_command("", input: input)
-      == CommandResult { exit_code: 2, stderr: "gaps: line {message}\n" }
-  })
+  expect_refusal(input, message)
 }
 
-test "a replica that gave up a late packet and regained it got it in a handover" with scenarios {
+test "a replica that gave up a late packet and regained it got it in a handover" {
   input = """
     stop r1
     sell 5 at 9
@@ -768,13 +733,10 @@ test "a replica that gave up a late packet and regained it got it in a handover"
     Last leader: r2.
 
     """
-  with_tool(() => {
-    expect run_command("", input: input) == CommandResult { stdout: expected }
-  })
+  expect_report(input, expected)
 }
 
-test "the book shows an unconfirmed order's trade if the leader and a majority are running"
-    with scenarios {
+test "the book shows an unconfirmed order's trade if the leader and a majority are running" {
   input = """
     sell 8 at 10
     wait 5
@@ -799,12 +761,10 @@ test "the book shows an unconfirmed order's trade if the leader and a majority a
     Last leader: r1.
 
     """
-  with_tool(() => {
-    expect run_command("", input: input) == CommandResult { exit_code: 1, stdout: expected }
-  })
+  expect_report(input, expected, exit_code: 1)
 }
 
-test "without a majority, the book stops at the last confirmed slot" with scenarios {
+test "without a majority, the book stops at the last confirmed slot" {
   input = """
     sell 8 at 10
     wait 5
@@ -828,12 +788,10 @@ test "without a majority, the book stops at the last confirmed slot" with scenar
     Last leader: r1. Stopped: r2 r3.
 
     """
-  with_tool(() => {
-    expect run_command("", input: input) == CommandResult { exit_code: 1, stdout: expected }
-  })
+  expect_report(input, expected, exit_code: 1)
 }
 
-test "an order that stopped followers have logged isn't timed out" with scenarios {
+test "an order that stopped followers have logged isn't timed out" {
   input = """
     sell 10 at 10
     wait 5
@@ -860,12 +818,10 @@ test "an order that stopped followers have logged isn't timed out" with scenario
     Last leader: r1. Stopped: r1 r2 r3.
 
     """
-  with_tool(() => {
-    expect run_command("", input: input) == CommandResult { exit_code: 1, stdout: expected }
-  })
+  expect_report(input, expected, exit_code: 1)
 }
 
-test "an order whose packet is held for a handover isn't timed out" with scenarios {
+test "an order whose packet is held for a handover isn't timed out" {
   input = """
     sell 10 at 10
     wait 5
@@ -890,13 +846,10 @@ test "an order whose packet is held for a handover isn't timed out" with scenari
     Last leader: r1. Stopped: r1 r2 r3.
 
     """
-  with_tool(() => {
-    expect run_command("", input: input) == CommandResult { exit_code: 1, stdout: expected }
-  })
+  expect_report(input, expected, exit_code: 1)
 }
 
-test "an order is timed out if its packet is only held in a slot that was agreed empty"
-    with scenarios {
+test "an order is timed out if its packet is only held in a slot that was agreed empty" {
   input = """
     sell 5 at 9
     buy 5 at 9, lose r1 r2, timeout 40
@@ -922,12 +875,10 @@ test "an order is timed out if its packet is only held in a slot that was agreed
     Last leader: r1. Stopped: r1 r2 r3.
 
     """
-  with_tool(() => {
-    expect run_command("", input: input) == CommandResult { stdout: expected }
-  })
+  expect_report(input, expected)
 }
 
-test "an order that a new leader inherits trades, though it's never confirmed" with scenarios {
+test "an order that a new leader inherits trades, though it's never confirmed" {
   input = """
     sell 10 at 10
     wait 5
@@ -957,7 +908,7 @@ test "an order that a new leader inherits trades, though it's never confirmed" w
   expect_report(input, expected, exit_code: 1)
 }
 
-test "an order that lapses after its slot was voted empty has timed out" with scenarios {
+test "an order that lapses after its slot was voted empty has timed out" {
   input = """
     sell 5 at 9
     buy 2 at 9, lose all, timeout 0
@@ -984,7 +935,7 @@ test "an order that lapses after its slot was voted empty has timed out" with sc
   expect_report(input, expected)
 }
 
-test "an order isn't timed out while its last resend is on its way" with scenarios {
+test "an order isn't timed out while its last resend is on its way" {
   input = """
     stop all
     buy 1 at 9, delay all by 49, timeout 250
@@ -1009,7 +960,7 @@ test "an order isn't timed out while its last resend is on its way" with scenari
   expect_report(input, expected, exit_code: 1)
 }
 
-test "an order that nobody holds has timed out, even if its gap is unresolved" with scenarios {
+test "an order that nobody holds has timed out, even if its gap is unresolved" {
   input = """
     sell 5 at 9
     buy 2 at 9, lose all, timeout 0
@@ -1037,7 +988,7 @@ test "an order that nobody holds has timed out, even if its gap is unresolved" w
   expect_report(input, expected)
 }
 
-test "two of four replicas aren't a majority" with scenarios {
+test "two of four replicas aren't a majority" {
   input = """
     replicas 4
     sell 5 at 9
@@ -1069,7 +1020,7 @@ test "two of four replicas aren't a majority" with scenarios {
   expect_report(input, expected, exit_code: 1)
 }
 
-test "a script with every kind of fault is played the same way at its seed" with scenarios {
+test "a script with every kind of fault is played the same way at its seed" {
   input = """
     loss 30%
     jitter 3
