@@ -1,4 +1,5 @@
-// These tests run the real main on a simulated machine.
+// These tests run the real main on a simulated machine. They cover the examples, the seed and bad
+// input, and each main_*.tests file has the whole reports for one subject.
 import server/scenarios { CommandResult, run_command }
 
 const losses: Str = embed "../examples/losses.txt"
@@ -42,234 +43,12 @@ test "the examples print their reports" {
   })
 }
 
-test "without a majority, the leader's last trade isn't shown, and the exit code is 1" {
-  input = """
-    buy 1 at 2
-    stop r2 r3
-    sell 1 at 2
-    buy 3 at 1, lose all
-    """
-  expected = """
-    Orders
-      id  order           sent  slot  confirmed by  trades
-      #1  buy 1 at 2.00   1     1     r1 r2         -
-      #2  sell 1 at 2.00  5     -     unconfirmed   -
-      #3  buy 3 at 1.00   5     -     unconfirmed   -
-
-    Book
-      side  price  shares  order
-      buy   2.00   1       #1
-
-    Gaps
-      slot  stamp  order  missed by  resolution
-      3     1.3    #3     r1         unresolved: no leader has heard from a majority
-
-    1 of 3 orders confirmed. 1 gap, 0 handovers, 98 messages between replicas.
-    Last leader: r1. Stopped: r2 r3.
-
-    """
-  expect_report(input, expected, exit_code: 1)
-}
-
-test "a script that can't be read exits with 2, and plays nothing" {
-  with_tool(() => {
-    expect run_command("x")
-      == CommandResult { exit_code: 2, stderr: "gaps: \"x\": no such file or folder\n" }
-    expect run_command("", input: "buy 1 at 1\nbuy 0 at 1") == CommandResult {
-      exit_code: 2,
-      stderr: "gaps: line 2: a quantity is a whole number above 0\n",
-    }
-  })
-}
-
 test "the seed decides the random faults" {
   input = "loss 30%\njitter 3\n" + "buy 1 at 1\n".repeat(10)
   with_tool(() => {
     expect run_command("--seed 7", input: input) == run_command("--seed 7", input: input)
     expect run_command("--seed 7", input: input) != run_command("--seed 8", input: input)
   })
-}
-
-test "orders are confirmed across a restart while the network is slow" {
-  input = "jitter 200\nsell 5 at 9\nrestart\nbuy 3 at 9\nwait 100000\nstop all"
-  with_tool(() => { expect run_command("--seed 2", input: input).exit_code == 0 })
-}
-
-test "without a majority, an unconfirmed cancel has no result, and its target is still in the book" {
-  input = """
-    sell 100 at 10
-    wait 5
-    stop r2 r3
-    cancel 1
-    """
-  expected = """
-    Orders
-      id  order              sent  slot  confirmed by  trades
-      #1  sell 100 at 10.00  1     1     r1 r2         -
-      #2  cancel #1          5     -     unconfirmed   -
-
-    Book
-      side  price  shares  order
-      sell  10.00  100     #1
-
-    Gaps
-      none
-
-    1 of 2 orders confirmed. 0 gaps, 0 handovers, 0 messages between replicas.
-    Last leader: r1. Stopped: r2 r3.
-
-    """
-  expect_report(input, expected, exit_code: 1)
-}
-
-test "a bad cancel or amend is refused, with its line and what's expected" {
-  (lines, message) = each(
-    ("cancel 1\namend 2 to 3 at 9", "3: the number has to name a buy or sell on an earlier line"),
-    ("amend 1 to 4 at 9\ncancel 2", "3: the number has to name a buy or sell on an earlier line"),
-    ("cancel #1", "2: expected a cancel such as `cancel 3`, with no `#`"),
-    ("amend #1 to 3 at 9", "2: expected an amend such as `amend 3 to 60 at 10.05`, with no `#`"),
-  )
-  expect_refusal("sell 5 at 9\n{lines}\n", message)
-}
-
-test "a bad timeout is refused, with its line" {
-  (input, message) = each(
-    ("sell 5 at 9, timeout 20\ncancel 1, timeout 20\n", "2: only a buy or sell can have a timeout"),
-    (
-      "sell 5 at 9\nwait 3\nbuy 5 at 9, timeout 20, lose r1, timeout 20\n",
-      "3: an order can have only one timeout",
-    ),
-  )
-  expect_refusal(input, message)
-}
-
-test "a slip in a price or a second `replicas` line is refused, with its line" {
-  (input, message) = each(
-    ("sell 5 at 10\nbuy 1 at 1e2\n", "2: a price can't have an exponent"),
-    ("sell 5 at 9\namend 1 to 4 at 1E1\n", "2: a price can't have an exponent"),
-    (
-      "replicas 5\n# a smaller group\nreplicas 1\nbuy 1 at 1\n",
-      "3: a script can have only one `replicas` line",
-    ),
-  )
-  expect_refusal(input, message)
-}
-
-test "the book shows an unconfirmed order's trade if the leader and a majority are running" {
-  input = """
-    sell 8 at 10
-    wait 5
-    buy 5 at 10, lose r1, timeout 10
-    restart
-    """
-  expected = """
-    Orders
-      id  order            sent  slot  confirmed by  trades
-      #1  sell 8 at 10.00  1     1     r1 r2         -
-      #2  buy 5 at 10.00   1     2     unconfirmed   5 at 10.00 with #1
-
-    Book
-      side  price  shares  order
-      sell  10.00  3       #1
-
-    Gaps
-      slot  stamp  order  missed by  resolution
-      2     1.2    #2     r1         recovered: r1 got it in a handover
-
-    1 of 2 orders confirmed. 1 gap, 1 handover, 14 messages between replicas.
-    Last leader: r1.
-
-    """
-  expect_report(input, expected, exit_code: 1)
-}
-
-test "without a majority, the book stops at the last confirmed slot" {
-  input = """
-    sell 8 at 10
-    wait 5
-    stop r2 r3
-    buy 5 at 10, timeout 10
-    """
-  expected = """
-    Orders
-      id  order            sent  slot  confirmed by  trades
-      #1  sell 8 at 10.00  1     1     r1 r2         -
-      #2  buy 5 at 10.00   1     -     unconfirmed   -
-
-    Book
-      side  price  shares  order
-      sell  10.00  8       #1
-
-    Gaps
-      none
-
-    1 of 2 orders confirmed. 0 gaps, 0 handovers, 0 messages between replicas.
-    Last leader: r1. Stopped: r2 r3.
-
-    """
-  expect_report(input, expected, exit_code: 1)
-}
-
-test "an order that a new leader inherits trades, though it's never confirmed" {
-  input = """
-    sell 10 at 10
-    wait 5
-    stop r1
-    buy 4 at 10, timeout 10
-    wait 120
-    buy 3 at 10, timeout 0
-    """
-  expected = """
-    Orders
-      id  order             sent  slot  confirmed by  trades
-      #1  sell 10 at 10.00  1     1     r1 r2         -
-      #2  buy 4 at 10.00    1     2     unconfirmed   4 at 10.00 with #1
-      #3  buy 3 at 10.00    1     3     r2 r3         3 at 10.00 with #1
-
-    Book
-      side  price  shares  order
-      sell  10.00  3       #1
-
-    Gaps
-      none
-
-    2 of 3 orders confirmed. 0 gaps, 1 handover, 36 messages between replicas.
-    Last leader: r2. Stopped: r1.
-
-    """
-  expect_report(input, expected, exit_code: 1)
-}
-
-test "two of four replicas aren't a majority" {
-  input = """
-    replicas 4
-    sell 5 at 9
-    wait 5
-    stop r4
-    buy 2 at 9
-    wait 5
-    stop r3
-    buy 1 at 9, timeout 20
-    """
-  expected = """
-    Orders
-      id  order           sent  slot  confirmed by  trades
-      #1  sell 5 at 9.00  1     1     r1 r2 r3      -
-      #2  buy 2 at 9.00   1     2     r1 r2 r3      2 at 9.00 with #1
-      #3  buy 1 at 9.00   1     -     unconfirmed   -
-
-    Book
-      side  price  shares  order
-      sell  9.00   3       #1
-
-    Gaps
-      none
-
-    2 of 3 orders confirmed. 0 gaps, 0 handovers, 2 messages between replicas.
-    Last leader: r1. Stopped: r3 r4.
-
-    """
-  expect_report(input, expected, exit_code: 1)
 }
 
 test "a script with every kind of fault is played the same way at its seed" {
@@ -312,4 +91,53 @@ test "a script with every kind of fault is played the same way at its seed" {
 
     """
   expect_report(input, expected, exit_code: 1, args: "--seed 7")
+}
+
+test "orders are confirmed across a restart while the network is slow" {
+  input = "jitter 200\nsell 5 at 9\nrestart\nbuy 3 at 9\nwait 100000\nstop all"
+  with_tool(() => { expect run_command("--seed 2", input: input).exit_code == 0 })
+}
+
+test "a script that can't be read exits with 2, and plays nothing" {
+  with_tool(() => {
+    expect run_command("x")
+      == CommandResult { exit_code: 2, stderr: "gaps: \"x\": no such file or folder\n" }
+    expect run_command("", input: "buy 1 at 1\nbuy 0 at 1") == CommandResult {
+      exit_code: 2,
+      stderr: "gaps: line 2: a quantity is a whole number above 0\n",
+    }
+  })
+}
+
+test "a bad cancel or amend is refused, with its line and what's expected" {
+  (lines, message) = each(
+    ("cancel 1\namend 2 to 3 at 9", "3: the number has to name a buy or sell on an earlier line"),
+    ("amend 1 to 4 at 9\ncancel 2", "3: the number has to name a buy or sell on an earlier line"),
+    ("cancel #1", "2: expected a cancel such as `cancel 3`, with no `#`"),
+    ("amend #1 to 3 at 9", "2: expected an amend such as `amend 3 to 60 at 10.05`, with no `#`"),
+  )
+  expect_refusal("sell 5 at 9\n{lines}\n", message)
+}
+
+test "a bad timeout is refused, with its line" {
+  (input, message) = each(
+    ("sell 5 at 9, timeout 20\ncancel 1, timeout 20\n", "2: only a buy or sell can have a timeout"),
+    (
+      "sell 5 at 9\nwait 3\nbuy 5 at 9, timeout 20, lose r1, timeout 20\n",
+      "3: an order can have only one timeout",
+    ),
+  )
+  expect_refusal(input, message)
+}
+
+test "a slip in a price or a second `replicas` line is refused, with its line" {
+  (input, message) = each(
+    ("sell 5 at 10\nbuy 1 at 1e2\n", "2: a price can't have an exponent"),
+    ("sell 5 at 9\namend 1 to 4 at 1E1\n", "2: a price can't have an exponent"),
+    (
+      "replicas 5\n# a smaller group\nreplicas 1\nbuy 1 at 1\n",
+      "3: a script can have only one `replicas` line",
+    ),
+  )
+  expect_refusal(input, message)
 }
