@@ -134,10 +134,12 @@ pub fn Cluster.receive_answer(edit self, answer: Answer) {
   _ = @confirmations.get_or_insert(answer.placement.order, confirmation)
 }
 
-pub fn Cluster.latest_leader(self) -> ReplicaId { @latest_log().view.leader(@replicas.size) }
+// The leader of the latest view that has a log. It may be stopped, or may have left that view
+// since.
+pub fn Cluster.last_leader(self) -> ReplicaId { @last_log().view.leader(@replicas.size) }
 
-// The log of the latest leader.
-pub fn Cluster.latest_log(self) -> read Log {
+// The log of the last leader.
+pub fn Cluster.last_log(self) -> read Log {
   claim result == @replicas[result.view.leader(@replicas.size)].log()
 
   // It has every order that was ever confirmed, in its slot, and gives it the same outcome.

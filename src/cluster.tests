@@ -11,5 +11,5 @@ test "orders are confirmed once the leader and a follower have answered" {
   }
 
   expect cluster.confirmations[1].outcome == bought_from(0)
-  expect cluster.latest_log().entries == [:order(order(0)), :order(order(1))]
+  expect cluster.last_log().entries == [:order(order(0)), :order(order(1))]
 }

@@ -9,7 +9,7 @@ test "if the leader and a majority run, every running replica ends with each agr
   group_size = each(3, 4, 5)
   var rng = random.new(seed)
   run = play(draw_missed_votes(edit rng, group_size), seed: 1)
-  log = run.cluster.latest_log()
+  log = run.cluster.last_log()
   if not run.running.is_majority() or not run.running.flags[log.view.leader(group_size)] { return }
 
   for slot, entry in log.entries {

@@ -104,7 +104,7 @@ fn Journal.history(edit self, stamp: Stamp) -> edit GapHistory {
   @gaps.get_or_insert(stamp, GapHistory {})
 }
 
-// `log` is the latest leader's.
+// `log` is the last leader's.
 pub fn Journal.outcomes(self, log: Log, replicas: [Replica]) -> List<GapOutcome> {
   @gaps.keys().sorted().map(stamp => GapOutcome {
     stamp,

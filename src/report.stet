@@ -11,11 +11,11 @@ import ./simulation { Simulation }
 
 pub fn describe(run: Simulation, orders: [Order], timed_out: Set<OrderId>) -> Text {
   proved require every id: OrderId {
-    if timed_out.has(id) { not run.cluster.latest_log().has_order(id) }
+    if timed_out.has(id) { not run.cluster.last_log().has_order(id) }
   }
 
   settled = printed_part(run)
-  gaps = run.journal.outcomes(run.cluster.latest_log(), run.cluster.replicas)
+  gaps = run.journal.outcomes(run.cluster.last_log(), run.cluster.replicas)
   sections = [
     section(
       "Orders",
@@ -38,12 +38,12 @@ spec fn Settled.has_no_trace_of(self, id: OrderId) -> Bool {
 fn printed_part(run: Simulation) -> Settled {
   // The book and the results are a working leader's own. `play` claims that it has matched its log.
   claim if run.has_working_leader()
-      and run.cluster.replicas[run.cluster.latest_leader()].role is :leading(leader)
+      and run.cluster.replicas[run.cluster.last_leader()].role is :leading(leader)
       and leader.next == leader.log.entries.size {
     identical(result.matcher.market, leader.matcher.market)
   }
 
-  settled_part(run.cluster.latest_log(), run.cluster.confirmations, run.has_working_leader())
+  settled_part(run.cluster.last_log(), run.cluster.confirmations, run.has_working_leader())
 }
 
 // Matches all of a working leader's log. Any other is matched as far as the last confirmed order,
@@ -193,7 +193,7 @@ fn describe_repair(repair: Repair) -> Text {
 }
 
 fn summary(run: Simulation, order_count: Int, timed_out_count: Int, gap_count: Int) -> Text {
-  leader = replica_name(run.cluster.latest_leader())
+  leader = replica_name(run.cluster.last_leader())
   stopped = run.running.absentees()
   counts = [
     gap_count.with_noun("gap", "gaps"),

@@ -156,8 +156,8 @@ fn complaint(lines: Str, other_lines: Str) -> Text? {
   has_working_leader = each(false, true)
   sim.allow_panics(1)
   tasks.isolated(() => {
-    _ = settled_part(other.cluster.latest_log(), run.cluster.confirmations, has_working_leader)
-    _ = run.journal.outcomes(other.cluster.latest_log(), run.cluster.replicas)
+    _ = settled_part(other.cluster.last_log(), run.cluster.confirmations, has_working_leader)
+    _ = run.journal.outcomes(other.cluster.last_log(), run.cluster.replicas)
   }) catch _ {
     return runtime.last_stop()?.message
   }

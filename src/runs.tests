@@ -11,7 +11,7 @@ pub fn script_of(lines: Str) -> Script { parse(lines.replace(";", "\n")) }
 pub fn finished(lines: Str) -> Simulation { play(script_of(lines), seed: 1) }
 
 pub fn gaps_of(run: Simulation) -> List<GapOutcome> {
-  run.journal.outcomes(run.cluster.latest_log(), run.cluster.replicas)
+  run.journal.outcomes(run.cluster.last_log(), run.cluster.replicas)
 }
 
 // The lines of the report's section that has this title, which is the first of them.

@@ -38,7 +38,7 @@ spec fn was_sent(cluster: Cluster, delivery: Delivery) -> Bool {
 pub fn play(script: Script, seed: Int) -> Simulation {
   // If it's running with a majority, the last leader has matched its whole log.
   claim if result.has_working_leader() {
-    result.cluster.replicas[result.cluster.latest_leader()].role is :leading(leader)
+    result.cluster.replicas[result.cluster.last_leader()].role is :leading(leader)
       and leader.next == leader.log.entries.size
   }
 
@@ -57,9 +57,9 @@ fn Simulation.new(group_size: GroupSize, seed: Int) -> Simulation {
   }
 }
 
-// The latest leader and a majority are running.
+// The last leader and a majority are running.
 pub fn Simulation.has_working_leader(self) -> Bool {
-  @running.is_majority() and @running.flags[@cluster.latest_leader()]
+  @running.is_majority() and @running.flags[@cluster.last_leader()]
 }
 
 fn Simulation.perform(edit self, step: Step) {
@@ -120,8 +120,8 @@ fn Simulation.is_quiet(self) -> Bool {
 
 // A stopped leader can't tell anyone, and isn't replaced while the others are idle.
 fn Simulation.has_empty_slot_to_tell(self) -> Bool {
-  log = @cluster.latest_log()
-  @running.flags[@cluster.latest_leader()]
+  log = @cluster.last_log()
+  @running.flags[@cluster.last_leader()]
     and @running.voters().any(id => @cluster.replicas[id].log().lacks_empty_slot_of(log))
 }
 

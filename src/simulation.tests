@@ -206,7 +206,7 @@ test "each stopped leader is passed over as quickly as the first" {
 
 test "after a slow handover, two stopped leaders are passed over as quickly as before any" {
   before = each("wait 22000", "jitter 500; restart; wait 20000; jitter 0; wait 2000")
-  leader = midway("replicas 5; {before}").cluster.latest_log().view.leader(5)
+  leader = midway("replicas 5; {before}").cluster.last_log().view.leader(5)
   stopped = "r{leader + 1} r{(leader + 1) % 5 + 1}"
   run = midway("replicas 5; {before}; stop {stopped}; buy 1 at 1; wait 150")
   expect run.cluster.confirmations.size == 1
@@ -278,7 +278,7 @@ test "any script with timeouts ends, and an order that's shown as timed out had 
   script = timed_script(group_size, timed)
   run = play(script, seed: 1)
   (rows, book) = (section_of(run, script, "Orders"), section_of(run, script, "Book"))
-  leader = run.cluster.replicas[run.cluster.latest_log().view.leader(group_size)]
+  leader = run.cluster.replicas[run.cluster.last_log().view.leader(group_size)]
 
   for step in script.steps {
     :submit(order, _, timeout) = step else continue
@@ -313,7 +313,7 @@ test "if the last leader and a majority are running, the slots and the book are 
   var rng = random.new(seed)
   script = draw_timeouts(edit rng)
   run = play(script, seed: 1)
-  id = run.cluster.latest_log().view.leader(script.group_size)
+  id = run.cluster.last_log().view.leader(script.group_size)
   if not run.running.is_majority() or not run.running.flags[id] { return }
 
   :leading(leader) = run.cluster.replicas[id].role else panic("the run ended in a handover")
@@ -340,9 +340,7 @@ fn check_timeouts_are_final(script: Script, first: Votes) {
     run.running = running
     run.perform(:submit(samples.order(script.orders.size + at), Map(), none))
     run.settle()
-    for order in timed_out {
-      expect not run.cluster.latest_log().entries.has(:order(order))
-    }
+    for order in timed_out { expect not run.cluster.last_log().entries.has(:order(order)) }
   }
 }
 
@@ -374,7 +372,7 @@ test "whatever came before, one order is enough to get a stopped leader replaced
   var run = play(script, seed: 1)
   run.running = Votes.everyone(script.group_size)
   run.perform(:wait(200))
-  run.perform(:stop([run.cluster.latest_leader()]))
+  run.perform(:stop([run.cluster.last_leader()]))
   run.perform(:submit(samples.order(script.orders.size), Map(), rng.below(70)))
 
   // The followers may hear nothing until long after the order's time has run out.

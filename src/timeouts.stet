@@ -3,7 +3,7 @@
 // - An order's *cutoff* is the last tick in which the gateway may send it.
 // - An unconfirmed order *lapses* if it falls due for a resend after its cutoff. That only makes
 //   the followers check on their leader (see patience.stet), and says nothing of the order's fate.
-// - An order has *expired* if its cutoff has passed, it's unconfirmed, and the latest leader's log
+// - An order has *expired* if its cutoff has passed, it's unconfirmed, and the last leader's log
 //   doesn't have it. It has had no effect, but a packet of it could still bring it back.
 // - A packet is *void* if its slot was agreed empty, or it was dropped when the switch restarted.
 // - An order has *timed out* if it has expired, and each packet that's left of it is void. Only
@@ -21,14 +21,14 @@ pub fn timed_out(run: Simulation) -> Set<OrderId> {
   claim every id: OrderId {
     result.has(id)
       == (candidates.has(id) and every sending in sendings_of(run, candidates) {
-        sending.order != id or is_void(sending.stamp, run.journal, run.cluster.latest_log())
+        sending.order != id or is_void(sending.stamp, run.journal, run.cluster.last_log())
       })
   }
 
   var ids = expired(run.cluster, run.now)
   if ids.is_empty() { return ids }
 
-  log = run.cluster.latest_log()
+  log = run.cluster.last_log()
   sendings = sendings_of(run, ids)
   for at, sending in sendings {
     invariant every id: OrderId {
@@ -44,7 +44,7 @@ pub fn timed_out(run: Simulation) -> Set<OrderId> {
   ids
 }
 
-// An order in the latest leader's log may have traded, even with a confirmed order, though the
+// An order in the last leader's log may have traded, even with a confirmed order, though the
 // gateway never heard so.
 fn expired(cluster: Cluster, now: Int) -> Set<OrderId> {
   claim every id: OrderId {
@@ -52,7 +52,7 @@ fn expired(cluster: Cluster, now: Int) -> Set<OrderId> {
       == (cluster.gateway.cutoffs.get(id) is some(cutoff)
         and cutoff <= now
         and not cluster.confirmations.has(id)
-        and not cluster.latest_log().has_order(id))
+        and not cluster.last_log().has_order(id))
   }
 
   var ids = Set<OrderId>()
@@ -60,7 +60,7 @@ fn expired(cluster: Cluster, now: Int) -> Set<OrderId> {
     if cutoff <= now and not cluster.confirmations.has(id) { ids.add(id) }
   }
 
-  for entry in cluster.latest_log().entries {
+  for entry in cluster.last_log().entries {
     if entry is :order(order) { ids.swap_remove(order.id) }
   }
 
@@ -75,7 +75,7 @@ fn sendings_of(run: Simulation, ids: Set<OrderId>) -> List<Sending> {
   )
 }
 
-// No leader that a majority follows will ever have this packet. `log` is the latest leader's.
+// No leader that a majority follows will ever have this packet. `log` is the last leader's.
 fn is_void(stamp: Stamp, journal: Journal, log: Log) -> Bool {
   journal.is_agreed_empty(stamp) or journal.is_dropped(stamp, log)
 }
@@ -83,6 +83,6 @@ fn is_void(stamp: Stamp, journal: Journal, log: Log) -> Bool {
 // An expired order, and so one that has timed out, has traded nothing and isn't in the latest
 // leader's own book, which may be ahead of the printed one.
 pub proof fn expired_order_had_no_effect(cluster: Cluster, now: Int, id: OrderId, leader: Leader) {
-  require expired(cluster, now).has(id), leader.log == cluster.latest_log()
+  require expired(cluster, now).has(id), leader.log == cluster.last_log()
   claim leader.matcher.has_no_trace_of(id)
 }
