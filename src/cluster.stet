@@ -134,8 +134,7 @@ pub fn Cluster.receive_answer(edit self, answer: Answer) {
   _ = @confirmations.get_or_insert(answer.placement.order, confirmation)
 }
 
-// The leader of the latest view that has a log. It may be stopped, or may have left that view
-// since.
+// The leader of the latest view that has a log. It may be stopped, or in a handover by now.
 pub fn Cluster.last_leader(self) -> ReplicaId { @last_log().view.leader(@replicas.size) }
 
 // The log of the last leader.

@@ -1,12 +1,10 @@
 // Describes a finished run. Orders, replicas, slots and stamps are shown numbered from 1.
 import unicode
-import ./gateway { Confirmation }
 import ./group { ReplicaId }
 import ./journal { GapOutcome, Repair, Resolution }
-import ./leader { orders_in }
-import ./log { Log, Slot }
-import ./matcher { Matcher }
+import ./log { Slot }
 import ./orders { Action, Fill, Order, OrderId, Outcome }
+import ./replay { Replay }
 import ./simulation { Simulation }
 
 pub fn describe(run: Simulation, orders: [Order], timed_out: Set<OrderId>) -> Text {
@@ -14,74 +12,19 @@ pub fn describe(run: Simulation, orders: [Order], timed_out: Set<OrderId>) -> Te
     if timed_out.has(id) { not run.cluster.last_log().has_order(id) }
   }
 
-  settled = printed_part(run)
+  replay = Replay(run)
   gaps = run.journal.outcomes(run.cluster.last_log(), run.cluster.replicas)
   sections = [
     section(
       "Orders",
       ["id", "order", "sent", "slot", "confirmed by", "trades"],
-      order_rows(run, orders, settled, timed_out),
+      order_rows(run, orders, replay, timed_out),
     ),
-    section("Book", ["side", "price", "shares", "order"], book_rows(settled)),
+    section("Book", ["side", "price", "shares", "order"], book_rows(replay)),
     section("Gaps", ["slot", "stamp", "order", "missed by", "resolution"], gaps.map(gap_row)),
     summary(run, orders.size, timed_out.size, gaps.size),
   ]
   sections.join("\n")
-}
-
-type Settled { matcher: Matcher = Matcher(), slots: Map<OrderId, Slot> = Map() }
-
-spec fn Settled.has_no_trace_of(self, id: OrderId) -> Bool {
-  not @slots.has(id) and @matcher.has_no_trace_of(id)
-}
-
-fn printed_part(run: Simulation) -> Settled {
-  // The book and the results are a working leader's own. `play` claims that it has matched its log.
-  claim if run.has_working_leader()
-      and run.cluster.replicas[run.cluster.last_leader()].role is :leading(leader)
-      and leader.next == leader.log.entries.size {
-    identical(result.matcher.market, leader.matcher.market)
-  }
-
-  settled_part(run.cluster.last_log(), run.cluster.confirmations, run.has_working_leader())
-}
-
-// Matches all of a working leader's log. Any other is matched as far as the last confirmed order,
-// since a handover is likely to come, and could undo the rest.
-fn settled_part(
-  log: Log,
-  confirmations: Map<OrderId, Confirmation>,
-  has_working_leader: Bool,
-) -> Settled {
-  claim every id: OrderId { log.has_order(id) or result.has_no_trace_of(id) }
-  claim if has_working_leader { result.matcher.offered == orders_in(log.entries) }
-
-  confirmed = confirmations.map((_, confirmation) => confirmation.placement.slot + 1).max() else 0
-  end = if has_working_leader { log.entries.size } else { confirmed }
-  entries = log.entries[..end]
-  var settled = Settled {}
-  for slot, entry in entries {
-    invariant settled.matcher.offered == orders_in(entries[..slot])
-    invariant every order in settled.matcher.offered { log.has_order(order.id) }
-    invariant every id, _ in settled.slots { log.has_order(id) }
-
-    :order(order) = entry else continue
-    _ = settled.matcher.offer(order)
-    if not settled.slots.has(order.id) { settled.slots[order.id] = slot }
-  }
-
-  for id, confirmation in confirmations {
-    is_in_place = entries[confirmation.placement.slot] is :order(order) and order.id == id
-    if not is_in_place or settled.matcher.market.outcomes.get(id) != confirmation.outcome {
-      panic("a confirmed order has lost its slot or its result")
-    }
-  }
-
-  prove every id: OrderId {
-    if not log.has_order(id) { settled.matcher.has_no_trace_of(id) }
-  }
-
-  settled
 }
 
 fn section(title: Str, take header: List<Text>, take rows: List<List<Text>>) -> Text {
@@ -95,12 +38,12 @@ fn section(title: Str, take header: List<Text>, take rows: List<List<Text>>) -> 
 fn order_rows(
   run: Simulation,
   orders: [Order],
-  settled: Settled,
+  replay: Replay,
   timed_out: Set<OrderId>,
 ) -> List<List<Text>> {
   // An order that's shown as timed out has no slot, has traded nothing and isn't in the book.
   proved require every id: OrderId {
-    if timed_out.has(id) { settled.has_no_trace_of(id) }
+    if timed_out.has(id) { replay.has_no_trace_of(id) }
   }
 
   var times_sent = List.filled(orders.size, 0)
@@ -110,12 +53,12 @@ fn order_rows(
     order_name(order.id),
     describe_action(order.action),
     "{times_sent[order.id]}",
-    slot_name(settled.slots.get(order.id)),
+    slot_name(replay.slots.get(order.id)),
     match run.cluster.confirmations.get(order.id) {
       some(confirmation) => replica_names(confirmation.votes.voters())
       none => if timed_out.has(order.id) { "timed out" } else { "unconfirmed" }
     },
-    settled.matcher.market.outcomes.get(order.id).map(describe_outcome) else "-",
+    replay.matcher.market.outcomes.get(order.id).map(describe_outcome) else "-",
   ])
 }
 
@@ -147,8 +90,8 @@ fn describe_fills(fills: [Fill]) -> Text {
 }
 
 // Prices fall down the page, so the next orders to trade are in the middle.
-fn book_rows(settled: Settled) -> List<List<Text>> {
-  book = settled.matcher.market.book
+fn book_rows(replay: Replay) -> List<List<Text>> {
+  book = replay.matcher.market.book
   (book.queue(:sell).reversed() + book.queue(:buy)).map(resting => {
     order = resting.order
     ["{order.side.name}", "{order.limit}", "{resting.left}", order_name(order.id)]

@@ -80,7 +80,7 @@ fn is_void(stamp: Stamp, journal: Journal, log: Log) -> Bool {
   journal.is_agreed_empty(stamp) or journal.is_dropped(stamp, log)
 }
 
-// An expired order, and so one that has timed out, has traded nothing and isn't in the latest
+// An expired order, and so one that has timed out, has traded nothing and isn't in the last
 // leader's own book, which may be ahead of the printed one.
 pub proof fn expired_order_had_no_effect(cluster: Cluster, now: Int, id: OrderId, leader: Leader) {
   require expired(cluster, now).has(id), leader.log == cluster.last_log()
