@@ -2,13 +2,12 @@
 import ./group { ReplicaId, View }
 import ./sequencer { Stamp }
 
-pub type Source = switch | replica(ReplicaId)
+pub type Source = switch | replica(ReplicaId) | handover
 
 pub type Event =
   | missed(Stamp)
-  | recovered(Stamp, Source)
-  | appended(Stamp, Source)  // A log that came from a handover has grown by this packet.
-  | gave_up(Stamp)           // A vote or a handover has taken this packet out of the log.
+  | gained(Stamp, Source)  // A packet that the replica may have missed has gone into its log.
+  | gave_up(Stamp)         // A vote or a handover has taken this packet out of the log.
   | agreed_empty(Stamp, voters: List<ReplicaId>)
   | kept_empty(Stamp)  // The packet turned up after its slot was recorded as empty.
   | established(View)  // A majority has adopted this view's log.

@@ -6,8 +6,8 @@ import ./orders { OrderId }
 import ./replica { Replica }
 import ./sequencer { Packet, Stamp }
 
-// How a replica that lacked a packet came by it.
-pub type Repair = received(Source) | handed_over | still_missing
+// How a replica that lacked a packet came by the copy that it has now, if it has one.
+pub type Repair = received(Source) | still_missing
 
 pub type Resolution =
   | recovered(List<(ReplicaId, Repair)>)
@@ -24,12 +24,16 @@ pub data GapOutcome {
   resolution: Resolution,
 }
 
+// One replica's want of a packet.
+type Lack {
+  // It knew of a later packet, or had a gap here, before this packet reached it. One that didn't
+  // miss the packet can still come to have a gap, since a handover can take a packet out of a log.
+  is_missed: Bool,
+  repair: Repair,
+}
+
 type GapHistory {
-  // Each replica that knew of a later packet, or had a gap here, before this packet reached it.
-  missed_by: Set<ReplicaId> = Set(),
-  // For each replica that has had a gap here, who sent it the copy that it has now. That may be one
-  // that didn't miss the packet, since a handover can take a packet out of a log.
-  sources: Map<ReplicaId, Source?> = Map(),
+  lacks: Map<ReplicaId, Lack> = Map(),
   voters: List<ReplicaId>? = none,
   turned_up_at: Set<ReplicaId> = Set(),
 }
@@ -53,11 +57,12 @@ pub fn Journal.new(group_size: GroupSize) -> Journal {
 pub fn Journal.note_stamp(edit self, stamp: Stamp, order: OrderId) { @stamped[stamp] = order }
 
 // Call this as a packet reaches a replica, before noting what the replica did with it.
-pub fn Journal.note_arrival(edit self, replica: ReplicaId, packet: Packet) {
-  var stamp = @awaited[replica]
+pub fn Journal.note_arrival(edit self, replica: Replica, packet: Packet) {
+  id = replica.seat.id
+  var stamp = @awaited[id]
   while stamp < packet.stamp() {
     if @stamped.has(stamp) {
-      @history(stamp).missed_by.add(replica)
+      @note_miss(replica, stamp)
       stamp.number += 1
     } else {
       stamp = Stamp { session: stamp.session + 1 }
@@ -65,19 +70,17 @@ pub fn Journal.note_arrival(edit self, replica: ReplicaId, packet: Packet) {
   }
 
   if packet is :stamped(arrived, _) and arrived == stamp { stamp.number += 1 }
-  @awaited[replica] = stamp
+  @awaited[id] = stamp
 }
 
 pub fn Journal.note(edit self, replica: ReplicaId, event: Event) {
   match event {
-    :missed(stamp) => @note_gap(replica, stamp, none)
+    :missed(stamp) => @note_gap(replica, stamp, :still_missing)
+    :gained(stamp, :handover) => @revise_repair(replica, stamp, :received(:handover))
     // A packet that was held during a handover is logged late, though it came on time.
-    :recovered(stamp, :switch) | :appended(stamp, :switch) | :kept_empty(stamp)
-      if @came_on_time(replica, stamp) => {}
-    :recovered(stamp, source) | :appended(stamp, source) => @note_gap(replica, stamp, source)
-    :gave_up(stamp) => if edit @gaps.get(stamp) is some(history) and history.sources.has(replica) {
-      history.sources[replica] = none
-    }
+    :gained(stamp, :switch) | :kept_empty(stamp) if @came_on_time(replica, stamp) => {}
+    :gained(stamp, source) => @note_gap(replica, stamp, :received(source))
+    :gave_up(stamp) => @revise_repair(replica, stamp, :still_missing)
     :kept_empty(stamp) => @history(stamp).turned_up_at.add(replica)
     // Every later view agrees again, but the first vote is the one that decided.
     :agreed_empty(stamp, voters) => if @history(stamp).voters is none {
@@ -90,13 +93,26 @@ pub fn Journal.note(edit self, replica: ReplicaId, event: Event) {
   }
 }
 
-fn Journal.note_gap(edit self, replica: ReplicaId, stamp: Stamp, source: Source?) {
-  if not @came_on_time(replica, stamp) { @history(stamp).missed_by.add(replica) }
-  @history(stamp).sources[replica] = source
+fn Journal.note_gap(edit self, replica: ReplicaId, stamp: Stamp, repair: Repair) {
+  lack = Lack { is_missed: not @came_on_time(replica, stamp), repair }
+  @history(stamp).lacks[replica] = lack
+}
+
+// Unlike `note_gap`, this leaves out a replica that hasn't been known to lack the packet.
+fn Journal.revise_repair(edit self, replica: ReplicaId, stamp: Stamp, repair: Repair) {
+  edit history = @gaps.get(stamp) else return
+  if edit history.lacks.get(replica) is some(lack) { lack.repair = repair }
+}
+
+// A handover may have brought the packet before the switch showed that the replica had missed it.
+fn Journal.note_miss(edit self, replica: Replica, stamp: Stamp) {
+  is_logged = entry_for(replica.log(), stamp) is some(:order(_))
+  repair: Repair = if is_logged { :received(:handover) } else { :still_missing }
+  _ = @history(stamp).lacks.get_or_insert(replica.seat.id, Lack { is_missed: true, repair })
 }
 
 fn Journal.came_on_time(self, replica: ReplicaId, stamp: Stamp) -> Bool {
-  is_missed = @gaps.get(stamp) is some(history) and history.missed_by.has(replica)
+  is_missed = @gaps.get(stamp) is some(history) and history.lacks.get(replica)?.is_missed == true
   stamp < @awaited[replica] and not is_missed
 }
 
@@ -110,7 +126,7 @@ pub fn Journal.outcomes(self, log: Log, replicas: [Replica]) -> List<GapOutcome>
     stamp,
     slot: log.slot_of(stamp),
     order: @stamped[stamp],
-    missed_by: @gaps[stamp].missed_by.keys().sorted(),
+    missed_by: @gaps[stamp].missed_by(),
     resolution: @resolution(stamp, log, replicas),
   })
 }
@@ -123,8 +139,7 @@ fn Journal.resolution(self, stamp: Stamp, log: Log, replicas: [Replica]) -> Reso
   }
 
   if entry_for(log, stamp) is some(:order(_)) {
-    ids = history.missed_by.union(Set.of(history.sources.keys())).keys().sorted()
-    return :recovered(ids.map(id => (id, history.repair(replicas[id], stamp))))
+    return :recovered(history.lacks.keys().sorted().map(id => (id, history.lacks[id].repair)))
   }
 
   if @is_dropped(stamp, log) { :dropped } else { :unresolved }
@@ -152,9 +167,8 @@ fn holders(stamp: Stamp, log: Log, replicas: [Replica]) -> List<ReplicaId> {
   ids
 }
 
-fn GapHistory.repair(self, replica: Replica, stamp: Stamp) -> Repair {
-  if @sources.get(replica.seat.id) is some(some(source)) { return :received(source) }
-  if entry_for(replica.log(), stamp) is some(:order(_)) { :handed_over } else { :still_missing }
+fn GapHistory.missed_by(self) -> List<ReplicaId> {
+  @lacks.filter_map((id, lack) => if lack.is_missed { id } else { none }).sorted()
 }
 
 fn entry_for(log: Log, stamp: Stamp) -> Entry? { log.entries.get(try log.slot_of(stamp)) }

@@ -19,7 +19,7 @@ test "gaps and replicas are listed in order, whichever was heard of first" {
 
   var heard = List<(ReplicaId, Event)>()
   for id in [2, 1] {
-    heard.extend([(id, :missed(second)), (id, :recovered(second, :replica(0)))])
+    heard.extend([(id, :missed(second)), (id, :gained(second, :replica(0)))])
     heard.extend([(id, :missed(first)), (id, :kept_empty(first))])
   }
 
@@ -43,10 +43,10 @@ test "a gap is only dropped once a majority has joined the view that closed its 
 test "a replica that gave up a packet in a handover has a gap, but didn't miss the packet" {
   var log = Log(), events = List<Event>(), journal = journal_of([])
   log.receive(packet(0), edit events)
-  journal.note_arrival(1, packet(0))
-  for event in [Event.missed(first), :recovered(first, :replica(0))] { journal.note(1, event) }
-
   replicas = List.filled_by(3, id => Replica(Seat { id, group_size: 3 }))
+  journal.note_arrival(replicas[1], packet(0))
+  for event in [Event.missed(first), :gained(first, :replica(0))] { journal.note(1, event) }
+
   expect journal.outcomes(log, replicas).map(gap => (gap.missed_by, gap.resolution))
     == [([], :recovered([(1, :received(:replica(0)))]))]
 }
@@ -75,9 +75,15 @@ const watched = 19
 
 type Watch { replica: Replica, journal: Journal }
 
+fn Watch.new() -> Watch {
+  var journal = Journal(20)
+  journal.note_stamp(first, 0)
+  Watch { replica: Replica(Seat { id: watched, group_size: 20 }), journal }
+}
+
 fn Watch.receive_packet(edit self, arrival: Packet) {
   var out = Outbox {}
-  @journal.note_arrival(watched, arrival)
+  @journal.note_arrival(@replica, arrival)
   @replica.receive_packet(arrival, edit out)
   for event in out.events { @journal.note(watched, event) }
 }
@@ -88,9 +94,19 @@ fn Watch.hear(edit self, view: View, body: Body) {
   for event in out.events { @journal.note(watched, event) }
 }
 
+test "a packet that a handover brings is only a gap once the switch shows that it was missed" {
+  (offer, repair) = each((Offer.the_order, Repair.received(:handover)), (:no_slot, :still_missing))
+  view = View { term: 1 }
+  var watch = Watch()
+  watch.hear(view, :start(offer.log(view)))
+  expect watch.journal.gaps.is_empty()
+
+  watch.receive_packet(:beacon(second, 0))
+  expect watch.journal.gaps[first].lacks[watched].repair == repair
+}
+
 test "a resolution says how a replica last got the packet, or that it lacks it" (turns: Turns) {
-  var watch = Watch { replica: Replica(Seat { id: watched, group_size: 20 }), journal: Journal(20) }
-  watch.journal.note_stamp(first, 0)
+  var watch = Watch()
   watch.receive_packet(:beacon(second, 0))
 
   var expected = Repair.still_missing
@@ -110,12 +126,12 @@ test "a resolution says how a replica last got the packet, or that it lacks it" 
       _ if watch.replica.log().entries != [:order(order(0))] => :still_missing
       :late_packet if was_lacking => :received(:switch)
       :leaders_copy if was_lacking => :received(:replica(view.term))
-      :handover(:the_order) => if was_lacking { :handed_over } else { expected }
+      :handover(:the_order) => if was_lacking { :received(:handover) } else { expected }
       // The packet came during the handover, and was held until it ended.
       :handover(_) => :received(:switch)
       else => expected
     }
 
-    expect watch.journal.gaps[first].repair(watch.replica, first) == expected
+    expect watch.journal.gaps[first].lacks[watched].repair == expected
   }
 }

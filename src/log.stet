@@ -108,20 +108,22 @@ pub fn Log.fill(edit self, slot: Slot, order: Order, source: Source, edit events
 
   @extend_to(slot, edit events)
   match @entries.get(slot) {
-    none => {
-      @entries.push(:order(order))
-
-      // A handover can cut a gap off the end of a log, so this packet may have been missed too.
-      if @view != View {} { events.push(:appended(@stamp_of(slot), source)) }
-    }
-    some(:missing) => {
-      @entries[slot] = :order(order)
-      events.push(:recovered(@stamp_of(slot), source))
+    none | some(:missing) => {
+      if @may_have_missed(slot) { events.push(:gained(@stamp_of(slot), source)) }
+      if slot == @entries.size {
+        @entries.push(:order(order))
+      } else {
+        @entries[slot] = :order(order)
+      }
     }
     some(:empty) => events.push(:kept_empty(@stamp_of(slot)))
     some(:order(_)) => {}
   }
 }
+
+// The slot is a gap, or a handover may have cut a gap there off the end of the log. This only saves
+// time. The journal ignores a packet that came on time, but telling it of each would cost 3%.
+fn Log.may_have_missed(self, slot: Slot) -> Bool { slot < @entries.size or @view != View {} }
 
 // This overwrites an order, since a follower may hold one that the leader never got.
 pub fn Log.record_empty(edit self, slot: Slot, edit events: List<Event>) {
@@ -133,14 +135,21 @@ pub fn Log.record_empty(edit self, slot: Slot, edit events: List<Event>) {
   @entries[slot] = :empty
 }
 
-// Tells of each packet that a replica gives up by adopting `next` in place of this log.
+// Tells of each packet that a replica gives up or gains by adopting `next` in place of this log.
 pub fn Log.note_replacement(self, next: Log, edit events: List<Event>) {
-  for session in 0..@starts.size {
-    kept = next.entries_of(session)
-    for number, entry in @entries_of(session) {
-      if entry is :order(_) and kept.get(number) is not some(:order(_)) {
-        events.push(:gave_up(Stamp { session, number }))
-      }
+  for session in 0..next.starts.size {
+    before = @entries_of(session)
+    after = next.entries_of(session)
+    for number, entry in after {
+      had = before.get(number) is some(:order(_))
+      if had == (entry is :order(_)) { continue }
+
+      stamp = Stamp { session, number }
+      events.push(if had { :gave_up(stamp) } else { :gained(stamp, :handover) })
+    }
+
+    for number in after.size..before.size {
+      if before[number] is :order(_) { events.push(:gave_up(Stamp { session, number })) }
     }
   }
 }

@@ -9,7 +9,7 @@ test "a skipped number leaves a gap, which its packet fills" {
 
   for _ in 0..2 { log.receive(packet(0), edit events) }
   expect log.entries == [:order(order(0)), :order(order(1))]
-  expect events == [:missed(first_gap), :recovered(first_gap, :switch)]
+  expect events == [:missed(first_gap), :gained(first_gap, :switch)]
 }
 
 test "a beacon shows that the last packet was lost, and an old one changes nothing" {
@@ -51,10 +51,8 @@ test "a new session starts after the merged log, and closes the ones before it" 
   var events = List<Event>()
   for session in 0..=2 { log.receive(packet(1, session), edit events) }
   expect log.entries == [:order(order(0)), :missing, :order(order(1))]
-  expect events == [
-    :missed(Stamp { session: 2, number: 0 }),
-    :appended(Stamp { session: 2, number: 1 }, :switch),
-  ]
+  expect events
+    == [:missed(Stamp { session: 2, number: 0 }), :gained(Stamp { session: 2, number: 1 }, :switch)]
 }
 
 test "a packet is given up even if a later session has its order in the same slot" {
@@ -65,5 +63,5 @@ test "a packet is given up even if a later session has its order in the same slo
 
   events.clear()
   log.note_replacement(next, edit events)
-  expect events == [:gave_up(first_gap)]
+  expect events == [:gave_up(first_gap), :gained(Stamp { session: 1 }, :handover)]
 }

@@ -130,7 +130,7 @@ fn describe_repair(repair: Repair) -> Text {
   match repair {
     :received(:switch) => "got it late"
     :received(:replica(id)) => "copied it from {replica_name(id)}"
-    :handed_over => "got it in a handover"
+    :received(:handover) => "got it in a handover"
     :still_missing => "still lacks it"
   }
 }

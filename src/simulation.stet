@@ -171,7 +171,7 @@ fn Simulation.deliver(edit self, delivery: Delivery) {
 
   match delivery {
     :packet(id, packet) => if @running.flags[id] {
-      @journal.note_arrival(id, packet)
+      @journal.note_arrival(@cluster.replicas[id], packet)
       @post(id, @cluster.receive_packet(id, packet))
     }
     :message(message) => if @running.flags[message.to] {

@@ -18,7 +18,7 @@ test "a gap is recovered if any replica that's asked has the packet" {
   expect resolutions("buy 1 at 1, delay r1 by 2; buy 1 at 1")
     == [:recovered([(0, :received(:switch))])]
   expect resolutions("buy 1 at 1, lose r1; buy 1 at 1; restart; buy 1 at 1")
-    == [:recovered([(0, :handed_over)])]
+    == [:recovered([(0, :received(:handover))])]
   expect resolutions("buy 1 at 1, lose r3; buy 1 at 1; stop r3")
     == [:recovered([(2, :still_missing)])]
 }
