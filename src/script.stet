@@ -3,7 +3,7 @@ import ./group { GroupSize, ReplicaId }
 import ./network { Percent }
 import ./orders { Action, Money, Order, OrderId, Price, Quantity, Terms }
 
-// These catch a slip of the finger. They don't bound a run's time or memory. See NOTES.md.
+// These catch a slip of the finger. They don't bound a run's time or memory.
 const max_replicas = 999
 const max_ticks = 1_000_000
 
@@ -20,12 +20,7 @@ pub type Step =
   | jitter(ticks: Size)
 
 // An order's id is its position in `orders`.
-pub data Script {
-  group_size: GroupSize = 3,
-  has_replicas_line: Bool = false,
-  steps: List<Step> = [],
-  orders: List<Order> = [],
-}
+pub data Script { group_size: GroupSize = 3, steps: List<Step> = [], orders: List<Order> = [] }
 
 pub table Problem | message: LogLine {
   unknown_step    | "expected buy, sell, cancel, amend, wait, restart, stop, resume, loss, jitter or replicas"
@@ -53,33 +48,37 @@ pub table Problem | message: LogLine {
 pub data BadLine { number: Int, problem: Problem }
 
 pub fn parse(text: Str) -> Script {
-  var script = Script {}
+  var parser = Parser {}
   for index, line in text.lines() {
     (step, _comment) = line.cut('#')
-    script.add_line(step.trim()) catch problem { fail BadLine { number: index + 1, problem } }
+    parser.add_line(step.trim()) catch problem { fail BadLine { number: index + 1, problem } }
   }
 
-  script
+  parser.script
 }
 
-fn Script.add_line(edit self, line: Str) {
-  words = line.words().list()
-  verb = words.first() else return
-  rest = line.trim_prefix(verb).trim()
-  if verb == "replicas" {
-    if not @steps.is_empty() { fail Problem.late_group_size }
-    if @has_replicas_line { fail Problem.two_group_sizes }
-    @has_replicas_line = true
-    @group_size = number_in(rest, 1, max_replicas) else fail Problem.bad_group_size
-    return
-  }
+type Parser { script: Script = Script {}, has_replicas_line: Bool = false }
 
+fn Parser.add_line(edit self, line: Str) {
+  verb = line.words().first() else return
+  rest = line.trim_prefix(verb).trim()
+  if verb == "replicas" { @set_group_size(rest) } else { @script.add_step(line, verb, rest) }
+}
+
+fn Parser.set_group_size(edit self, text: Str) {
+  if not @script.steps.is_empty() { fail Problem.late_group_size }
+  if @has_replicas_line { fail Problem.two_group_sizes }
+  @has_replicas_line = true
+  @script.group_size = number_in(text, 1, max_replicas) else fail Problem.bad_group_size
+}
+
+fn Script.add_step(edit self, line: Str, verb: Str, rest: Str) {
   step: Step = match verb {
     "buy" | "sell" | "cancel" | "amend" => @read_order(line)
     "wait" => :wait(read_ticks(rest))
     "restart" => if rest.is_empty() { :restart } else { fail Problem.bad_restart }
-    "stop" => :stop(@read_replicas(words[1..]))
-    "resume" => :resume(@read_replicas(words[1..]))
+    "stop" => :stop(@read_replicas(rest.words().list()))
+    "resume" => :resume(@read_replicas(rest.words().list()))
     "loss" => :loss(read_percent(rest) else fail Problem.bad_percent)
     "jitter" => :jitter(read_ticks(rest))
     else => fail Problem.unknown_step
@@ -141,9 +140,7 @@ fn Script.read_target(self, number: Int) -> OrderId {
 
 fn read_terms(shares: Str, price: Str) -> Terms {
   quantity: Quantity = number_in(shares, 1, Int.max_value()) else fail Problem.bad_quantity
-  limit = read_price(price) else fail Problem.bad_price
-  if price.has('e') or price.has('E') { fail Problem.price_exponent }
-  Terms { quantity, limit }
+  Terms { quantity, limit: read_price(price) }
 }
 
 fn Script.read_fault(self, words: [Str]) -> (List<ReplicaId>, Fault) {
@@ -167,7 +164,14 @@ fn Script.replica_named(self, name: Str) -> ReplicaId? {
   (try number_in(try name.strip_prefix("r"), 1, @group_size)) - 1
 }
 
-fn read_price(text: Str) -> Price? { Price.of(try Money.read(text)) }
+fn read_price(text: Str) -> Price {
+  amount = Money.read(text) else fail Problem.bad_price
+  price = Price.of(amount) else fail Problem.bad_price
+
+  // Money reads `1e2` as 100, but in a script that's likelier to be a slip of the finger.
+  if text.has('e') or text.has('E') { fail Problem.price_exponent }
+  price
+}
 
 fn read_ticks(text: Str) -> Size { number_in(text, 0, max_ticks) else fail Problem.bad_ticks }
 
