@@ -21,6 +21,11 @@ pub fn View.leader(self, group_size: GroupSize) -> ReplicaId {
 // Who a replica is.
 pub data Seat { id: ReplicaId, group_size: GroupSize } where id < group_size
 
+// The rest of the group.
+pub fn Seat.others(self) -> List<ReplicaId> {
+  List.filled_by(@group_size - 1, at => if at < @id { at } else { at + 1 })
+}
+
 // A set of replicas. It has one flag for each, so that a repeated vote can't count twice.
 pub data Votes { flags: List<Bool> }
 
@@ -28,12 +33,6 @@ pub fn Votes.new(group_size: GroupSize) -> Votes { Votes { flags: List.filled(gr
 
 pub fn Votes.everyone(group_size: GroupSize) -> Votes {
   Votes { flags: List.filled(group_size, true) }
-}
-
-pub fn Seat.own_vote(self) -> Votes {
-  var votes = Votes(@group_size)
-  votes.add(@id)
-  votes
 }
 
 pub fn Votes.add(edit self, voter: ReplicaId) { @flags[voter] = true }
@@ -75,5 +74,6 @@ test "half isn't a majority, however often it votes" {
   expect votes.is_majority()
 }
 
+expect Seat { id: 1, group_size: 4 }.others() == [0, 2, 3]
 expect View { session: 1, term: 0 } > View { session: 0, term: 9 }
 expect View { session: 7, term: 4 }.leader(3) == 1

@@ -281,7 +281,7 @@ fn Leader.work_on(edit self, slot: Slot, edit out: Outbox) {
   if @log.entries[slot] is :missing {
     @searches.increment(slot)
     if @searches[slot] <= max_searches {
-      @send_to_each(@seat.own_vote().absentees(), :seek(slot), edit out)
+      @send_to_each(@seat.others(), :seek(slot), edit out)
       return
     }
 

@@ -55,12 +55,16 @@ test "a follower that seeks a slot is told what the leader has there" {
   expect sent(out) == [(2, :found(0, order(0))), (2, :record_empty(1)), (2, :alive)]
 }
 
+// The leader of three, which no other replica has joined yet.
+fn new_leader(log: Log) -> Leader {
+  Leader(Seat { id: 0, group_size: 3 }, log, Votes { flags: [true, false, false] })
+}
+
 test "a new leader matches nothing until a majority has adopted its log" {
   var out = Outbox {}
   earlier = leader_with_gap(edit out).log
   log = Log.merge(View { session: 1 }, [earlier, earlier, none]) else panic("two of three")
-  seat = Seat { id: 0, group_size: 3 }
-  var leader = Leader(seat, log, seat.own_vote())
+  var leader = new_leader(log)
   out = Outbox {}
   leader.receive_packet(packet(0, session: 1), edit out)
   leader.on_timer(edit out)
@@ -73,9 +77,8 @@ test "a new leader matches nothing until a majority has adopted its log" {
 
 test "a leader isn't idle while it has a gap, or lacks a majority" {
   var out = Outbox {}
-  seat = Seat { id: 0, group_size: 3 }
   expect not leader_with_gap(edit out).is_idle()
-  expect not Leader(seat, Log(), seat.own_vote()).is_idle()
+  expect not new_leader(Log()).is_idle()
 }
 
 test "a leader that's a majority by itself matches on as soon as it votes" {

@@ -12,7 +12,8 @@ type Standing {
   amends: List<OrderId> = [],
 }
 
-// The ticket's rules, word for word. It trades a share at a time, and its queue is oldest first.
+// The rules under "Cancels and amends" in README.md, word for word. It trades a share at a time,
+// and its queue is oldest first.
 type Model { orders: Map<OrderId, Standing> = Map(), queue: List<OrderId> = [] }
 
 fn Model.new(script: [Order]) -> Model {

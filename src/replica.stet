@@ -115,10 +115,8 @@ pub fn Replica.receive_packet(edit self, packet: Packet, edit out: Outbox) {
   claim out.messages == old out.messages
   claim every answer in out.answers { (old out).answers.has(answer) or @stands_by(answer) }
 
-  // While packets come in order, a replica has nothing to say to the others.
-  claim if (old self).is_undisturbed() and (old self).expects(packet) {
-    @is_undisturbed() and out.messages == old out.messages
-  }
+  // While packets come in order, a replica stays in a state in which its timer sends nothing.
+  claim if (old self).is_undisturbed() and (old self).expects(packet) { @is_undisturbed() }
 
   // After a restart of the switch, the group has to agree on where the old session ended.
   @advance_to(View { ..@view(), session: packet.stamp().session })
